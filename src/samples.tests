@@ -1,0 +1,8 @@
+// Plans and times that the tests share.
+import ./plans { Plan }
+
+pub const basic = Plan { name: "basic", cents: 900, days: 30 }
+pub const premium = Plan { name: "premium", cents: 1800, days: 30, trial_days: 7 }
+pub const yearly = Plan { name: "yearly", cents: 9000, days: 365 }
+
+pub fn on_day(number: Int) -> Moment { Moment.epoch() + 24h * number }
