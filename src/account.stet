@@ -1,0 +1,248 @@
+// One customer's subscription, from the signup to its end. It uses no ports: the time and the
+// payment service's answers are passed in, and what should be announced is added to `notices`.
+import json { Json }
+import ./billing { Quote, Term, day }
+import ./cards { Card, Wallet }
+import ./charges { Call, Charge, Customer, Outcome, Priority }
+import ./notices { AboutPlan, Declined, Notice, Receipt, TrialEnding }
+import ./plans { Cents, Plan }
+
+const trial_warning = day * 3
+
+// How long to wait before asking about a charge, after each silence in a row. The last one repeats.
+const waits_after_silence = [2s, 5s, 15s, 1m, 5m]
+
+// `joining` is a signup that has no access until its first payment.
+type Standing = joining | trial(was_reminded: Bool) | paid
+
+pub type Account {
+  pub readonly customer: Customer,
+  standing: Standing,
+  pub readonly term: Term,
+  plan: Plan,  // what the next charge is for
+  wallet: Wallet,
+  pub readonly credit: Cents = 0,
+  pub readonly total_paid: Int = 0,
+  pub readonly periods_paid: Int = 0,
+  attempts: Int = 0,  // at paying for the next period
+  pub readonly unanswered: Charge? = none,
+  silences: Size = 0,               // since the last approval or decline
+  ask_at: Moment = Moment.epoch(),  // when to ask about `unanswered`
+}
+  // Credit, and the term that could still become credit, all came from the customer's own money.
+  claim @credit <= @total_paid and @term.cents <= @total_paid - @credit
+  claim @credit + @term.cents <= plans.max_cents
+
+  // A charge is always for the first period that hasn't been paid for.
+  claim if @unanswered is some(charge) {
+    charge.period > @periods_paid
+      and charge.period - 1 == @periods_paid
+      and charge.customer == @customer
+      and charge.quote.credit_used + charge.quote.credit_left <= @credit + @term.cents
+      and charge.quote.credit_left == 0
+  }
+
+  // A period that has been paid for stays so.
+  claim every method { @periods_paid >= old @periods_paid }
+
+  // Only its outcome gets rid of an unanswered charge, and nothing else pays for its period.
+  claim every method except [record_outcome] {
+    if old @unanswered is not none {
+      @unanswered == old @unanswered and @periods_paid == old @periods_paid
+    }
+  }
+
+pub Account is Json
+
+// What an account is waiting for: a turn at the payment service, or a time.
+pub type Need = turn(Priority, Card) | wake(Moment) | nothing
+
+pub fn Account.sign_up(
+  customer: Customer,
+  plan: Plan,
+  cards: [Card],
+  now: Moment,
+  edit notices: List<Notice>,
+) -> Account {
+  has_trial = plan.trial_days > 0
+  if has_trial { notices.push(:access_granted(AboutPlan { plan: plan.name })) }
+  Account {
+    customer,
+    standing: if has_trial { :trial(was_reminded: false) } else { :joining },
+    term: Term { plan, ends: now + day * plan.trial_days, cents: 0 },
+    plan,
+    wallet: Wallet.of(cards),
+  }
+}
+
+pub fn Account.has_access(self) -> Bool { @standing is :trial(_) | :paid }
+
+pub fn Account.set_cards(edit self, cards: [Card]) { @wallet = Wallet.of(cards) }
+
+// ## As time passes
+
+// Does all that's due and takes no call to the payment service, and returns what's needed next.
+pub fn Account.advance(
+  edit self,
+  closed: Set<Card>,
+  now: Moment,
+  edit notices: List<Notice>,
+) -> Need {
+  if @unanswered is some(charge) {
+    return if now >= @ask_at { :turn(@priority(), charge.card) } else { :wake(@ask_at) }
+  }
+
+  if @is_due(now) {
+    quote = @quote(now)
+    if quote.to_charge == 0 {
+      @begin_period(quote, min(@term.ends, now), none, now, edit notices)
+    } else if @wallet.ready_card(closed, now) is some(card) {
+      return :turn(@priority(), card)
+    } else {
+      return :wake(@wallet.next_retry(closed) else return :nothing)
+    }
+  }
+
+  @wallet.forget_declines()
+  if @standing is :trial(false) {
+    if now < @term.ends - trial_warning { return :wake(@term.ends - trial_warning) }
+    notices.push(:trial_ending(TrialEnding {
+      ends: @term.ends,
+      plan: @plan.name,
+      cents: @plan.cents,
+    }))
+
+    @standing = :trial(was_reminded: true)
+  }
+
+  :wake(@term.ends)
+}
+
+fn Account.is_due(self, now: Moment) -> Bool { not @has_access() or now >= @term.ends }
+
+fn Account.priority(self) -> Priority {
+  if @standing is :joining { :signup } else { :renewal }
+}
+
+fn Account.quote(self, now: Moment) -> Quote { billing.quote(@plan, @term, @credit, now) }
+
+// ## Calls to the payment service
+
+// Takes the account's turn. A charge counts as unanswered from here on, before it has been sent.
+pub fn Account.start_call(edit self, closed: Set<Card>, now: Moment) -> Call? {
+  claim if old @unanswered is some(earlier) { result == :resolve(earlier) }
+  claim if result is some(:charge(charge)) {
+    old @unanswered is none
+      and @unanswered == charge
+      and charge.attempt > old @attempts
+      and not closed.has(charge.card)
+  }
+
+  // The card is charged the price, less the credit and the unused days of the current term.
+  claim if result is some(:charge(charge)) {
+    charge.quote.to_charge == @plan.cents - @credit - @term.unused_credit(now)
+  }
+
+  if @unanswered is some(charge) { return :resolve(charge) }
+  quote = @quote(now)
+  if not @is_due(now) or quote.to_charge == 0 { return none }
+  card = try @wallet.ready_card(closed, now)
+
+  @attempts += 1
+  charge = Charge {
+    customer: @customer,
+    period: @periods_paid + 1,
+    attempt: @attempts,
+    card,
+    quote,
+    replaces_from: min(@term.ends, now),
+  }
+
+  @unanswered = charge
+  @ask_at = now
+  :charge(charge)
+}
+
+pub fn Account.record_silence(edit self, now: Moment) {
+  @ask_at = now + waits_after_silence[min(@silences, waits_after_silence.size - 1)]
+  @silences += 1
+}
+
+pub fn Account.record_outcome(
+  edit self,
+  outcome: Outcome,
+  now: Moment,
+  edit notices: List<Notice>,
+) {
+  require @unanswered is not none
+  claim @unanswered is none
+
+  // Money that's taken buys that period, with access and a receipt. Nothing else costs anything.
+  claim if old @unanswered is some(charge) and outcome is :approved {
+    @periods_paid == charge.period
+      and @total_paid == old @total_paid + charge.quote.to_charge
+      and @has_access()
+      and @term.plan == charge.quote.plan
+      and notices.last() is some(:receipt(receipt))
+      and receipt.period == charge.period
+      and receipt.charged == charge.quote.to_charge
+  }
+
+  claim if outcome is not :approved {
+    @periods_paid == old @periods_paid and @credit == old @credit and @term == old @term
+  }
+
+  charge = @unanswered.take() else panic("an outcome needs a charge")
+  match outcome {
+    :approved => @begin_period(charge.quote, charge.replaces_from, charge, now, edit notices)
+    :declined(reason) => {
+      @wallet.note_decline(charge.card, reason, now)
+      notices.push(:declined(Declined { card: charge.card, reason, cents: charge.quote.to_charge }))
+    }
+    :voided => return  // That isn't the card's fault, and the service may still be in trouble.
+  }
+
+  @silences = 0
+}
+
+fn Account.begin_period(
+  edit self,
+  quote: Quote,
+  replaces_from: Moment,
+  charge: Charge?,
+  now: Moment,
+  edit notices: List<Notice>,
+) {
+  proved require @unanswered is none
+  proved require quote.credit_used + quote.credit_left <= @credit + @term.cents
+  proved require quote.to_charge == 0 or quote.credit_left == 0
+
+  // A renewal keeps its billing day. But nobody pays for days without the plan, or for a period
+  // that was over before it was collected.
+  keeps_plan = @has_access() and quote.plan == @term.plan
+  is_seamless = keeps_plan and now < replaces_from + day * quote.plan.days
+  starts = if is_seamless { replaces_from } else { max(replaces_from, now) }
+
+  @total_paid += quote.to_charge
+  @credit = quote.credit_left
+  @term = Term.paid_from(starts, quote.plan)
+  @standing = :paid
+  @periods_paid += 1
+  @attempts = 0
+
+  if not keeps_plan {
+    notices.push(:access_granted(AboutPlan { plan: quote.plan.name }))
+  }
+
+  notices.push(:receipt(Receipt {
+    period: @periods_paid,
+    plan: quote.plan.name,
+    starts,
+    ends: @term.ends,
+    charged: quote.to_charge,
+    credit_used: quote.credit_used,
+    credit_left: quote.credit_left,
+    card: charge?.card,
+    key: charge.map(paid => paid.key()),
+  }))
+}

@@ -1,0 +1,136 @@
+import ./samples { basic, on_day, premium }
+
+// An account and all that it has announced, on a clock that the test moves.
+type Story { account: Account, notices: List<Notice>, now: Moment, closed: Set<Card> = Set() }
+
+fn signed_up(plan: Plan, cards: [Card] = ["visa"]) -> Story {
+  var notices = List<Notice>()
+  account = Account.sign_up("ann", plan, cards, on_day(0), edit notices)
+  Story { account, notices, now: on_day(0) }
+}
+
+// Starts after the first period, from day 0, has been paid for.
+fn subscribed(plan: Plan, cards: [Card] = ["visa"]) -> Story {
+  var story = signed_up(Plan { ..plan, trial_days: 0 }, cards)
+  _ = story.charge(:approved)
+  story.notices.clear()
+  story
+}
+
+fn Story.at(edit self, now: Moment) -> Need {
+  @now = now
+  @account.advance(@closed, now, edit @notices)
+}
+
+fn Story.send(edit self) -> Charge {
+  expect @at(@now) is :turn(_, _)
+  some(:charge(charge)) = @account.start_call(@closed, @now) else panic("expected a charge")
+  charge
+}
+
+fn Story.hear(edit self, outcome: Outcome) -> Need {
+  @account.record_outcome(outcome, @now, edit @notices)
+  @at(@now)
+}
+
+fn Story.charge(edit self, outcome: Outcome) -> Charge {
+  charge = @send()
+  _ = @hear(outcome)
+  charge
+}
+
+// Returns the types of the notices since the last call.
+fn Story.news(edit self) -> Text {
+  types = @notices.map(notice => copy json.parse(json.encode(notice)).at("type").text())
+  @notices.clear()
+  types.join(" ")
+}
+
+fn Story.receipt(self) -> Receipt {
+  some(:receipt(receipt)) = @notices.last() else panic("expected a receipt")
+  receipt
+}
+
+test "a signup gets access once it has paid" {
+  var story = signed_up(basic)
+  expect story.at(on_day(0)) == :turn(:signup, "visa") and not story.account.has_access()
+  _ = story.charge(:approved)
+  expect story.receipt() == Receipt {
+    period: 1,
+    plan: "basic",
+    starts: on_day(0),
+    ends: on_day(30),
+    charged: 900,
+    credit_used: 0,
+    credit_left: 0,
+    card: "visa",
+    key: "ann:1:1",
+  }
+
+  expect story.news() == "access_granted receipt"
+  expect story.at(on_day(1)) == :wake(on_day(30))
+}
+
+test "a trial gets one reminder, and is charged when it ends" {
+  var story = signed_up(premium)
+  expect story.at(on_day(0)) == :wake(on_day(4)) and story.news() == "access_granted"
+  expect story.at(on_day(4)) == :wake(on_day(7)) and story.news() == "trial_ending"
+  expect story.at(on_day(5)) == :wake(on_day(7)) and story.news() == ""
+  expect story.account.start_call(story.closed, on_day(5)) is none
+  expect story.at(on_day(7)) == :turn(:renewal, "visa")
+  expect story.charge(:approved).quote.to_charge == 1800 and story.news() == "receipt"
+}
+
+test "a late renewal keeps its billing day" {
+  var story = subscribed(basic)
+  story.now = on_day(33)
+  _ = story.charge(:approved)
+  expect story.receipt().starts == on_day(30) and story.receipt().period == 2
+}
+
+test "periods that went by while nobody was collecting aren't charged for" {
+  var story = subscribed(basic)
+  story.now = on_day(200)
+  _ = story.charge(:approved)
+  expect story.receipt().starts == on_day(200) and story.at(on_day(200)) == :wake(on_day(230))
+}
+
+test "a signup doesn't pay for the days that its approval took" {
+  var story = signed_up(basic)
+  _ = story.send()
+  story.now = on_day(2)
+  expect story.hear(:approved) == :wake(on_day(32))
+}
+
+test "a free plan needs no charge" {
+  var story = signed_up(Plan { name: "free", cents: 0, days: 30 }, [])
+  expect story.at(on_day(0)) == :wake(on_day(30)) and story.receipt().card is none
+}
+
+test "the backup card is tried straight after a decline" {
+  var story = signed_up(basic, ["main", "backup"])
+  expect story.charge(:declined(:insufficient_funds)).card == "main"
+  expect story.charge(:approved).key() == "ann:1:2" and story.receipt().card == "backup"
+  expect story.at(on_day(30)) == :turn(:renewal, "main")
+}
+
+test "an unanswered charge is asked about ever more slowly, even after a new card" {
+  var story = signed_up(basic)
+  charge = story.send()
+  story.account.set_cards(["new"])
+  for wait in [2s, 5s, 15s, 1m, 5m, 5m] {
+    story.account.record_silence(story.now)
+    expect story.at(story.now) == :wake(story.now + wait)
+    expect story.at(story.now + wait) == :turn(:signup, "visa")
+    expect story.account.start_call(story.closed, story.now) == :resolve(charge)
+  }
+
+  expect story.hear(:voided) == :turn(:signup, "new") and story.news() == ""
+}
+
+test "a voided charge is tried again on the same card, under a new key" {
+  var story = signed_up(basic, ["main", "backup"])
+  _ = story.charge(:voided)
+  again = story.send()
+  expect again.card == "main" and again.key() == "ann:1:2"
+}

@@ -1,0 +1,29 @@
+// What the collector tells the rest of the business: receipts, reminders and changes of access.
+import json { Json }
+import ./cards { Card, Decline }
+import ./plans { Cents, PlanName }
+
+pub type Notice =
+  | receipt(Receipt)
+  | declined(Declined)
+  | trial_ending(TrialEnding)
+  | access_granted(AboutPlan)
+
+pub Notice is Json { tag = :member("type") }
+
+// There's no `card` or `key` if credit covered the whole price.
+pub data Receipt {
+  period: Int,
+  plan: PlanName,
+  starts: Moment,
+  ends: Moment,
+  charged: Cents,
+  credit_used: Cents,
+  credit_left: Cents,
+  card: Card? = none,
+  key: Text? = none,
+}
+
+pub data Declined { card: Card, reason: Decline, cents: Cents }
+pub data TrialEnding { ends: Moment, plan: PlanName, cents: Cents }
+pub data AboutPlan { plan: PlanName }
