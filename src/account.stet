@@ -4,16 +4,23 @@ import json { Json }
 import ./billing { Quote, Term, day }
 import ./cards { Card, Wallet }
 import ./charges { Call, Charge, Customer, Outcome, Priority }
-import ./notices { AboutPlan, Declined, Notice, Receipt, TrialEnding }
+import ./notices { AboutPlan, Declined, EndReason, Ended, Notice, Overdue, Receipt, TrialEnding }
 import ./plans { Cents, Plan }
 
 const trial_warning = day * 3
+
+// These count from when a bill first had no card to try, so an outage uses up nobody's grace.
+const grace_warning = day * 5
+const grace = day * 7
+const write_off = day * 28
 
 // How long to wait before asking about a charge, after each silence in a row. The last one repeats.
 const waits_after_silence = [2s, 5s, 15s, 1m, 5m]
 
 // `joining` is a signup that has no access until its first payment.
-type Standing = joining | trial(was_reminded: Bool) | paid
+type Standing = joining | trial(was_reminded: Bool) | paid | suspended | ended
+
+data Debt { since: Moment, was_warned: Bool = false }
 
 pub type Account {
   pub readonly customer: Customer,
@@ -21,6 +28,7 @@ pub type Account {
   pub readonly term: Term,
   plan: Plan,  // what the next charge is for
   wallet: Wallet,
+  debt: Debt? = none,
   pub readonly credit: Cents = 0,
   pub readonly total_paid: Int = 0,
   pub readonly periods_paid: Int = 0,
@@ -88,6 +96,12 @@ pub fn Account.advance(
   now: Moment,
   edit notices: List<Notice>,
 ) -> Need {
+  // Nobody loses access while they may have paid, or while a card of theirs is waiting its turn.
+  claim if old @has_access() and not @has_access() {
+    @unanswered is none and @wallet.ready_card(closed, now) is none
+  }
+
+  if @standing is :ended { return :nothing }
   if @unanswered is some(charge) {
     return if now >= @ask_at { :turn(@priority(), charge.card) } else { :wake(@ask_at) }
   }
@@ -99,7 +113,8 @@ pub fn Account.advance(
     } else if @wallet.ready_card(closed, now) is some(card) {
       return :turn(@priority(), card)
     } else {
-      return :wake(@wallet.next_retry(closed) else return :nothing)
+      deadline = @chase_debt(quote.to_charge, now, edit notices) else return :nothing
+      return :wake(min(deadline, @wallet.next_retry(closed) else deadline))
     }
   }
 
@@ -118,10 +133,47 @@ pub fn Account.advance(
   :wake(@term.ends)
 }
 
-fn Account.is_due(self, now: Moment) -> Bool { not @has_access() or now >= @term.ends }
+// Moves an unpaid bill through its grace period. Returns its next deadline, or none once it has
+// been written off.
+fn Account.chase_debt(edit self, cents: Cents, now: Moment, edit notices: List<Notice>) -> Moment? {
+  var debt = @debt else Debt { since: now }
+  overdue = Overdue { cents, access_ends: if @has_access() { debt.since + grace } else { none } }
+  if @debt is none { notices.push(:payment_overdue(overdue)) }
+
+  if now >= debt.since + write_off {
+    @end(:unpaid, edit notices)
+    return none
+  }
+
+  if @has_access() and now >= debt.since + grace {
+    @standing = :suspended
+    notices.push(:access_suspended)
+  } else if @has_access() and now >= debt.since + grace_warning and not debt.was_warned {
+    debt.was_warned = true
+    notices.push(:grace_ending(overdue))
+  }
+
+  @debt = debt
+  debt.since
+    + if not @has_access() { write_off } else if debt.was_warned { grace } else { grace_warning }
+}
+
+fn Account.end(edit self, reason: EndReason, edit notices: List<Notice>) {
+  @standing = :ended
+  @debt = none
+  notices.push(:subscription_ended(Ended { reason }))
+}
+
+fn Account.is_due(self, now: Moment) -> Bool {
+  match @standing {
+    :joining | :suspended => true
+    :trial(_) | :paid => now >= @term.ends or @debt is not none
+    :ended => false
+  }
+}
 
 fn Account.priority(self) -> Priority {
-  if @standing is :joining { :signup } else { :renewal }
+  if @debt is not none { :debt } else if @standing is :joining { :signup } else { :renewal }
 }
 
 fn Account.quote(self, now: Moment) -> Quote { billing.quote(@plan, @term, @credit, now) }
@@ -227,6 +279,7 @@ fn Account.begin_period(
   @credit = quote.credit_left
   @term = Term.paid_from(starts, quote.plan)
   @standing = :paid
+  @debt = none
   @periods_paid += 1
   @attempts = 0
 

@@ -1,3 +1,4 @@
+import ./cards { Decline }
 import ./samples { basic, on_day, premium }
 
 // An account and all that it has announced, on a clock that the test moves.
@@ -133,4 +134,91 @@ test "a voided charge is tried again on the same card, under a new key" {
   _ = story.charge(:voided)
   again = story.send()
   expect again.card == "main" and again.key() == "ann:1:2"
+}
+
+// ## Grace periods
+
+// Follows the account until it needs nothing more, and declines each charge for this reason.
+// Returns a line for each day on which something was announced.
+fn Story.decline_to_the_end(edit self, reason: Decline) -> List<Text> {
+  var diary = List<Text>()
+  loop {
+    need = @at(@now)
+    if need is :turn(_, _) { _ = @charge(:declined(reason)) }
+    news = @news()
+    if news != "" {
+      diary.push("{(@now - on_day(0)).seconds() / 86_400}: {news}")
+    }
+
+    match need {
+      :wake(time) => @now = time
+      :turn(_, _) => {}
+      :nothing => return diary
+    }
+  }
+}
+
+test "an empty account is retried through the grace period and after it" {
+  var story = subscribed(basic)
+  expect story.decline_to_the_end(:insufficient_funds) == [
+    "30: declined payment_overdue",
+    "32: declined",
+    "35: grace_ending",
+    "36: declined",
+    "37: access_suspended",
+    "43: declined",
+    "50: declined",
+    "58: subscription_ended",
+  ]
+}
+
+test "a signup that can't pay has no grace period" {
+  var story = signed_up(basic)
+  expect story.decline_to_the_end(:expired)
+    == ["0: declined payment_overdue", "28: subscription_ended"]
+}
+
+fn overdue_since_day_30() -> Story {
+  var story = subscribed(basic)
+  story.now = on_day(30)
+  _ = story.charge(:declined(:expired))
+  expect story.notices.last() == :payment_overdue(Overdue { cents: 900, access_ends: on_day(37) })
+  story.notices.clear()
+  story
+}
+
+test "a new card within the grace period is charged at once, and access never stops" {
+  var story = overdue_since_day_30()
+  story.account.set_cards(["new"])
+  expect story.at(on_day(33)) == :turn(:debt, "new")
+  _ = story.charge(:approved)
+  expect story.receipt().starts == on_day(30) and story.news() == "receipt"
+  expect story.at(on_day(60)) == :turn(:renewal, "new")
+}
+
+test "days without access aren't charged for" {
+  var story = overdue_since_day_30()
+  expect story.at(on_day(37) - 1ms) == :wake(on_day(37)) and story.account.has_access()
+  expect story.at(on_day(37)) == :wake(on_day(58)) and not story.account.has_access()
+  story.account.set_cards(["new"])
+  story.now = on_day(40)
+  _ = story.charge(:approved)
+  expect story.receipt().starts == on_day(40)
+  expect story.news() == "grace_ending access_suspended access_granted receipt"
+}
+
+test "access outlasts the grace period while a charge is unanswered" {
+  var story = overdue_since_day_30()
+  story.account.set_cards(["new"])
+  _ = story.send()
+  expect story.at(on_day(45)) == :turn(:debt, "new") and story.account.has_access()
+  _ = story.hear(:declined(:expired))
+  expect story.news() == "declined access_suspended"
+}
+
+test "the grace period starts at the decline, however late that is" {
+  var story = subscribed(basic)
+  story.now = on_day(50)
+  _ = story.charge(:declined(:expired))
+  expect story.notices.last() == :payment_overdue(Overdue { cents: 900, access_ends: on_day(57) })
 }

@@ -7,7 +7,11 @@ pub type Notice =
   | receipt(Receipt)
   | declined(Declined)
   | trial_ending(TrialEnding)
+  | payment_overdue(Overdue)
+  | grace_ending(Overdue)
   | access_granted(AboutPlan)
+  | access_suspended
+  | subscription_ended(Ended)
 
 pub Notice is Json { tag = :member("type") }
 
@@ -27,3 +31,9 @@ pub data Receipt {
 pub data Declined { card: Card, reason: Decline, cents: Cents }
 pub data TrialEnding { ends: Moment, plan: PlanName, cents: Cents }
 pub data AboutPlan { plan: PlanName }
+
+// There's no `access_ends` for a signup that never had access.
+pub data Overdue { cents: Cents, access_ends: Moment? }
+
+pub data Ended { reason: EndReason }
+pub type EndReason = unpaid
