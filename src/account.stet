@@ -4,7 +4,9 @@ import json { Json }
 import ./billing { Quote, Term, day }
 import ./cards { Card, Wallet }
 import ./charges { Call, Charge, Customer, Outcome, Priority }
-import ./notices { AboutPlan, Declined, EndReason, Ended, Notice, Overdue, Receipt, TrialEnding }
+import ./notices {
+  AboutPlan, Declined, EndReason, Ended, Notice, Overdue, Receipt, Refusal, TrialEnding,
+}
 import ./plans { Cents, Plan }
 
 const trial_warning = day * 3
@@ -28,6 +30,7 @@ pub type Account {
   pub readonly term: Term,
   plan: Plan,  // what the next charge is for
   wallet: Wallet,
+  pub readonly is_canceled: Bool = false,
   debt: Debt? = none,
   pub readonly credit: Cents = 0,
   pub readonly total_paid: Int = 0,
@@ -50,8 +53,13 @@ pub type Account {
       and charge.quote.credit_left == 0
   }
 
+  claim @unanswered is none or @standing is not :ended
+
   // A period that has been paid for stays so.
   claim every method { @periods_paid >= old @periods_paid }
+
+  // Only the customer can take back a cancellation.
+  claim every method except [sign_up_again] { @is_canceled or not old @is_canceled }
 
   // Only its outcome gets rid of an unanswered charge, and nothing else pays for its period.
   claim every method except [record_outcome] {
@@ -85,7 +93,44 @@ pub fn Account.sign_up(
 
 pub fn Account.has_access(self) -> Bool { @standing is :trial(_) | :paid }
 
+// ## What a customer can do
+// Each of these only notes what's wanted, even while a charge is unanswered. `advance` acts on it.
+
 pub fn Account.set_cards(edit self, cards: [Card]) { @wallet = Wallet.of(cards) }
+
+pub fn Account.change_plan(edit self, plan: Plan) {
+  if @is_canceled or @standing is :ended { fail Refusal.not_subscribed }
+  @choose(plan)
+}
+
+pub fn Account.cancel(edit self) {
+  claim if succeeds { @is_canceled }
+  claim fails == (old @standing is :ended)
+
+  if @standing is :ended { fail Refusal.not_subscribed }
+  @is_canceled = true
+}
+
+// Takes back a cancellation, or starts over after the end. There's no second trial.
+pub fn Account.sign_up_again(edit self, plan: Plan, cards: [Card], now: Moment) {
+  if @standing is :ended {
+    @standing = :joining
+    @term = Term { plan, ends: now, cents: 0 }
+  } else if not @is_canceled {
+    fail Refusal.already_subscribed
+  }
+
+  @is_canceled = false
+  @set_cards(cards)
+  @choose(plan)
+}
+
+// A customer keeps the price that their plan had when they took it.
+fn Account.choose(edit self, plan: Plan) {
+  chosen = copy if plan.name == @term.plan.name { @term.plan } else { plan }
+  if chosen != @plan { @wallet.forget_declines() }
+  @plan = chosen
+}
 
 // ## As time passes
 
@@ -98,12 +143,21 @@ pub fn Account.advance(
 ) -> Need {
   // Nobody loses access while they may have paid, or while a card of theirs is waiting its turn.
   claim if old @has_access() and not @has_access() {
-    @unanswered is none and @wallet.ready_card(closed, now) is none
+    @unanswered is none and (@is_canceled or @wallet.ready_card(closed, now) is none)
   }
+
+  // Nor do they lose a term that's running, unless a clock was set back after its bill went unpaid.
+  claim if old (@has_access() and now < @term.ends and @debt is none) { @has_access() }
 
   if @standing is :ended { return :nothing }
   if @unanswered is some(charge) {
-    return if now >= @ask_at { :turn(@priority(), charge.card) } else { :wake(@ask_at) }
+    return if now >= @ask_at { :turn(@priority(now), charge.card) } else { :wake(@ask_at) }
+  }
+
+  if @is_canceled {
+    if @is_covered(now) { return :wake(@term.ends) }
+    @end(:canceled, edit notices)
+    return :nothing
   }
 
   if @is_due(now) {
@@ -111,7 +165,11 @@ pub fn Account.advance(
     if quote.to_charge == 0 {
       @begin_period(quote, min(@term.ends, now), none, now, edit notices)
     } else if @wallet.ready_card(closed, now) is some(card) {
-      return :turn(@priority(), card)
+      return :turn(@priority(now), card)
+    } else if @is_covered(now) {
+      // The current plan is paid for, so a change that no card will pay for is no debt.
+      notices.push(:plan_change_failed(AboutPlan { plan: @plan.name }))
+      @plan = @term.plan
     } else {
       deadline = @chase_debt(quote.to_charge, now, edit notices) else return :nothing
       return :wake(min(deadline, @wallet.next_retry(closed) else deadline))
@@ -136,6 +194,8 @@ pub fn Account.advance(
 // Moves an unpaid bill through its grace period. Returns its next deadline, or none once it has
 // been written off.
 fn Account.chase_debt(edit self, cents: Cents, now: Moment, edit notices: List<Notice>) -> Moment? {
+  proved require @unanswered is none
+
   var debt = @debt else Debt { since: now }
   overdue = Overdue { cents, access_ends: if @has_access() { debt.since + grace } else { none } }
   if @debt is none { notices.push(:payment_overdue(overdue)) }
@@ -159,21 +219,28 @@ fn Account.chase_debt(edit self, cents: Cents, now: Moment, edit notices: List<N
 }
 
 fn Account.end(edit self, reason: EndReason, edit notices: List<Notice>) {
+  proved require @unanswered is none
+
   @standing = :ended
   @debt = none
   notices.push(:subscription_ended(Ended { reason }))
 }
 
-fn Account.is_due(self, now: Moment) -> Bool {
-  match @standing {
-    :joining | :suspended => true
-    :trial(_) | :paid => now >= @term.ends or @debt is not none
-    :ended => false
-  }
+// Whether a trial or a paid period is still running.
+fn Account.is_covered(self, now: Moment) -> Bool {
+  @has_access() and now < @term.ends and @debt is none
 }
 
-fn Account.priority(self) -> Priority {
-  if @debt is not none { :debt } else if @standing is :joining { :signup } else { :renewal }
+// A change of plan is due at once, except in a trial, which runs to its end.
+fn Account.is_due(self, now: Moment) -> Bool {
+  if @is_canceled or @standing is :ended { return false }
+  not @is_covered(now) or (@standing is :paid and @plan != @term.plan)
+}
+
+fn Account.priority(self, now: Moment) -> Priority {
+  if @debt is not none { return :debt }
+  if @standing is :joining { return :signup }
+  if @is_covered(now) { :plan_change } else { :renewal }
 }
 
 fn Account.quote(self, now: Moment) -> Quote { billing.quote(@plan, @term, @credit, now) }
@@ -188,6 +255,15 @@ pub fn Account.start_call(edit self, closed: Set<Card>, now: Moment) -> Call? {
       and @unanswered == charge
       and charge.attempt > old @attempts
       and not closed.has(charge.card)
+      and not @is_canceled
+  }
+
+  // A term that's running isn't charged for again. Only a change to another plan can replace it.
+  claim if result is some(:charge(charge))
+      and @has_access()
+      and now < @term.ends
+      and @debt is none {
+    charge.quote.plan != @term.plan
   }
 
   // The card is charged the price, less the credit and the unused days of the current term.

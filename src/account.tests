@@ -1,5 +1,5 @@
 import ./cards { Decline }
-import ./samples { basic, on_day, premium }
+import ./samples { basic, on_day, premium, yearly }
 
 // An account and all that it has announced, on a clock that the test moves.
 type Story { account: Account, notices: List<Notice>, now: Moment, closed: Set<Card> = Set() }
@@ -221,4 +221,118 @@ test "the grace period starts at the decline, however late that is" {
   story.now = on_day(50)
   _ = story.charge(:declined(:expired))
   expect story.notices.last() == :payment_overdue(Overdue { cents: 900, access_ends: on_day(57) })
+}
+
+// ## Changes of plan
+
+test "an upgrade starts a new period once it's paid for, with credit for the unused days" {
+  var story = subscribed(basic)
+  story.account.change_plan(premium)
+  expect story.at(on_day(10)) == :turn(:plan_change, "visa") and story.account.term.plan == basic
+  expect story.charge(:approved).quote.to_charge == 1200
+  expect story.receipt().starts == on_day(10) and story.receipt().credit_used == 600
+  expect story.news() == "access_granted receipt" and story.at(on_day(10)) == :wake(on_day(40))
+}
+
+test "a downgrade's credit pays for the next periods" {
+  var story = subscribed(yearly)
+  story.account.change_plan(basic)
+  expect story.at(on_day(292)) == :wake(on_day(322)) and story.account.credit == 900
+  expect story.at(on_day(322)) == :wake(on_day(352)) and story.receipt().charged == 0
+  story.now = on_day(352)
+  expect story.send().quote.to_charge == 900
+}
+
+test "an upgrade that every card declines leaves the old plan as it was" {
+  var story = subscribed(basic, ["main", "backup"])
+  story.account.change_plan(premium)
+  story.now = on_day(29)
+  for _ in 0..2 { _ = story.charge(:declined(:insufficient_funds)) }
+  expect story.news() == "declined declined plan_change_failed"
+  expect story.at(on_day(30)) == :turn(:renewal, "main") and story.send().quote.to_charge == 900
+}
+
+test "a change during an unanswered renewal is credited with that renewal" {
+  var story = subscribed(basic)
+  story.now = on_day(30)
+  renewal = story.send()
+  story.account.change_plan(premium)
+  expect story.account.start_call(story.closed, story.now) == :resolve(renewal)
+  expect story.hear(:approved) == :turn(:plan_change, "visa")
+  expect story.send().quote.to_charge == 900
+}
+
+test "a change in a trial waits for the trial's end, and earns no credit" {
+  var story = signed_up(premium)
+  story.account.change_plan(basic)
+  expect story.at(on_day(5)) == :wake(on_day(7))
+  story.now = on_day(7)
+  expect story.charge(:approved).quote.to_charge == 900
+}
+
+test "a cheaper plan is tried at once for a debt" {
+  var story = subscribed(premium)
+  story.now = on_day(30)
+  _ = story.charge(:declined(:insufficient_funds))
+  story.account.change_plan(basic)
+  story.now = on_day(31)
+  expect story.charge(:approved).quote.to_charge == 900 and story.receipt().starts == on_day(31)
+}
+
+test "choosing the same plan again changes nothing, even if its price has risen" {
+  var story = subscribed(basic)
+  story.account.change_plan(Plan { ..basic, cents: 1100 })
+  expect story.at(on_day(3)) == :wake(on_day(30))
+  story.now = on_day(30)
+  expect story.send().quote.to_charge == 900
+}
+
+// ## Cancellations
+
+test "a canceled subscription runs to the end of its period" {
+  var story = subscribed(basic)
+  story.account.cancel()
+  expect story.account.change_plan(premium) fails Refusal.not_subscribed
+  expect story.at(on_day(29)) == :wake(on_day(30)) and story.account.has_access()
+  expect story.at(on_day(30)) == :nothing and not story.account.has_access()
+  expect story.notices == [:subscription_ended(Ended { reason: :canceled })]
+  expect story.account.cancel() fails Refusal.not_subscribed
+}
+
+test "canceling forgives a debt, and ends its grace period" {
+  var story = overdue_since_day_30()
+  story.account.cancel()
+  expect story.at(on_day(31)) == :nothing and story.news() == "subscription_ended"
+}
+
+test "a cancellation waits for an unanswered charge, and keeps the period if it was paid" {
+  var story = subscribed(basic, ["main", "backup"])
+  story.now = on_day(30)
+  _ = story.send()
+  story.account.cancel()
+  expect story.at(on_day(31)) is :turn(_, _) and story.account.has_access()
+
+  outcome: Outcome = each(:approved, :voided, :declined(:try_later))
+  expect story.hear(outcome) == if outcome is :approved { :wake(on_day(60)) } else { :nothing }
+}
+
+test "signing up again takes back a cancellation, with no new charge" {
+  var story = subscribed(basic)
+  expect story.account.sign_up_again(basic, ["visa"], on_day(1)) fails Refusal.already_subscribed
+  story.account.cancel()
+  story.account.sign_up_again(basic, ["new"], on_day(2))
+  expect story.at(on_day(2)) == :wake(on_day(30))
+  expect story.at(on_day(30)) == :turn(:renewal, "new")
+}
+
+test "a customer who comes back keeps their credit, and gets no second trial" {
+  var story = subscribed(yearly)
+  story.account.change_plan(basic)
+  _ = story.at(on_day(292))
+  story.account.cancel()
+  expect story.at(on_day(400)) == :nothing
+  story.account.sign_up_again(premium, ["visa"], on_day(400))
+  expect story.at(on_day(400)) == :turn(:signup, "visa")
+  charge = story.send()
+  expect charge.quote.to_charge == 900 and charge.period == 3
 }

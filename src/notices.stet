@@ -9,6 +9,7 @@ pub type Notice =
   | trial_ending(TrialEnding)
   | payment_overdue(Overdue)
   | grace_ending(Overdue)
+  | plan_change_failed(AboutPlan)
   | access_granted(AboutPlan)
   | access_suspended
   | subscription_ended(Ended)
@@ -36,4 +37,7 @@ pub data AboutPlan { plan: PlanName }
 pub data Overdue { cents: Cents, access_ends: Moment? }
 
 pub data Ended { reason: EndReason }
-pub type EndReason = unpaid
+pub type EndReason = canceled | unpaid
+
+// Why a customer's action changed nothing.
+pub type Refusal = unknown_plan | already_subscribed | not_subscribed
