@@ -1,7 +1,15 @@
 // What the collector tells the rest of the business: receipts, reminders and changes of access.
+import format
 import json { Json }
 import ./cards { Card, Decline }
+import ./charges { Customer }
 import ./plans { Cents, PlanName }
+
+// Notices are numbered from 1 with no gaps. One that's printed again after a crash has the same
+// number, so that its reader can drop it.
+pub data Announcement { number: Int, at: Moment, customer: Customer?, notice: format.Flat<Notice> }
+
+pub Announcement is Json
 
 pub type Notice =
   | receipt(Receipt)
@@ -13,6 +21,10 @@ pub type Notice =
   | access_granted(AboutPlan)
   | access_suspended
   | subscription_ended(Ended)
+  | action_accepted(AboutAction)
+  | action_refused(Refused)
+  | action_skipped(AboutAction)
+  | unreadable_line(Unreadable)
 
 pub Notice is Json { tag = :member("type") }
 
@@ -38,6 +50,10 @@ pub data Overdue { cents: Cents, access_ends: Moment? }
 
 pub data Ended { reason: EndReason }
 pub type EndReason = canceled | unpaid
+
+pub data AboutAction { seq: Int }
+pub data Refused { seq: Int, reason: Refusal }
+pub data Unreadable { line: Int, problem: Text }
 
 // Why a customer's action changed nothing.
 pub type Refusal = unknown_plan | already_subscribed | not_subscribed

@@ -1,0 +1,171 @@
+// Every account, and what they have in common: the closed cards, the line for the payment service
+// and the notices that are still to be announced. It uses no ports.
+import format
+import ./account { Account }
+import ./actions { Action, Request }
+import ./agenda { Agenda }
+import ./cards { Card }
+import ./charges { Call, Customer, Outcome }
+import ./notices { AboutAction, Announcement, Notice, Refusal, Refused, Unreadable }
+import ./plans { Catalog }
+
+pub type Book {
+  accounts: Map<Customer, Account> = Map(),  // None is ever removed.
+  closed_cards: Set<Card> = Set(),
+  last_action: Int = 0,
+  last_notice: Int = 0,
+  pub readonly outbox: List<Announcement> = [],
+  agenda: Agenda = Agenda.new(),
+  on_a_call: Set<Customer> = Set(),
+}
+  // A card that's closed stays so.
+  claim every method {
+    every card in old @closed_cards { @closed_cards.has(card) }
+  }
+
+pub fn Book.new() -> Book { Book {} }
+
+// ## Customers' actions
+
+pub fn Book.act(edit self, action: Action, catalog: Catalog, now: Moment) {
+  Action { seq, customer, request } = action
+  if seq <= @last_action {
+    return @announce(customer, :action_skipped(AboutAction { seq }), now)
+  }
+
+  @last_action = seq
+
+  // A subscription that should have ended by now has to do so before it's acted on.
+  if @accounts.has(customer) { @tend(customer, now) }
+
+  var notices: List<Notice> = [:action_accepted(AboutAction { seq })]
+  @apply(customer, request.value, catalog, now, edit notices) catch reason {
+    return @announce(customer, :action_refused(Refused { seq, reason }), now)
+  }
+
+  @announce_all(customer, notices, now)
+  @tend(customer, now)
+}
+
+fn Book.apply(
+  edit self,
+  customer: Customer,
+  request: Request,
+  catalog: Catalog,
+  now: Moment,
+  edit notices: List<Notice>,
+) {
+  if request is not :sign_up(_) and not @accounts.has(customer) { fail Refusal.not_subscribed }
+  match request {
+    :sign_up(form) => {
+      plan = catalog.find(form.plan) else fail Refusal.unknown_plan
+      if @accounts.has(customer) {
+        return @accounts[customer].sign_up_again(plan, form.cards, now)
+      }
+
+      @accounts[customer] = Account.sign_up(customer, plan, form.cards, now, edit notices)
+    }
+    :change_plan(form) =>
+      @accounts[customer].change_plan(catalog.find(form.plan) else fail Refusal.unknown_plan)
+    :set_cards(form) => @accounts[customer].set_cards(form.cards)
+    :cancel => @accounts[customer].cancel()
+  }
+}
+
+pub fn Book.report_unreadable(edit self, line: Unreadable, now: Moment) {
+  @announce(none, :unreadable_line(line), now)
+}
+
+// ## As time passes
+
+pub fn Book.run_timers(edit self, now: Moment) {
+  while @agenda.first_timer() is some((time, customer)) and time <= now { @tend(customer, now) }
+}
+
+pub fn Book.next_timer(self) -> Moment? { @agenda.first_timer().map(timer => timer.0) }
+
+// Brings an account up to date, and gives it its place in the agenda.
+fn Book.tend(edit self, customer: Customer, now: Moment) {
+  if @on_a_call.has(customer) { return }  // It's tended when the call ends.
+
+  var notices = List<Notice>()
+  edit account = @accounts[customer]
+  match account.advance(@closed_cards, now, edit notices) {
+    :turn(priority, card) => {
+      // An unanswered charge holds its card already.
+      wanted = if account.unanswered is none { some(card) } else { none }
+      @agenda.line_up(customer, priority, account.term.ends, wanted)
+    }
+    :wake(time) => @agenda.wake_at(customer, time)
+    :nothing => @agenda.remove(customer)
+  }
+
+  @announce_all(customer, notices, now)
+}
+
+// ## Calls to the payment service
+
+pub fn Book.has_call_waiting(self) -> Bool { @agenda.first_in_line() is not none }
+
+// Returns the most urgent call. How it ends has to be passed to `end_call`.
+pub fn Book.start_call(edit self, now: Moment) -> Call? {
+  claim if result is some(:charge(charge)) { not @closed_cards.has(charge.card) }
+
+  while @agenda.first_in_line() is some(customer) {
+    // Its card may have been closed while it waited, and then its place changes.
+    @tend(customer, now)
+    if @agenda.first_in_line() != customer { continue }
+
+    edit account = @accounts[customer]
+    call = account.start_call(@closed_cards, now) else panic("it has just asked for a turn")
+    @agenda.remove(customer)
+    @agenda.hold(call.about().card)
+    @on_a_call.add(customer)
+    return call
+  }
+
+  none
+}
+
+// There's no `outcome` if the service didn't say how the charge ended.
+pub fn Book.end_call(edit self, customer: Customer, outcome: Outcome?, now: Moment) {
+  require @on_a_call.has(customer)
+  claim if outcome == :declined(:closed)
+      and (old @accounts).get(customer) is some(was)
+      and was.unanswered is some(charge) {
+    @closed_cards.has(charge.card)
+  }
+
+  @on_a_call.swap_remove(customer)
+  if outcome is some(ending) {
+    charge = copy @accounts[customer].unanswered else panic("a call is about an unanswered charge")
+    if ending is :declined(:closed) { @closed_cards.add(charge.card) }
+    @agenda.release(charge.card)
+
+    var notices = List<Notice>()
+    @accounts[customer].record_outcome(ending, now, edit notices)
+    @announce_all(customer, notices, now)
+  } else {
+    @accounts[customer].record_silence(now)
+  }
+
+  @tend(customer, now)
+}
+
+// ## Notices
+
+fn Book.announce(edit self, customer: Customer?, take notice: Notice, now: Moment) {
+  @last_notice += 1
+  @outbox.push(Announcement {
+    number: @last_notice,
+    at: now,
+    customer,
+    notice: format.Flat(notice),
+  })
+}
+
+fn Book.announce_all(edit self, customer: Customer, take notices: List<Notice>, now: Moment) {
+  for notice in take notices { @announce(customer, notice, now) }
+}
+
+pub fn Book.clear_outbox(edit self) { @outbox.clear() }

@@ -1,0 +1,99 @@
+import json
+import ./actions { ChangePlan, SetCards, SignUp }
+import ./charges { Charge }
+import ./samples { catalog, on_day }
+
+fn Book.ask(edit self, customer: Customer, request: Request, now: Moment) {
+  @act(Action { seq: @last_action + 1, customer, request: format.Flat(request) }, catalog, now)
+}
+
+fn Book.sign_up(edit self, customer: Customer, cards: List<Card>, now: Moment) {
+  @ask(customer, :sign_up(SignUp { plan: "basic", cards }), now)
+}
+
+fn Book.next_charge(edit self, now: Moment) -> Charge {
+  @run_timers(now)
+  some(:charge(charge)) = @start_call(now) else panic("expected a charge")
+  charge
+}
+
+fn Book.settle(edit self, outcome: Outcome, now: Moment) -> Charge {
+  charge = @next_charge(now)
+  @end_call(charge.customer, outcome, now)
+  charge
+}
+
+fn Book.last_news(self) -> Notice {
+  copy (@outbox.last() else panic("expected a notice")).notice.value
+}
+
+test "an action is read from JSON, and its answer is written as JSON" {
+  var book = Book.new()
+  line = `{"seq":4,"customer":"ann","type":"sign_up","plan":"premium","cards":["visa"]}`
+  book.act(json.decode<Action>(line), catalog, on_day(0))
+  expect book.outbox.map(announcement => json.encode(announcement)) == [
+    `{"type":"action_accepted","number":1,"at":"1970-01-01T00:00:00.000Z","customer":"ann","seq":4}`,
+    `{"type":"access_granted","number":2,"at":"1970-01-01T00:00:00.000Z","customer":"ann","plan":"premium"}`,
+  ]
+}
+
+test "an action that's sent again is skipped" {
+  var book = Book.new()
+  book.sign_up("ann", ["visa"], on_day(0))
+  book.act(
+    Action { seq: 1, customer: "ann", request: format.Flat(Request.cancel) },
+    catalog,
+    on_day(0),
+  )
+  expect book.last_news() == :action_skipped(AboutAction { seq: 1 })
+  expect not book.accounts["ann"].is_canceled
+}
+
+test "an action that can't be done is refused with its reason" {
+  var book = Book.new()
+  book.ask("ann", :cancel, on_day(0))
+  expect book.last_news() == :action_refused(Refused { seq: 1, reason: :not_subscribed })
+  book.sign_up("ann", ["visa"], on_day(0))
+  book.sign_up("ann", ["visa"], on_day(0))
+  expect book.last_news() == :action_refused(Refused { seq: 3, reason: :already_subscribed })
+  book.ask("ann", :change_plan(ChangePlan { plan: "gold" }), on_day(0))
+  expect book.last_news() == :action_refused(Refused { seq: 4, reason: :unknown_plan })
+}
+
+test "a new signup goes before a renewal, and that before an old debt" {
+  var book = Book.new()
+  book.sign_up("debtor", ["a"], on_day(0))
+  _ = book.settle(:declined(:insufficient_funds), on_day(0))
+  book.sign_up("regular", ["b"], on_day(0))
+  _ = book.settle(:approved, on_day(0))
+
+  book.run_timers(on_day(30))
+  book.sign_up("newcomer", ["c"], on_day(31))
+  for customer in ["newcomer", "regular", "debtor"] {
+    expect book.next_charge(on_day(31)).customer == customer
+  }
+}
+
+test "a closed card isn't tried when it's given again, or by someone else" {
+  var book = Book.new()
+  book.sign_up("ann", ["family"], on_day(0))
+  book.sign_up("bo", ["family", "own"], on_day(0))
+  expect book.next_charge(on_day(0)).customer == "ann"
+
+  // Ann's charge may be the one that finds the card closed, so Bo waits even through a silence.
+  book.end_call("ann", none, on_day(0))
+  expect book.start_call(on_day(0)) is none
+  book.run_timers(on_day(1))
+  expect book.start_call(on_day(1)) is some(:resolve(_))
+  book.end_call("ann", :declined(:closed), on_day(1))
+
+  book.ask("ann", :set_cards(SetCards { cards: ["family"] }), on_day(1))
+  expect book.next_charge(on_day(1)).card == "own" and book.start_call(on_day(1)) is none
+}
+
+test "a customer who cancels while waiting in line isn't charged" {
+  var book = Book.new()
+  book.sign_up("ann", ["visa"], on_day(0))
+  book.ask("ann", :cancel, on_day(0))
+  expect book.start_call(on_day(0)) is none and book.next_timer() is none
+}
