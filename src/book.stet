@@ -1,6 +1,7 @@
 // Every account, and what they have in common: the closed cards, the line for the payment service
 // and the notices that are still to be announced. It uses no ports.
 import format
+import json { Json }
 import ./account { Account }
 import ./actions { Action, Request }
 import ./agenda { Agenda }
@@ -17,6 +18,11 @@ pub type Book {
   pub readonly outbox: List<Announcement> = [],
   agenda: Agenda = Agenda.new(),
   on_a_call: Set<Customer> = Set(),
+
+  // What has changed since the last entry was taken.
+  touched: Set<Customer> = Set(),
+  newly_closed: List<Card> = [],
+  has_outbox_changed: Bool = false,
 }
   // A card that's closed stays so.
   claim every method {
@@ -86,6 +92,7 @@ pub fn Book.next_timer(self) -> Moment? { @agenda.first_timer().map(timer => tim
 
 // Brings an account up to date, and gives it its place in the agenda.
 fn Book.tend(edit self, customer: Customer, now: Moment) {
+  @touched.add(customer)
   if @on_a_call.has(customer) { return }  // It's tended when the call ends.
 
   var notices = List<Notice>()
@@ -139,7 +146,10 @@ pub fn Book.end_call(edit self, customer: Customer, outcome: Outcome?, now: Mome
   @on_a_call.swap_remove(customer)
   if outcome is some(ending) {
     charge = copy @accounts[customer].unanswered else panic("a call is about an unanswered charge")
-    if ending is :declined(:closed) { @closed_cards.add(charge.card) }
+    if ending is :declined(:closed) and @closed_cards.add(charge.card) {
+      @newly_closed.push(charge.card)
+    }
+
     @agenda.release(charge.card)
 
     var notices = List<Notice>()
@@ -156,6 +166,7 @@ pub fn Book.end_call(edit self, customer: Customer, outcome: Outcome?, now: Mome
 
 fn Book.announce(edit self, customer: Customer?, take notice: Notice, now: Moment) {
   @last_notice += 1
+  @has_outbox_changed = true
   @outbox.push(Announcement {
     number: @last_notice,
     at: now,
@@ -168,4 +179,89 @@ fn Book.announce_all(edit self, customer: Customer, take notices: List<Notice>, 
   for notice in take notices { @announce(customer, notice, now) }
 }
 
-pub fn Book.clear_outbox(edit self) { @outbox.clear() }
+pub fn Book.clear_outbox(edit self) {
+  @outbox.clear()
+  @has_outbox_changed = true
+}
+
+// ## Saving and restoring
+
+// Part of a book, to be laid over the entries before it. Its accounts replace theirs, its cards add
+// to theirs, and the rest is the whole book's.
+pub data Entry {
+  accounts: List<Account>,
+  closed_cards: List<Card>,
+  last_action: Int,
+  last_notice: Int,
+  outbox: List<Announcement>,
+}
+
+pub Entry is Json { is_saved = true }
+
+const accounts_per_entry = 1000
+
+// Every new action changes the outbox, so `last_action` needs no test of its own.
+pub fn Book.has_changes(self) -> Bool { @has_outbox_changed or not @touched.is_empty() }
+
+// Returns what has changed since the last call.
+pub fn Book.take_changes(edit self) -> Entry {
+  entry = Entry {
+    accounts: @touched.map(customer => @accounts[customer]),
+    closed_cards: @newly_closed,
+    last_action: @last_action,
+    last_notice: @last_notice,
+    outbox: @outbox,
+  }
+
+  @forget_changes()
+  entry
+}
+
+// Passes on the whole book, in entries of a modest size.
+pub fn Book.take_snapshot<E>(edit self, write: fn(Entry) fails E) {
+  var entry = Entry {
+    accounts: [],
+    closed_cards: [],
+    last_action: @last_action,
+    last_notice: @last_notice,
+    outbox: [],
+  }
+
+  for _, account in @accounts {
+    entry.accounts.push(account)
+    if entry.accounts.size == accounts_per_entry {
+      write(entry)
+      entry.accounts.clear()
+    }
+  }
+
+  write(Entry { ..entry, closed_cards: @closed_cards.keys(), outbox: @outbox })
+  @forget_changes()
+}
+
+fn Book.forget_changes(edit self) {
+  @touched = Set()
+  @newly_closed = []
+  @has_outbox_changed = false
+}
+
+// Builds a book from the entries that `read_entries` passes on, oldest first. The calls that were
+// under way are lost, so their charges are lined up to be resolved.
+pub fn Book.restore<E>(now: Moment, read_entries: fn(fn(take Entry)) fails E) -> Book {
+  var book = Book.new()
+  read_entries(entry => book.replay(entry))
+  for customer in book.accounts.keys() {
+    if book.accounts[customer].unanswered is some(charge) { book.agenda.hold(charge.card) }
+    book.tend(customer, now)
+  }
+
+  book
+}
+
+fn Book.replay(edit self, take entry: Entry) {
+  for account in take entry.accounts { @accounts[copy account.customer] = account }
+  @closed_cards.extend(entry.closed_cards)
+  @last_action = entry.last_action
+  @last_notice = entry.last_notice
+  @outbox = entry.outbox
+}

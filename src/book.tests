@@ -97,3 +97,40 @@ test "a customer who cancels while waiting in line isn't charged" {
   book.ask("ann", :cancel, on_day(0))
   expect book.start_call(on_day(0)) is none and book.next_timer() is none
 }
+
+// ## Saving and restoring
+
+fn restored(entries: [Entry], now: Moment) -> Book {
+  Book.restore(
+    now,
+    replay => for entry in entries { replay(json.decode_saved<Entry>(json.encode(entry))) },
+  )
+}
+
+test "a restored book resolves the charge that was under way, and still holds its card" {
+  var book = Book.new()
+  for customer in ["ann", "bo"] { book.sign_up(customer, ["family"], on_day(0)) }
+  charge = book.next_charge(on_day(0))
+
+  var again = restored([book.take_changes()], on_day(0))
+  expect again.start_call(on_day(0)) == :resolve(charge) and again.start_call(on_day(0)) is none
+}
+
+test "notices are kept until they've been announced" {
+  var book = Book.new()
+  book.sign_up("ann", ["visa"], on_day(0))
+  first = book.take_changes()
+  expect not book.has_changes() and restored([first], on_day(0)).outbox == book.outbox
+
+  book.clear_outbox()
+  expect book.has_changes()
+  expect restored([first, book.take_changes()], on_day(0)).outbox.is_empty()
+}
+
+test "a snapshot has every account, however many entries that takes" {
+  var book = Book.new(), entries = List<Entry>()
+  for number in 0..each(0, 1000, 1001) { book.sign_up("c{number}", ["card{number}"], on_day(0)) }
+  book.take_snapshot(entry => entries.push(entry))
+  again = restored(entries, on_day(0))
+  expect again.accounts == book.accounts and again.outbox == book.outbox
+}
