@@ -1,0 +1,74 @@
+// The payment service's HTTP API, which README.md describes.
+import json { Json }
+import web
+import ./cards { Decline }
+import ./charges { Call, Outcome }
+
+pub const call_timeout = 10s
+
+const usual_pause = 1s
+const longest_pause = 1h
+
+pub type Service { api: web.Client }
+
+// The client has no `retry`, since only the book may decide to call again.
+pub fn configured() -> Service {
+  api = web.from_env(url: "PAYMENTS_URL", bearer: "PAYMENTS_TOKEN")
+  Service { api: web.Client { ..api, timeout: call_timeout } }
+}
+
+// Whatever isn't a clear outcome is a silence, even an error that seems to say that nothing was
+// done. `pause` is how long the service should be left alone, if it's overloaded or unreachable.
+pub type Reply = ended(Outcome) | silence(problem: Text, pause: Duration)
+
+data ChargeBody is Json { key: Text, customer: Text, period: Int, card: Text, cents: Int }
+data ResolutionBody is Json { key: Text }
+data OutcomeBody is Json { status: Status, reason: Text? }
+type Status = approved | declined | voided
+
+pub fn Service.send(self, call: Call) -> Reply {
+  result = match call {
+    :charge(charge) => {
+      body = ChargeBody {
+        key: charge.key(),
+        customer: charge.customer,
+        period: charge.period,
+        card: charge.card,
+        cents: charge.quote.to_charge,
+      }
+
+      @api.send("/charges", web.Request { method: "POST", body: :json(json.encode(body)) })
+    }
+    :resolve(charge) => {
+      body = ResolutionBody { key: charge.key() }
+      @api.send("/resolutions", web.Request { method: "POST", body: :json(json.encode(body)) })
+    }
+  }
+
+  match result {
+    :response(response) => reply_from(response, Clock.now())
+    :not_sent(_) => :silence(result.describe(), usual_pause)
+    else => :silence(result.describe(), 0s)
+  }
+}
+
+fn reply_from(response: web.Response, now: Moment) -> Reply {
+  if not response.ok() {
+    is_overloaded = response.status is 429 | 503
+    pause = if is_overloaded {
+      response.retry_after(now, longest_pause) else usual_pause
+    } else {
+      0s
+    }
+
+    return :silence("status {response.status}", pause)
+  }
+
+  body = json.try_decode<OutcomeBody>(response.lossy_text())
+    else return :silence("an unreadable answer", 0s)
+  :ended(match body.status {
+    :approved => :approved
+    :declined => :declined(Decline.from_name(body.reason else "") else :do_not_honor)
+    :voided => :voided
+  })
+}

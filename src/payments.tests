@@ -1,0 +1,48 @@
+import ./billing { Quote }
+import ./charges { Charge }
+import ./samples { on_day, premium }
+
+const upgrade = Charge {
+  customer: "ann",
+  period: 2,
+  attempt: 1,
+  card: "visa",
+  quote: Quote { plan: premium, credit_used: 600, to_charge: 1200, credit_left: 0 },
+  replaces_from: on_day(10),
+}
+
+fn service() -> Service {
+  Service { api: web.Client { site: web.site("https://pay.example") } }
+}
+
+fn reply_to(status: u16, body: Str) -> Reply {
+  var http = web.FakeHttp { replies: [web.reply(status, body)] }
+  with Http = edit http { service().send(:charge(upgrade)) }
+}
+
+test reply_to {
+  200, `{"status":"approved"}`                    => :ended(:approved)
+  200, `{"status":"voided"}`                      => :ended(:voided)
+  200, `{"status":"declined","reason":"closed"}`  => :ended(:declined(:closed))
+  200, `{"status":"declined","reason":"eclipse"}` => :ended(:declined(:do_not_honor))
+  200, `{"status":"declined"}`                    => :ended(:declined(:do_not_honor))
+  200, `{"status":"pending"}`                     => :silence("an unreadable answer", 0s)
+  200, `{"status":"appro`                         => :silence("an unreadable answer", 0s)
+  404, ""                                         => :silence("status 404", 0s)
+  500, `{"status":"voided"}`                      => :silence("status 500", 0s)
+  429, ""                                         => :silence("status 429", 1s)
+  503, ""                                         => :silence("status 503", 1s)
+}
+
+test "a charge is sent once, for what's left after credit, and then resolved by its key" {
+  var http = web.FakeHttp { replies: [:timed_out, web.reply(429, "", [("retry-after", "30")])] }
+  with Http = edit http {
+    expect service().send(:charge(upgrade)) is :silence(_, _)
+    expect service().send(:resolve(upgrade)) == :silence("status 429", 30s)
+  }
+
+  expect http.sent.map(sent => "{sent.url} {sent.body.utf8_lossy()}") == [
+    `https://pay.example/charges {"key":"ann:2:1","customer":"ann","period":2,"card":"visa","cents":1200}`,
+    `https://pay.example/resolutions {"key":"ann:2:1"}`,
+  ]
+}
