@@ -69,6 +69,8 @@ pub fn Agenda.release(edit self, card: Card) {
   @offer_first(card)
 }
 
+pub fn Agenda.holds_any_card(self) -> Bool { not @held_cards.is_empty() }
+
 pub fn Agenda.first_timer(self) -> (Moment, Customer)? { copy @timers.first() }
 
 pub fn Agenda.first_in_line(self) -> Customer? { Customer(copy (try @ready.first()).customer) }

@@ -114,6 +114,8 @@ fn Book.tend(edit self, customer: Customer, now: Moment) {
 
 pub fn Book.has_call_waiting(self) -> Bool { @agenda.first_in_line() is not none }
 
+pub fn Book.has_unanswered(self) -> Bool { @agenda.holds_any_card() }
+
 // Returns the most urgent call. How it ends has to be passed to `end_call`.
 pub fn Book.start_call(edit self, now: Moment) -> Call? {
   claim if result is some(:charge(charge)) { not @closed_cards.has(charge.card) }

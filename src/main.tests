@@ -1,0 +1,189 @@
+// These tests run the real main against a fake payment service, on a simulated disk, network and
+// clock. Each begins on 2027-03-01 at 09:00 UTC.
+import json
+import server/scenarios {
+  CommandResult, FakeResponse, HostProcess, PeerRequest, Peers, peer_address, run_command,
+  start_command, wait,
+}
+
+with scenarios
+
+// ## The payment service
+
+data Payment { customer: Text, period: Int, cents: Int }
+
+// It declines a card whose name is a reason, such as "closed", and approves any other. It fails the
+// test at any charge that breaks a rule that it can see.
+shared type Bank {
+  answers: Map<Text, Text> = Map(),
+  closed_cards: Set<Text> = Set(),
+  payments: List<Payment> = [],
+}
+
+Bank is Peers {
+  fn respond(edit self, request: PeerRequest) -> FakeResponse {
+    expect request.header("authorization") == "Bearer placeholder-token"
+    key = request.text_at("key")
+    if not @answers.has(key) {
+      @answers[key] = match request.route {
+        ["POST", "charges"] => @charge(request)
+        ["POST", "resolutions"] => `{"status":"voided"}`
+        else => panic("there's no such route")
+      }
+    }
+
+    FakeResponse { body: @answers[key] }
+  }
+}
+
+fn Bank.charge(edit self, request: PeerRequest) -> Text {
+  card = request.text_at("card")
+  expect not @closed_cards.has(card)
+  if card == "closed" { @closed_cards.add(card) }
+  if card is "closed" | "expired" | "insufficient_funds" {
+    return "\{\"status\":\"declined\",\"reason\":\"{card}\"}"
+  }
+
+  (customer, period) = (request.text_at("customer"), request.int_at("period"))
+  expect not @payments.any(paid => paid.customer == customer and paid.period == period)
+  @payments.push(Payment { customer, period, cents: request.int_at("cents") })
+  `{"status":"approved"}`
+}
+
+with Peers = Bank {}
+
+// ## Running the collector
+
+const collector = "--plans plans.json --data data"
+const plans_json = """
+  \{"plans": [
+    \{"name": "basic", "cents": 900, "days": 30},
+    \{"name": "premium", "cents": 1800, "days": 30, "trial_days": 7}
+  ]}
+  """
+
+fn with_bank(story: fn()) {
+  variables: [Str] = ["PAYMENTS_URL={peer_address("bank")}", "PAYMENTS_TOKEN=placeholder-token"]
+  scenarios.run(
+    main,
+    autostart: false,
+    settings: variables,
+    files: [("plans.json", plans_json)],
+    story,
+  )
+}
+
+fn action(seq: Int, customer: Str, kind: Str, plan: Str? = none, cards: [Str] = []) -> Text {
+  line = json.object().put("seq", seq).put("customer", customer).put("type", kind)
+  "{line.put("plan", plan else "").raw_list("cards", cards.map(card => json.quote(card))).finish()}\n"
+}
+
+fn sign_up(seq: Int, customer: Str, cards: [Str]) -> Text {
+  action(seq, customer, "sign_up", "basic", cards)
+}
+
+// Returns a customer's notices as "day type", with days counted from March 1. It leaves out the
+// answers to actions.
+fn diary(output: Str, customer: Str) -> List<Text> {
+  march_1 = time.Date { year: 2027, month: 3, day: 1 }
+  var entries = List<Text>()
+  for line in output.lines() {
+    notice = json.parse(line)
+    kind = notice.at("type").text()
+    if notice.at("customer").opt_text() != customer or kind.starts_with("action_") { continue }
+    at = time.parse(notice.at("at").text()) else panic("a notice has a time")
+    entries.push("{time.days_between(march_1, time.date(at))} {kind}")
+  }
+
+  entries
+}
+
+fn wait_days(days: Int) {
+  for _ in 0..days { wait(24h, jumps: 4) }
+}
+
+// ## Good days
+
+test "one run collects from three customers while they come and go" {
+  with_bank(() => {
+    process = start_command(collector)
+    process.type_text(action(1, "ann", "sign_up", "premium", ["visa"]))
+    process.type_text(sign_up(2, "bo", ["closed", "amex"]) + sign_up(3, "cy", ["discover"]))
+    wait(1m)
+    wait_days(10)
+    process.type_text(action(4, "bo", "change_plan", "premium") + action(5, "ann", "cancel"))
+    process.type_text(action(6, "cy", "set_cards", cards: ["expired"]))
+    wait(1m)
+    wait_days(29)
+    process.type_text(action(7, "cy", "set_cards", cards: ["diners"]))
+    process.close_input()
+    wait_days(3)
+
+    expect diary(process.stdout(), "ann")
+      == ["0 access_granted", "4 trial_ending", "7 receipt", "37 subscription_ended"]
+    expect diary(process.stdout(), "bo") == [
+      "0 declined", "0 access_granted", "0 receipt", "10 access_granted", "10 receipt",
+      "40 receipt",
+    ]
+    expect diary(process.stdout(), "cy") == [
+      "0 access_granted",
+      "0 receipt",
+      "30 declined",
+      "30 payment_overdue",
+      "35 grace_ending",
+      "37 access_suspended",
+      "39 access_granted",
+      "39 receipt",
+    ]
+    expect Peers.payments.filter(paid => paid.customer == "bo").map(paid => paid.cents)
+      == [900, 1230, 1800]
+    expect process.stderr() == "" and process.exit_code() is none
+  })
+}
+
+test "each single run carries on from the last" {
+  with_bank(() => {
+    first = run_command("{collector} --once", input: sign_up(1, "ann", ["visa"]))
+    expect first.exit_code == 0 and diary(first.stdout, "ann") == ["0 access_granted", "0 receipt"]
+    expect run_command("{collector} --once") == CommandResult {}
+
+    april = run_command("{collector} --once --now 2027-04-01T00:00:00Z")
+    expect diary(april.stdout, "ann") == ["31 receipt"] and april.stdout.contains(`"number":4`)
+
+    may = run_command(
+      "{collector} --once --now 2027-05-01T00:00:00Z",
+      input: action(2, "ann", "cancel"),
+    )
+    expect diary(may.stdout, "ann") == ["61 subscription_ended"] and Peers.payments.size == 2
+  })
+}
+
+test "a line that can't be read is reported, and the rest are acted on" {
+  with_bank(() => {
+    run = run_command("{collector} --once", input: "\n\{\"seq\":1}\n" + sign_up(2, "ann", ["visa"]))
+    report = json.parse(run.stdout.lines()[0])
+    expect report.at("type").text() == "unreadable_line" and report.at("line").int() == 2
+    expect run.exit_code == 0 and Peers.payments.size == 1
+  })
+}
+
+test "a bad setting stops it from starting" {
+  with_bank(() => {
+    arguments = each(
+      "--plans missing.json --data data",
+      "{collector} --rate 0",
+      "PAYMENTS_URL=nowhere {collector}",
+    )
+    run = run_command(arguments)
+    expect run.exit_code == 2 and run.stdout == ""
+  })
+}
+
+test "two collectors can't share a folder" {
+  with_bank(() => {
+    _ = start_command(collector)
+    wait(1s)
+    second = run_command(collector)
+    expect second.exit_code == 1 and second.stderr.contains("another collector")
+  })
+}
