@@ -2,8 +2,8 @@
 // clock. Each begins on 2027-03-01 at 09:00 UTC.
 import json
 import server/scenarios {
-  CommandResult, FakeResponse, HostProcess, PeerRequest, Peers, peer_address, run_command,
-  start_command, wait,
+  Behavior, CommandResult, FakeResponse, PeerRequest, Peers, move_clock, peer_address, run_command,
+  set_peer, set_peer_behavior, start_command, wait,
 }
 
 with scenarios
@@ -18,11 +18,13 @@ shared type Bank {
   answers: Map<Text, Text> = Map(),
   closed_cards: Set<Text> = Set(),
   payments: List<Payment> = [],
+  call_times: List<Moment> = [],
 }
 
 Bank is Peers {
   fn respond(edit self, request: PeerRequest) -> FakeResponse {
     expect request.header("authorization") == "Bearer placeholder-token"
+    @call_times.push(request.at)
     key = request.text_at("key")
     if not @answers.has(key) {
       @answers[key] = match request.route {
@@ -185,5 +187,134 @@ test "two collectors can't share a folder" {
     wait(1s)
     second = run_command(collector)
     expect second.exit_code == 1 and second.stderr.contains("another collector")
+  })
+}
+
+// ## A busy or troubled service
+
+fn crowd(size: Int) -> Text {
+  List<Text>.filled_by(size, at => sign_up(at + 1, "c{at}", ["card{at}"])).join("")
+}
+
+fn receipts(output: Str) -> Set<Text> {
+  Set.of(output.lines().filter(line => line.contains(`"type":"receipt"`)).map(line => copy line))
+}
+
+test "a rush of renewals is paced, and a new signup goes to the front" {
+  with_bank(() => {
+    expect run_command("{collector} --once", input: crowd(20)).exit_code == 0
+    process = start_command("{collector} --rate 2 --now 2027-04-01T00:00:00Z")
+    wait(2500ms)
+    process.type_text(sign_up(21, "newcomer", ["visa"]))
+    wait(20s)
+
+    // Two calls start in each second, so six renewals were made before the signup.
+    expect Peers.payments.size == 41
+      and Peers.payments[26..28].any(paid => paid.customer == "newcomer")
+    expect Peers.call_times[40] - Peers.call_times[20] > 9s
+  })
+}
+
+test "customers are served while a charge hangs, and it's resolved before their change" {
+  with_bank(() => {
+    set_peer_behavior("bank", Behavior { path: "/charges", delay: 1m })
+    process = start_command(collector)
+    process.type_text(sign_up(1, "ann", ["visa"]))
+    wait(1s)
+    set_peer("bank", :ok)
+    process.type_text(action(2, "ann", "change_plan", "premium") + sign_up(3, "bo", ["amex"]))
+    wait(1s)
+    expect diary(process.stdout(), "ann").is_empty()
+    expect diary(process.stdout(), "bo") == ["0 access_granted", "0 receipt"]
+
+    wait(2m)
+    expect Peers.payments.filter(paid => paid.customer == "ann").map(paid => paid.cents)
+      == [900, 900]  // The upgrade is credited with all 30 days.
+    expect receipts(process.stdout()).size == 3 and process.stderr().contains("unanswered")
+  })
+}
+
+test "an outage that's longer than the grace period costs nobody their access" {
+  with_bank(() => {
+    expect run_command("{collector} --once", input: sign_up(1, "ann", ["visa"])).exit_code == 0
+    set_peer("bank", each(:down, :stall, :status(500), :status(401)))
+    process = start_command("{collector} --now 2027-04-01T00:00:00Z")
+    wait(1m)
+    move_clock(24h * 10)
+    wait(5m)
+    set_peer("bank", :ok)
+    wait(6m)
+    expect diary(process.stdout(), "ann") == ["41 receipt"] and Peers.payments.size == 2
+  })
+}
+
+test "a service that asks for a pause gets one" {
+  with_bank(() => {
+    set_peer_behavior("bank", Behavior { response: :status(429), headers: [("retry-after", "60")] })
+    process = start_command("{collector} --in-flight 1")
+    process.type_text(crowd(3))
+    wait(1s)
+    set_peer("bank", :ok)
+    wait(58s)
+    expect Peers.payments.is_empty()
+    wait(5s)
+    expect Peers.payments.size == 3
+  })
+}
+
+// ## Crashes and lost calls
+
+// Runs the collector under faults, and then again with the same input, as its sender would.
+// Returns all that the two runs announced.
+fn run_despite_faults(arguments: Str, input: Str) -> Text {
+  first = simulate(() => run_command(arguments, input: input))
+  wait(1m)
+  second = run_command(arguments, input: input)
+  expect second.exit_code == 0
+
+  // A kill may cut the last line short.
+  output = "{first.stdout}\n{second.stdout}".lines().filter(line => line.ends_with("}")).join("\n")
+
+  // A notice may be repeated, but it's the same each time, and none is missing.
+  var by_number = Map<Int, Text>()
+  for line in output.lines() {
+    expect by_number.get_or_insert(json.parse(line).at("number").int(), line) == line
+  }
+
+  numbers = by_number.keys()
+  expect (numbers.max() else 0) - (numbers.min() else 1) + 1 == numbers.size
+  output
+}
+
+test "whatever fails, each signup pays once and gets its receipt" {
+  with_bank(() => {
+    input = sign_up(1, "ann", ["closed", "visa"]) + sign_up(2, "bo", ["closed", "amex"])
+    output = run_despite_faults("{collector} --once", input)
+    expect Peers.payments.size == 2 and receipts(output).size == 2
+  })
+}
+
+test "whatever fails, a renewal and an upgrade are each paid for once" {
+  with_bank(() => {
+    expect run_command("{collector} --once", input: sign_up(1, "ann", ["visa"])).exit_code == 0
+    move_clock(24h * 15 + 12h)
+    expect run_command("{collector} --once", input: sign_up(2, "bo", ["amex"])).exit_code == 0
+    move_clock(24h * 15 + 12h)
+
+    output = run_despite_faults("{collector} --once", action(3, "bo", "change_plan", "premium"))
+    expect Peers.payments.size == 4 and receipts(output).size == 2
+  })
+}
+
+test "through a flaky service, a crowd that shares cards pays once each" (_run: u8) {
+  with_bank(() => {
+    set_peer("bank", :flaky(40))
+    input = List<Text>.filled_by(12, at => sign_up(at + 1, "c{at}", ["closed", "card{at % 4}"]))
+    process = start_command(collector)
+    process.type_text(input.join(""))
+    wait(2m)
+    set_peer("bank", :ok)
+    wait(6m)
+    expect Peers.payments.size == 12 and receipts(process.stdout()).size == 12
   })
 }
