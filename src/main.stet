@@ -6,6 +6,7 @@ import cli
 import client
 import io
 import settings
+import sockets
 import time
 import ./pacer { InFlight, Rate }
 import ./payments
@@ -52,5 +53,10 @@ fn main() -> u8 {
     runs_once: options.once,
   }
 
-  collect(options.folder.path(), service, chosen) catch e { io.report(1, "collector: {e}") }
+  // A signal cancels the worker, which then needs long enough for its calls to end.
+  (exit_code, _) = sockets.until_signal([:int, :term, :hup], payments.call_timeout * 2, () => {
+    collect(options.folder.path(), service, chosen) catch e { io.report(1, "collector: {e}") }
+  })
+
+  exit_code
 }

@@ -318,3 +318,34 @@ test "through a flaky service, a crowd that shares cards pays once each" (_run: 
     expect Peers.payments.size == 12 and receipts(process.stdout()).size == 12
   })
 }
+
+// ## Stopping
+
+test "at a signal, the calls under way are finished and no more are started" {
+  with_bank(() => {
+    set_peer("bank", :slow(8s))
+    process = start_command("{collector} --in-flight 2")
+    process.type_text(crowd(5))
+    wait(1s)
+    process.signal(each(:term, :int))
+    expect process.wait_for_exit(10s) == 0
+    expect Peers.call_times.size == 2 and receipts(process.stdout()).size == 2
+
+    // Nothing is left to resolve, or to announce again.
+    expect receipts(run_command("{collector} --once").stdout).size == 3
+      and Peers.call_times.size == 5
+  })
+}
+
+test "notices that couldn't be printed come out in the next run" {
+  with_bank(() => {
+    set_peer("bank", :slow(2s))
+    process = start_command(collector)
+    process.type_text(sign_up(1, "ann", ["visa"]))
+    wait(1s)
+    process.close_output()
+    expect process.wait_for_exit(10s) == 1
+    expect diary(run_command("{collector} --once").stdout, "ann")
+      == ["0 access_granted", "0 receipt"]
+  })
+}

@@ -2,7 +2,7 @@
 // all of them report to the inbox of the one task that owns the book.
 import io
 import json
-import queue { Queue }
+import queue { Queue, Request, Response }
 import tasks
 import ./actions { Action }
 import ./book { Book }
@@ -35,6 +35,13 @@ type News =
   | input_ended
   | input_failed(io.Error)
   | reply(Customer, Reply)
+  | stop
+
+shared port Inbox = Queue<News> { handle }
+shared port Calls = Queue<Call> { handle }
+
+fn inbox(take request: Request<News>) -> Response<News> { Inbox.handle(request) }
+fn calls(take request: Request<Call>) -> Response<Call> { Calls.handle(request) }
 
 type Worker {
   settings: Settings,
@@ -42,47 +49,49 @@ type Worker {
   journal: Journal,
   pacer: Pacer,
   has_input_ended: Bool = false,
+  is_stopping: Bool = false,
 }
 
+// Runs until it's canceled, or a single run has finished. After a cancel, it starts no more calls,
+// but waits for the ones under way and records how they end.
 pub fn run(journal_path: Path, service: Service, settings: Settings) {
-  (opened, restored) = journal.open(journal_path, settings.now())
-  var worker = Worker {
-    settings,
-    book: restored,
-    journal: opened,
-    pacer: Pacer.new(settings.rate, settings.max_in_flight, Clock.monotonic()),
+  with Inbox = Queue<News>.new(inbox_size), Calls = Queue<Call>.new(settings.max_in_flight) {
+    tasks.cancel_when(
+      () => tasks.uncanceled(forever, () => run_tasks(journal_path, service, settings)),
+      report_cancel,
+    )
   }
-
-  Queue<News>.new(inbox_size).with_handle(inbox => {
-    Queue<Call>.new(settings.max_in_flight).with_handle(calls => {
-      tasks.cancel_when(
-        () => worker.work(
-          wait => tasks.limit_waits(wait, () => queue.pop_many(inbox, inbox_size)),
-          call => if not queue.try_put(calls, call) {
-            panic("there's room for each call in flight")
-          },
-        ),
-        () => {
-          _ = tasks.all(
-            () => read_actions(news => queue.put(inbox, news)),
-            () => tasks.each_index(settings.max_in_flight, _ => {
-              while queue.pop(calls) is :ok(call) {
-                _ = queue.put(inbox, :reply(call.about().customer, service.send(call)))
-              }
-            }),
-          )
-        },
-      )
-    })
-  })
 }
 
-// `report` returns false once nobody is listening.
-fn read_actions(report: fn(take News) -> Bool) {
+fn report_cancel() {
+  _ = tasks.sleep(forever)
+  _ = as_cleanup(() => queue.put(inbox, :stop))
+}
+
+fn run_tasks(journal_path: Path, service: Service, settings: Settings) {
+  tasks.cancel_when(
+    () => keep_book(journal_path, settings),
+    () => {
+      _ = tasks.all(
+        read_actions,
+        () => tasks.each_index(settings.max_in_flight, _ => make_calls(service)),
+      )
+    },
+  )
+}
+
+fn make_calls(service: Service) {
+  while queue.pop(calls) is :ok(call) {
+    reply = service.send(call)
+    if not queue.put(inbox, :reply(call.about().customer, reply)) { return }
+  }
+}
+
+fn read_actions() {
   var input = io.stdin(), line_number = 0
   loop {
     line = input.read_line() catch e {
-      _ = report(:input_failed(e))
+      _ = queue.put(inbox, :input_failed(e))
       return
     } else break
 
@@ -93,40 +102,54 @@ fn read_actions(report: fn(take News) -> Bool) {
       News.unreadable(Unreadable { line: line_number, problem: "{e}" })
     }
 
-    if not report(news) { return }
+    if not queue.put(inbox, news) { return }
   }
 
-  _ = report(:input_ended)
+  _ = queue.put(inbox, :input_ended)
 }
 
-fn Worker.work(edit self, receive: fn(Duration) -> tasks.Next<List<News>>, send: fn(take Call)) {
+fn keep_book(journal_path: Path, settings: Settings) {
+  (opened, restored) = journal.open(journal_path, settings.now())
+  var worker = Worker {
+    settings,
+    book: restored,
+    journal: opened,
+    pacer: Pacer.new(settings.rate, settings.max_in_flight, Clock.monotonic()),
+  }
+
   var batch = List<News>()
   loop {
-    @run_round(batch, send)
-    if @is_finished() { return @journal.save(edit @book) }
-    batch = if receive(@time_to_spare()) is :ok(received) { received } else { [] }
+    worker.run_round(batch)
+    if worker.is_finished() { return worker.journal.save(edit worker.book) }
+    received = tasks.limit_waits(worker.time_to_spare(), () => queue.pop_many(inbox, inbox_size))
+    batch = if received is :ok(news) { news } else { [] }
   }
 }
 
 // A round's changes are saved together, and nothing leaves the program until they have been. So
 // after a crash, the journal knows of every charge that may have been sent.
-fn Worker.run_round(edit self, batch: [News], send: fn(take Call)) {
+fn Worker.run_round(edit self, batch: [News]) {
+  claim before Worker.dispatch(_, _) { Journal.save returned _ }
+  claim before io.write_stdout(_) { Journal.save returned _ }
+  claim before Book.start_call(_, _) { not Journal.save called }
+
   now = @settings.now()
   for news in batch { @handle(news, now) }
   @book.run_timers(now)
 
-  var calls = List<Call>()
+  var started = List<Call>()
   room = if @may_call() { @pacer.room(Clock.monotonic()) } else { 0 }
-  while calls.size < room and @book.start_call(now) is some(call) { calls.push(call) }
+  while started.size < room and @book.start_call(now) is some(call) { started.push(call) }
 
   @journal.save(edit @book)
 
-  for call in take calls {
-    @pacer.start_call(Clock.monotonic())
-    send(call)
-  }
-
+  for call in take started { @dispatch(call) }
   @announce()
+}
+
+fn Worker.dispatch(edit self, take call: Call) {
+  @pacer.start_call(Clock.monotonic())
+  if not queue.try_put(calls, call) { panic("there's room for each call in flight") }
 }
 
 fn Worker.handle(edit self, news: News, now: Moment) {
@@ -135,6 +158,7 @@ fn Worker.handle(edit self, news: News, now: Moment) {
     :unreadable(line) => @book.report_unreadable(line, now)
     :input_ended => @has_input_ended = true
     :input_failed(e) => fail e
+    :stop => @is_stopping = true
     :reply(customer, :ended(outcome)) => {
       @pacer.end_call(0s, Clock.monotonic())
       @book.end_call(customer, outcome, now)
@@ -157,9 +181,12 @@ fn Worker.announce(edit self) {
 }
 
 // A single run reads all of its input first, since a cancellation may be on the last line.
-fn Worker.may_call(self) -> Bool { @has_input_ended or not @settings.runs_once }
+fn Worker.may_call(self) -> Bool {
+  not @is_stopping and (@has_input_ended or not @settings.runs_once)
+}
 
 fn Worker.is_finished(self) -> Bool {
+  if @is_stopping { return @pacer.in_flight == 0 }
   @settings.runs_once
     and @has_input_ended
     and not @book.has_call_waiting()
