@@ -1,0 +1,81 @@
+#!/usr/bin/env python3
+"""Signs up a crowd with the built program and renews it, and kills the program as it works.
+
+The crowd's size may be given as an argument.
+"""
+import json
+import os
+import subprocess
+import sys
+import threading
+import time
+
+sys.dont_write_bytecode = True
+from payment_service import PaymentService
+
+size = int(sys.argv[1]) if len(sys.argv) > 1 else 3000
+service = PaymentService(0)
+threading.Thread(target=service.serve_forever, daemon=True).start()
+environment = {
+    **os.environ,
+    "PAYMENTS_URL": f"http://127.0.0.1:{service.server_port}",
+    "PAYMENTS_TOKEN": "placeholder-token",
+}
+
+
+def cards_of(number):
+    if number % 10 == 0:
+        return [f"closed-{number % 70}", f"visa-{number}"]
+    return [f"silent-{number}"] if number % 97 == 0 else [f"visa-{number // 2}"]
+
+
+def start(date):
+    """Every run is sent all the signups, as by a sender that has lost its place."""
+    options = f"--plans plans.json --data data --rate 100000 --once --now {date}T00:00:00Z"
+    with open("actions") as actions, open("notices", "a") as notices, open("log", "a") as log:
+        print(file=notices, flush=True)  # A kill may have left part of a line.
+        command = [os.environ["PROGRAM"], *options.split()]
+        return subprocess.Popen(command, stdin=actions, stdout=notices, stderr=log, env=environment)
+
+
+def collect(date):
+    for _ in range(3):
+        goal = len(service.charges) + size // 5
+        process = start(date)
+        while len(service.charges) < goal and process.poll() is None:
+            time.sleep(0.001)
+        process.kill()
+        process.wait()
+
+    assert start(date).wait() == 0, open("log").read()
+
+
+with open("plans.json", "w") as plans:
+    json.dump({"plans": [{"name": "basic", "cents": 900, "days": 30}]}, plans)
+
+with open("actions", "w") as actions:
+    for number in range(size):
+        action = {"seq": number + 1, "customer": f"c{number}", "type": "sign_up", "plan": "basic"}
+        print(json.dumps({**action, "cards": cards_of(number)}), file=actions)
+
+collect("2027-03-01")
+collect("2027-04-01")
+
+paid = [charge for charge in service.charges if charge["status"] == "approved"]
+expected = [(f"c{number}", period, 900) for number in range(size) for period in (1, 2)]
+assert sorted((c["customer"], c["period"], c["cents"]) for c in paid) == sorted(expected)
+
+closed = [charge["card"] for charge in service.charges if charge.get("reason") == "closed"]
+assert len(closed) == len(set(closed)) == 7, closed
+
+lines, receipt_keys = {}, set()
+for line in open("notices"):
+    if line.endswith("}\n"):
+        notice = json.loads(line)
+        assert lines.setdefault(notice["number"], line) == line
+        if notice["type"] == "receipt":
+            receipt_keys.add(notice["key"])
+
+assert sorted(lines) == list(range(1, len(lines) + 1))
+assert receipt_keys == {charge["key"] for charge in paid}
+assert os.stat("data").st_mode & 0o077 == 0
