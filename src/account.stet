@@ -58,6 +58,9 @@ pub type Account {
   // A period that has been paid for stays so.
   claim every method { @periods_paid >= old @periods_paid }
 
+  // Only an approved charge counts as money paid.
+  claim every method except [record_outcome, begin_period] { @total_paid == old @total_paid }
+
   // Only the customer can take back a cancellation.
   claim every method except [sign_up_again] { @is_canceled or not old @is_canceled }
 
@@ -317,7 +320,10 @@ pub fn Account.record_outcome(
   }
 
   claim if outcome is not :approved {
-    @periods_paid == old @periods_paid and @credit == old @credit and @term == old @term
+    @periods_paid == old @periods_paid
+      and @total_paid == old @total_paid
+      and @credit == old @credit
+      and @term == old @term
   }
 
   charge = @unanswered.take() else panic("an outcome needs a charge")

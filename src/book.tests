@@ -58,6 +58,8 @@ test "an action that can't be done is refused with its reason" {
   expect book.last_news() == :action_refused(Refused { seq: 3, reason: :already_subscribed })
   book.ask("ann", :change_plan(ChangePlan { plan: "gold" }), on_day(0))
   expect book.last_news() == :action_refused(Refused { seq: 4, reason: :unknown_plan })
+  book.ask("bo", :sign_up(SignUp { plan: "gold", cards: [] }), on_day(0))
+  expect book.last_news() == :action_refused(Refused { seq: 5, reason: :unknown_plan })
 }
 
 test "a new signup goes before a renewal, and that before an old debt" {
