@@ -64,10 +64,13 @@ pub type Account {
   // Only the customer can take back a cancellation.
   claim every method except [sign_up_again] { @is_canceled or not old @is_canceled }
 
-  // Only its outcome gets rid of an unanswered charge, and nothing else pays for its period.
+  // Only its outcome gets rid of an unanswered charge, and nothing else pays for its period or
+  // changes the customer's access.
   claim every method except [record_outcome] {
     if old @unanswered is not none {
-      @unanswered == old @unanswered and @periods_paid == old @periods_paid
+      @unanswered == old @unanswered
+        and @periods_paid == old @periods_paid
+        and @has_access() == old @has_access()
     }
   }
 
