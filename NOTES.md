@@ -17,3 +17,33 @@ SPEC.md is a brief, so these were decided without the owner.
 5. If my money was taken, I get the period and a receipt.
 6. Once I've canceled, no new charge is started.
 7. A new signup never waits behind an old debt.
+
+## Other rules
+- A customer keeps the price that their plan had when they took it, even if the plans file changes.
+- A change of plan takes effect once it's paid for, and starts a new period. The day under way
+  counts as used. If every card declines it, the old plan carries on and nothing is owed.
+- A change of plan in a trial takes effect when the trial ends. A trial earns no credit.
+- Credit that a charge doesn't need is kept for later periods, even after the subscription ends. It's
+  never paid out.
+- A late renewal keeps its billing day. But a period starts at the payment if the customer had no
+  access or was on another plan, or if it would already be over. Missed periods aren't charged for.
+- Only a customer's first signup gets a trial. A signup with no trial has no access until it's paid.
+- A cancellation takes effect at the end of the period or trial, and signing up before then takes it
+  back. If payment is due, it takes effect at once and the debt is forgiven.
+- A charge that was under way at a cancellation still counts, and buys its period.
+- A grace period starts when no card is left to try, and doesn't end while a charge is waiting or
+  unanswered. So an outage costs nobody their access.
+- Giving cards or changing plan ends the cards' rests, so a debt is tried again at once. Changing
+  plan doesn't revive an expired card, and nothing revives a closed one.
+- A card has one unanswered charge at a time. So a signup does wait for a debt's charge that's
+  already under way on the same card.
+- A signup that every card has declined counts as a debt.
+- An unanswered charge is asked about after 2 s, 5 s, 15 s, a minute and then every 5 minutes, for as
+  long as it takes. A 4xx is no answer either, so it's logged and costs the customer nothing.
+- A 429 or 503 pauses all calls for its Retry-After, up to an hour, or else for a second. A service
+  that can't be reached pauses them for a second.
+- A charge's key is CUSTOMER:PERIOD:ATTEMPT, so a new data folder needs a payment service that hasn't
+  seen an older folder's keys.
+- A damaged journal stops the collector from starting. But a bad last entry is taken for one that a
+  crash cut short, and is dropped with a line in the log.
+- A price is at most a billion dollars, and a period or trial at most 36,500 days.
