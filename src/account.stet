@@ -53,13 +53,19 @@ pub type Account {
       and charge.quote.credit_left == 0
   }
 
-  claim @unanswered is none or @standing is not :ended
+  // A subscription that has ended leaves nothing behind to collect.
+  claim if @standing is :ended { @unanswered is none and @debt is none }
 
   // A period that has been paid for stays so.
   claim every method { @periods_paid >= old @periods_paid }
 
   // Only an approved charge counts as money paid.
   claim every method except [record_outcome, begin_period] { @total_paid == old @total_paid }
+
+  // A debt only arises as time passes, and never from what a customer does.
+  claim every method except [advance, chase_debt] {
+    if @is_in_debt() { old @is_in_debt() }
+  }
 
   // Only the customer can take back a cancellation.
   claim every method except [sign_up_again] { @is_canceled or not old @is_canceled }
@@ -86,6 +92,8 @@ pub fn Account.sign_up(
   now: Moment,
   edit notices: List<Notice>,
 ) -> Account {
+  claim result.is_new_signup() == (plan.trial_days == 0) and not result.is_in_debt()
+
   has_trial = plan.trial_days > 0
   if has_trial { notices.push(:access_granted(AboutPlan { plan: plan.name })) }
   Account {
@@ -98,6 +106,13 @@ pub fn Account.sign_up(
 }
 
 pub fn Account.has_access(self) -> Bool { @standing is :trial(_) | :paid }
+
+pub spec fn Account.has_ended(self) -> Bool { @standing is :ended }
+
+pub spec fn Account.is_in_debt(self) -> Bool { @debt is not none }
+
+// Whether it has signed up, has yet to pay, and hasn't run out of cards to try.
+pub spec fn Account.is_new_signup(self) -> Bool { @standing is :joining and @debt is none }
 
 // ## What a customer can do
 // Each of these only notes what's wanted, even while a charge is unanswered. `advance` acts on it.
@@ -119,6 +134,9 @@ pub fn Account.cancel(edit self) {
 
 // Takes back a cancellation, or starts over after the end. There's no second trial.
 pub fn Account.sign_up_again(edit self, plan: Plan, cards: [Card], now: Moment) {
+  // Whoever comes back is a new signup, even if their last bill was written off.
+  claim if old @has_ended() { succeeds and @is_new_signup() }
+
   if @standing is :ended {
     @standing = :joining
     @term = Term { plan, ends: now, cents: 0 }
@@ -154,6 +172,14 @@ pub fn Account.advance(
 
   // Nor do they lose a term that's running, unless a clock was set back after its bill went unpaid.
   claim if old (@has_access() and now < @term.ends and @debt is none) { @has_access() }
+
+  // A bill only becomes a debt when no card is left to try.
+  claim if @is_in_debt() and not old @is_in_debt() { @wallet.ready_card(closed, now) is none }
+
+  // New signups and debts ask for their turns as such, and nobody else does.
+  claim if result is :turn(priority, _) {
+    (priority is :signup) == @is_new_signup() and (priority is :debt) == @is_in_debt()
+  }
 
   if @standing is :ended { return :nothing }
   if @unanswered is some(charge) {
@@ -200,7 +226,7 @@ pub fn Account.advance(
 // Moves an unpaid bill through its grace period. Returns its next deadline, or none once it has
 // been written off.
 fn Account.chase_debt(edit self, cents: Cents, now: Moment, edit notices: List<Notice>) -> Moment? {
-  proved require @unanswered is none
+  proved require @unanswered is none and not @has_ended()
 
   var debt = @debt else Debt { since: now }
   overdue = Overdue { cents, access_ends: if @has_access() { debt.since + grace } else { none } }

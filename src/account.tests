@@ -336,3 +336,16 @@ test "a customer who comes back keeps their credit, and gets no second trial" {
   charge = story.send()
   expect charge.quote.to_charge == 900 and charge.period == 3
 }
+
+test "a customer whose debt has ended comes back as a new signup, with a new deadline" {
+  var story = overdue_since_day_30()
+  is_written_off = each(true, false)
+  if not is_written_off { story.account.cancel() }
+  expect story.at(on_day(58)) == :nothing
+
+  story.account.sign_up_again(basic, ["new"], on_day(100))
+  expect story.at(on_day(100)) == :turn(:signup, "new")
+  story.notices.clear()
+  expect story.decline_to_the_end(:expired)
+    == ["100: declined payment_overdue", "128: subscription_ended"]
+}
