@@ -27,6 +27,8 @@ SPEC.md is a brief, so these were decided without the owner.
   never paid out.
 - A late renewal keeps its billing day. But a period starts at the payment if the customer had no
   access or was on another plan, or if it would already be over. Missed periods aren't charged for.
+- If the clock is set back, a period still starts no earlier than the last one's end, unless it's a
+  change of plan while that one is running.
 - Only a customer's first signup gets a trial. A signup with no trial has no access until it's paid.
 - A cancellation takes effect at the end of the period or trial, and signing up before then takes it
   back. If payment is due, it takes effect at once and the debt is forgiven.

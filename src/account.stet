@@ -139,7 +139,7 @@ pub fn Account.sign_up_again(edit self, plan: Plan, cards: [Card], now: Moment) 
 
   if @standing is :ended {
     @standing = :joining
-    @term = Term { plan, ends: now, cents: 0 }
+    @term = Term { plan, ends: max(@term.ends, now), cents: 0 }
   } else if not @is_canceled {
     fail Refusal.already_subscribed
   }
@@ -195,7 +195,7 @@ pub fn Account.advance(
   if @is_due(now) {
     quote = @quote(now)
     if quote.to_charge == 0 {
-      @begin_period(quote, min(@term.ends, now), none, now, edit notices)
+      @begin_period(quote, @replaces_from(now), none, now, edit notices)
     } else if @wallet.ready_card(closed, now) is some(card) {
       return :turn(@priority(now), card)
     } else if @is_covered(now) {
@@ -275,7 +275,15 @@ fn Account.priority(self, now: Moment) -> Priority {
   if @is_covered(now) { :plan_change } else { :renewal }
 }
 
-fn Account.quote(self, now: Moment) -> Quote { billing.quote(@plan, @term, @credit, now) }
+// Where the current term stops if the next is paid for now. Only a change of plan cuts it short, so
+// a clock that has been set back doesn't sell its last days again.
+fn Account.replaces_from(self, now: Moment) -> Moment {
+  if @is_covered(now) { now } else { @term.ends }
+}
+
+fn Account.quote(self, now: Moment) -> Quote {
+  billing.quote(@plan, @term, @credit, @replaces_from(now))
+}
 
 // ## Calls to the payment service
 
@@ -298,9 +306,11 @@ pub fn Account.start_call(edit self, closed: Set<Card>, now: Moment) -> Call? {
     charge.quote.plan != @term.plan
   }
 
-  // The card is charged the price, less the credit and the unused days of the current term.
+  // The card is charged the price, less the credit and the days that it takes off the current term.
   claim if result is some(:charge(charge)) {
-    charge.quote.to_charge == @plan.cents - @credit - @term.unused_credit(now)
+    charge.quote.to_charge == @plan.cents - @credit - @term.unused_credit(charge.replaces_from)
+      and charge.replaces_from
+        == if @has_access() and @debt is none { min(now, @term.ends) } else { @term.ends }
   }
 
   if @unanswered is some(charge) { return :resolve(charge) }
@@ -315,7 +325,7 @@ pub fn Account.start_call(edit self, closed: Set<Card>, now: Moment) -> Call? {
     attempt: @attempts,
     card,
     quote,
-    replaces_from: min(@term.ends, now),
+    replaces_from: @replaces_from(now),
   }
 
   @unanswered = charge
@@ -393,6 +403,9 @@ fn Account.begin_period(
   @debt = none
   @periods_paid += 1
   @attempts = 0
+
+  // The plan may have been chosen again, at a new price, while its charge was unanswered.
+  if @plan.name == quote.plan.name { @plan = quote.plan }
 
   if not keeps_plan {
     notices.push(:access_granted(AboutPlan { plan: quote.plan.name }))

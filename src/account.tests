@@ -349,3 +349,32 @@ test "a customer whose debt has ended comes back as a new signup, with a new dea
   expect story.decline_to_the_end(:expired)
     == ["100: declined payment_overdue", "128: subscription_ended"]
 }
+
+// ## Days that are paid for
+
+test "a debt that's paid on a clock that was set back doesn't buy the last day again" {
+  var story = overdue_since_day_30()
+  story.account.set_cards(["new"])
+  story.now = on_day(29) + 1h
+  expect story.charge(:approved).quote.to_charge == 900 and story.receipt().starts == on_day(30)
+}
+
+test "nor does a customer who comes back on such a clock" {
+  var story = subscribed(basic)
+  story.account.cancel()
+  expect story.at(on_day(30)) == :nothing
+  story.account.sign_up_again(basic, ["visa"], on_day(10))
+  story.now = on_day(10)
+  expect story.charge(:approved).quote.to_charge == 900 and story.receipt().starts == on_day(30)
+}
+
+test "a plan that's chosen again at a new price, while its charge is unanswered, is paid for once" {
+  var story = subscribed(basic)
+  story.account.change_plan(premium)
+  story.now = on_day(10)
+  _ = story.send()
+  story.account.change_plan(Plan { ..premium, cents: 2000 })
+  expect story.hear(:approved) == :wake(on_day(40))
+  story.now = on_day(40)
+  expect story.send().quote.to_charge == 1800
+}
