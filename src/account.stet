@@ -59,6 +59,11 @@ pub type Account {
   // A period that has been paid for stays so.
   claim every method { @periods_paid >= old @periods_paid }
 
+  // What a customer does leaves their term alone, until it has ended and they sign up again.
+  claim every method except [advance, record_outcome, begin_period] {
+    @term == old @term or (old @has_ended() and @term.ends >= old @term.ends)
+  }
+
   // Only an approved charge counts as money paid.
   claim every method except [record_outcome, begin_period] { @total_paid == old @total_paid }
 
@@ -75,6 +80,7 @@ pub type Account {
   claim every method except [record_outcome] {
     if old @unanswered is not none {
       @unanswered == old @unanswered
+        and @term == old @term
         and @periods_paid == old @periods_paid
         and @has_access() == old @has_access()
     }
@@ -113,6 +119,11 @@ pub spec fn Account.is_in_debt(self) -> Bool { @debt is not none }
 
 // Whether it has signed up, has yet to pay, and hasn't run out of cards to try.
 pub spec fn Account.is_new_signup(self) -> Bool { @standing is :joining and @debt is none }
+
+// Whether it has its plan at this time, and owes nothing.
+spec fn Account.is_paid_up(self, now: Moment) -> Bool {
+  @standing is :paid and now < @term.ends and @debt is none and @plan == @term.plan
+}
 
 // ## What a customer can do
 // Each of these only notes what's wanted, even while a charge is unanswered. `advance` acts on it.
@@ -172,6 +183,17 @@ pub fn Account.advance(
 
   // Nor do they lose a term that's running, unless a clock was set back after its bill went unpaid.
   claim if old (@has_access() and now < @term.ends and @debt is none) { @has_access() }
+
+  // An account that's paid up stays so, and asks for nothing until its term ends.
+  claim if old (@is_paid_up(now) and @unanswered is none) {
+    @is_paid_up(now)
+      and @term == old @term
+      and @credit == old @credit
+      and result == :wake(@term.ends)
+  }
+
+  // Nor does credit buy days that were paid for already, except on another plan.
+  claim @term == old @term or @term.is_from(old @term.ends) or @term.plan != old @term.plan
 
   // A bill only becomes a debt when no card is left to try.
   claim if @is_in_debt() and not old @is_in_debt() { @wallet.ready_card(closed, now) is none }
@@ -306,6 +328,13 @@ pub fn Account.start_call(edit self, closed: Set<Card>, now: Moment) -> Call? {
     charge.quote.plan != @term.plan
   }
 
+  claim if old (@is_paid_up(now) and @unanswered is none) { result is none }
+
+  // A charge is for days after the current term, unless it's for another plan.
+  claim if result is some(:charge(charge)) {
+    charge.replaces_from == @term.ends or charge.quote.plan != @term.plan
+  }
+
   // The card is charged the price, less the credit and the days that it takes off the current term.
   claim if result is some(:charge(charge)) {
     charge.quote.to_charge == @plan.cents - @credit - @term.unused_credit(charge.replaces_from)
@@ -356,6 +385,21 @@ pub fn Account.record_outcome(
       and notices.last() is some(:receipt(receipt))
       and receipt.period == charge.period
       and receipt.charged == charge.quote.to_charge
+  }
+
+  // The period is a whole one, from where the charge said, and the receipt has its dates. It isn't
+  // over yet, so there's nothing more to pay unless the customer has chosen another plan since.
+  claim if old @unanswered is some(charge)
+      and outcome is :approved
+      and billing.is_before_year_20_000(max(charge.replaces_from, now)) {
+    @term.is_from(charge.replaces_from)
+      and now < @term.ends
+      and @debt is none
+      and (@is_paid_up(now) or old @plan.name != charge.quote.plan.name)
+      and notices.last() is some(:receipt(receipt))
+      and charge.replaces_from <= receipt.starts <= max(charge.replaces_from, now)
+      and receipt.ends == @term.ends
+      and receipt.ends == receipt.starts + day * charge.quote.plan.days
   }
 
   claim if outcome is not :approved {

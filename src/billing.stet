@@ -8,6 +8,12 @@ const seconds_per_day = 86_400
 // for a trial.
 pub data Term { plan: Plan, ends: Moment, cents: Cents }
 
+// Whether all the days that it was paid for come at or after `time`.
+pub spec fn Term.is_from(self, time: Moment) -> Bool { time + day * @plan.days <= @ends }
+
+// A Moment stops at the year 20,237, so a period that begins close to that is cut short.
+pub spec fn is_before_year_20_000(time: Moment) -> Bool { time < Moment.epoch() + day * 6_585_322 }
+
 pub fn Term.paid_from(start: Moment, plan: Plan) -> Term {
   claim result.plan == plan and result.cents == plan.cents
 
