@@ -22,12 +22,22 @@ test "signups go first and debts last, however old they are" {
 
 test "a held card holds up only those who want it" {
   var agenda = Agenda.new()
-  agenda.hold("family")
+  agenda.hold("family", "cy")
   agenda.line_up("ann", :signup, on_day(0), "family")
   agenda.line_up("bo", :debt, on_day(0), "own")
   expect agenda.take_turns() == ["bo"]
   agenda.release("family")
   expect agenda.take_turns() == ["ann"]
+}
+
+test "a card's holder gets the turn of whoever is waiting for it" {
+  var agenda = Agenda.new()
+  agenda.hold("family", "holder")
+  agenda.line_up("debtor", :debt, on_day(0), "own")
+  agenda.line_up("holder", :debt, on_day(1), "family")
+  expect agenda.first_in_line() == "debtor"
+  agenda.line_up("newcomer", :signup, on_day(2), "family")
+  expect agenda.take_turns() == ["holder", "debtor"]
 }
 
 type Who = ann | bo | cy | di
@@ -36,9 +46,9 @@ type Day = Int where 0 <= it <= 2
 
 type Step =
   | wake(Who, Day)
-  | line_up(Who, Priority, Day, Token?)
+  | line_up(Who, Priority, Day, Token)
   | remove(Who)
-  | hold(Token)
+  | hold(Token, Who)
   | release(Token)
 
 table model_rank(priority: Priority) -> Int {
@@ -49,33 +59,39 @@ table model_rank(priority: Priority) -> Int {
 }
 
 test "it agrees with a search of everyone's latest step" (steps: List<Step>) {
-  var agenda = Agenda.new(), latest = Map<Who, Step>(), held = Set<Token>()
+  var agenda = Agenda.new(), latest = Map<Who, Step>(), holders = Map<Token, Who>()
   for step in steps {
     match step {
       :wake(who, day) => agenda.wake_at(who.name, on_day(day))
       :line_up(who, priority, day, token) =>
-        agenda.line_up(who.name, priority, on_day(day), token.map(card => Card(card.name)))
+        agenda.line_up(who.name, priority, on_day(day), token.name)
       :remove(who) => agenda.remove(who.name)
-      :hold(token) => agenda.hold(token.name)
+      :hold(token, who) => agenda.hold(token.name, who.name)
       :release(token) => agenda.release(token.name)
     }
 
     match step {
       :wake(who, _) | :line_up(who, _, _, _) | :remove(who) => latest[who] = step
-      :hold(token) => held.add(token)
-      :release(token) => held.swap_remove(token)
+      :hold(token, who) => {
+        holders[token] = who
+        latest[who] = step
+      }
+      :release(token) => holders.swap_remove(token)
     }
 
-    var timers = List<(Moment, Text)>(), turns = List<(Int, Int, Text)>()
+    var timers = List<(Moment, Text)>(), turns = List<(Int, Int, Text, Text)>()
     for who, last in latest {
       if last is :wake(_, day) { timers.push((on_day(day), who.name)) }
-      if last is :line_up(_, priority, day, token)
-          and not (token is some(card) and held.has(card)) {
-        turns.push((model_rank(priority), day, who.name))
+      :line_up(_, priority, day, token) = last else continue
+
+      // The turn goes to the card's holder if it has one, who has to be in line for that card.
+      caller = holders.get(token) else who
+      if latest[caller] is :line_up(_, _, _, wanted) and wanted == token {
+        turns.push((model_rank(priority), day, who.name, caller.name))
       }
     }
 
     expect agenda.first_timer() == timers.min()
-    expect agenda.first_in_line() == turns.min().map(turn => turn.2)
+    expect agenda.first_in_line() == turns.min().map(turn => turn.3)
   }
 }

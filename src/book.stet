@@ -98,11 +98,7 @@ fn Book.tend(edit self, customer: Customer, now: Moment) {
   var notices = List<Notice>()
   edit account = @accounts[customer]
   match account.advance(@closed_cards, now, edit notices) {
-    :turn(priority, card) => {
-      // An unanswered charge holds its card already.
-      wanted = if account.unanswered is none { some(card) } else { none }
-      @agenda.line_up(customer, priority, account.term.ends, wanted)
-    }
+    :turn(priority, card) => @agenda.line_up(customer, priority, account.term.ends, card)
     :wake(time) => @agenda.wake_at(customer, time)
     :nothing => @agenda.remove(customer)
   }
@@ -127,8 +123,7 @@ pub fn Book.start_call(edit self, now: Moment) -> Call? {
 
     edit account = @accounts[customer]
     call = account.start_call(@closed_cards, now) else panic("it has just asked for a turn")
-    @agenda.remove(customer)
-    @agenda.hold(call.about().card)
+    @agenda.hold(call.about().card, customer)
     @on_a_call.add(customer)
     return call
   }
@@ -253,7 +248,10 @@ pub fn Book.restore<E>(now: Moment, read_entries: fn(fn(take Entry)) fails E) ->
   var book = Book.new()
   read_entries(entry => book.replay(entry))
   for customer in book.accounts.keys() {
-    if book.accounts[customer].unanswered is some(charge) { book.agenda.hold(charge.card) }
+    if book.accounts[customer].unanswered is some(charge) {
+      book.agenda.hold(charge.card, customer)
+    }
+
     book.tend(customer, now)
   }
 

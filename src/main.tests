@@ -262,6 +262,44 @@ test "a service that asks for a pause gets one" {
   })
 }
 
+// ## Signups and old debts
+
+// Signs up this many customers with no cards, so that each has a debt. Returns the actions that
+// give them cards, which are numbered from 501.
+fn run_up_debts(count: Int) -> Text {
+  signups = List<Text>.filled_by(count, at => sign_up(at + 1, "debtor{at}", []))
+  expect run_command("{collector} --once", input: signups.join("")).exit_code == 0
+  List<Text>
+    .filled_by(count, at => {
+      action(501 + at, "debtor{at}", "set_cards", cards: ["card{at}"])
+    })
+    .join("")
+}
+
+fn has_paid(customer: Str) -> Bool { Peers.payments.any(paid => paid.customer == customer) }
+
+test "a debt's unanswered charge is resolved ahead of other debts once a signup needs its card" {
+  with_bank(() => {
+    new_cards = run_up_debts(60)
+    process = start_command("{collector} --rate 5")
+
+    // This is the newest debt, so it's the last of them in line.
+    wait(1s)
+    set_peer("bank", :drop)
+    process.type_text(sign_up(61, "zed", []) + action(62, "zed", "set_cards", cards: ["family"]))
+    wait(100ms)
+    set_peer("bank", :ok)
+    process.type_text(new_cards)
+    wait(3s)
+
+    process.type_text(sign_up(999, "newcomer", ["family"]))
+    wait(1500ms)
+    expect has_paid("newcomer") and Peers.payments.size < 30
+    wait(1m)
+    expect Peers.payments.size == 62
+  })
+}
+
 // ## Crashes and lost calls
 
 // Runs the collector under faults, and then again with the same input, as its sender would.
