@@ -8,6 +8,10 @@ SPEC.md is a brief, so these were decided without the owner.
   way.
 - **Is a billing period a fixed number of days?** It's taken to be, and not a calendar month.
 - **Should old debts get a share of a saturated service?** They get none while newer work waits.
+- **Should the collector hang up on a debt's call to make room for a signup?** It doesn't, since the
+  service would still be working on that call. It keeps one call free for signups instead, so rule 7
+  still has two limits. If another signup has that call, the next waits for any call to end (10 s at
+  most), or for the next second. And with `--in-flight 1` or `--rate 1`, there's no call to keep.
 
 ## Rules that must always hold
 1. Nobody pays twice for one billing period, whatever is lost, delayed or restarted.

@@ -62,6 +62,9 @@ pub fn Agenda.holds_any_card(self) -> Bool { not @holders.is_empty() }
 
 pub fn Agenda.first_timer(self) -> (Moment, Customer)? { copy @timers.first() }
 
+// The priority of the turn that `first_in_line` gets, which may not be their own.
+pub fn Agenda.first_priority(self) -> Priority? { Priority.all[(try @line.first()).0.rank] }
+
 pub fn Agenda.first_in_line(self) -> Customer? {
   (turn, card) = try @line.first()
   copy @holders.get(card) else Customer(copy turn.customer)

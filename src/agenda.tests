@@ -92,6 +92,8 @@ test "it agrees with a search of everyone's latest step" (steps: List<Step>) {
     }
 
     expect agenda.first_timer() == timers.min()
+    expect agenda.first_priority().map(priority => model_rank(priority))
+      == turns.min().map(turn => turn.0)
     expect agenda.first_in_line() == turns.min().map(turn => turn.3)
   }
 }

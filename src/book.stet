@@ -6,7 +6,7 @@ import ./account { Account }
 import ./actions { Action, Request }
 import ./agenda { Agenda }
 import ./cards { Card }
-import ./charges { Call, Customer, Outcome }
+import ./charges { Call, Customer, Outcome, Priority }
 import ./notices { AboutAction, Announcement, Notice, Refusal, Refused, Unreadable }
 import ./plans { Catalog }
 
@@ -108,27 +108,27 @@ fn Book.tend(edit self, customer: Customer, now: Moment) {
 
 // ## Calls to the payment service
 
-pub fn Book.has_call_waiting(self) -> Bool { @agenda.first_in_line() is not none }
+// The priority of the most urgent call that's waiting.
+pub fn Book.waiting(self) -> Priority? { @agenda.first_priority() }
 
 pub fn Book.has_unanswered(self) -> Bool { @agenda.holds_any_card() }
 
-// Returns the most urgent call. How it ends has to be passed to `end_call`.
-pub fn Book.start_call(edit self, now: Moment) -> Call? {
+// Returns the most urgent call if it has this priority, which should be the one that's `waiting`.
+// There may still be none, and then a less urgent call may be waiting. How the call ends has to be
+// passed to `end_call`.
+pub fn Book.start_call(edit self, priority: Priority, now: Moment) -> Call? {
   claim if result is some(:charge(charge)) { not @closed_cards.has(charge.card) }
 
-  while @agenda.first_in_line() is some(customer) {
-    // Its card may have been closed while it waited, and then its place changes.
-    @tend(customer, now)
-    if @agenda.first_in_line() != customer { continue }
+  // Its card may have been closed while it waited, and then its place changes.
+  customer = try @agenda.first_in_line()
+  @tend(customer, now)
+  if @agenda.first_in_line() != customer or @waiting() != priority { return none }
 
-    edit account = @accounts[customer]
-    call = account.start_call(@closed_cards, now) else panic("it has just asked for a turn")
-    @agenda.hold(call.about().card, customer)
-    @on_a_call.add(customer)
-    return call
-  }
-
-  none
+  edit account = @accounts[customer]
+  call = account.start_call(@closed_cards, now) else panic("it has just asked for a turn")
+  @agenda.hold(call.about().card, customer)
+  @on_a_call.add(customer)
+  call
 }
 
 // There's no `outcome` if the service didn't say how the charge ended.

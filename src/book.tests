@@ -11,9 +11,18 @@ fn Book.sign_up(edit self, customer: Customer, cards: List<Card>, now: Moment) {
   @ask(customer, :sign_up(SignUp { plan: "basic", cards }), now)
 }
 
+// Starts the most urgent call, as a worker does when there's room for any.
+fn Book.next_call(edit self, now: Moment) -> Call? {
+  while @waiting() is some(priority) {
+    if @start_call(priority, now) is some(call) { return call }
+  }
+
+  none
+}
+
 fn Book.next_charge(edit self, now: Moment) -> Charge {
   @run_timers(now)
-  some(:charge(charge)) = @start_call(now) else panic("expected a charge")
+  some(:charge(charge)) = @next_call(now) else panic("expected a charge")
   charge
 }
 
@@ -76,6 +85,16 @@ test "a new signup goes before a renewal, and that before an old debt" {
   }
 }
 
+test "a signup whose only card closed as it waited doesn't pass its priority to a debt" {
+  var book = Book.new()
+  book.sign_up("debtor", ["a"], on_day(0))
+  _ = book.settle(:declined(:try_later), on_day(0))
+  for customer in ["ann", "bo"] { book.sign_up(customer, ["family"], on_day(1)) }
+  _ = book.settle(:declined(:closed), on_day(1))
+  expect book.waiting() == :signup and book.start_call(:signup, on_day(1)) is none
+  expect book.waiting() == :debt
+}
+
 test "a closed card isn't tried when it's given again, or by someone else" {
   var book = Book.new()
   book.sign_up("ann", ["family"], on_day(0))
@@ -84,20 +103,20 @@ test "a closed card isn't tried when it's given again, or by someone else" {
 
   // Ann's charge may be the one that finds the card closed, so Bo waits even through a silence.
   book.end_call("ann", none, on_day(0))
-  expect book.start_call(on_day(0)) is none
+  expect book.next_call(on_day(0)) is none
   book.run_timers(on_day(1))
-  expect book.start_call(on_day(1)) is some(:resolve(_))
+  expect book.next_call(on_day(1)) is some(:resolve(_))
   book.end_call("ann", :declined(:closed), on_day(1))
 
   book.ask("ann", :set_cards(SetCards { cards: ["family"] }), on_day(1))
-  expect book.next_charge(on_day(1)).card == "own" and book.start_call(on_day(1)) is none
+  expect book.next_charge(on_day(1)).card == "own" and book.next_call(on_day(1)) is none
 }
 
 test "a customer who cancels while waiting in line isn't charged" {
   var book = Book.new()
   book.sign_up("ann", ["visa"], on_day(0))
   book.ask("ann", :cancel, on_day(0))
-  expect book.start_call(on_day(0)) is none and book.next_timer() is none
+  expect book.next_call(on_day(0)) is none and book.next_timer() is none
 }
 
 // ## Saving and restoring
@@ -115,7 +134,7 @@ test "a restored book resolves the charge that was under way, and still holds it
   charge = book.next_charge(on_day(0))
 
   var again = restored([book.take_changes()], on_day(0))
-  expect again.start_call(on_day(0)) == :resolve(charge) and again.start_call(on_day(0)) is none
+  expect again.next_call(on_day(0)) == :resolve(charge) and again.next_call(on_day(0)) is none
 }
 
 test "notices are kept until they've been announced" {

@@ -51,7 +51,8 @@ fn World.act(edit self) {
 }
 
 fn World.start_calls(edit self) {
-  while @book.start_call(@now) is some(call) {
+  while @book.waiting() is some(priority) {
+    call = @book.start_call(priority, @now) else continue
     @calls.push(call)
     :charge(charge) = call else continue
     expect not @charges.has(charge.key()) and not @canceled.has(charge.customer)

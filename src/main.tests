@@ -264,10 +264,10 @@ test "a service that asks for a pause gets one" {
 
 // ## Signups and old debts
 
-// Signs up this many customers with no cards, so that each has a debt. Returns the actions that
-// give them cards, which are numbered from 501.
+// Signs up this many customers with no cards, so that each has a debt, in actions numbered
+// from 101. Returns the actions that give them cards, which are numbered from 501.
 fn run_up_debts(count: Int) -> Text {
-  signups = List<Text>.filled_by(count, at => sign_up(at + 1, "debtor{at}", []))
+  signups = List<Text>.filled_by(count, at => sign_up(101 + at, "debtor{at}", []))
   expect run_command("{collector} --once", input: signups.join("")).exit_code == 0
   List<Text>
     .filled_by(count, at => {
@@ -286,7 +286,7 @@ test "a debt's unanswered charge is resolved ahead of other debts once a signup 
     // This is the newest debt, so it's the last of them in line.
     wait(1s)
     set_peer("bank", :drop)
-    process.type_text(sign_up(61, "zed", []) + action(62, "zed", "set_cards", cards: ["family"]))
+    process.type_text(sign_up(201, "zed", []) + action(202, "zed", "set_cards", cards: ["family"]))
     wait(100ms)
     set_peer("bank", :ok)
     process.type_text(new_cards)
@@ -297,6 +297,44 @@ test "a debt's unanswered charge is resolved ahead of other debts once a signup 
     expect has_paid("newcomer") and Peers.payments.size < 30
     wait(1m)
     expect Peers.payments.size == 62
+  })
+}
+
+test "a signup is charged at once while debts' calls hang, even with a renewal's among them" {
+  with_bank(() => {
+    expect run_command("{collector} --once", input: sign_up(1, "regular", ["amex"])).exit_code == 0
+    new_cards = run_up_debts(20)
+    set_peer("bank", :stall)
+    process = start_command(collector)
+    process.type_text(new_cards)
+    wait(500ms)
+    move_clock(24h * 31)
+    process.type_text(action(998, "regular", "set_cards", cards: ["diners"]))
+    wait(1s)
+
+    set_peer("bank", :ok)
+    process.type_text(sign_up(999, "newcomer", ["visa"]))
+    wait(200ms)
+    expect has_paid("newcomer") and Peers.payments.size == 2
+    wait(1m)
+    expect Peers.payments.size == 23
+  })
+}
+
+test "a signup is charged at once while debts use up the rate" {
+  with_bank(() => {
+    new_cards = run_up_debts(20)
+    process = start_command("{collector} --rate 5")
+    process.type_text(new_cards)
+    wait(1300ms)
+    process.type_text(sign_up(999, "newcomer", ["visa"]))
+    wait(200ms)
+    expect has_paid("newcomer") and Peers.payments.size == 9
+    wait(4s)
+    expect Peers.payments.size == 21
+    for at in 5..21 {
+      expect Peers.call_times[at] - Peers.call_times[at - 5] > 950ms
+    }
   })
 }
 

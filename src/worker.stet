@@ -131,24 +131,33 @@ fn keep_book(journal_path: Path, settings: Settings) {
 fn Worker.run_round(edit self, batch: [News]) {
   claim before Worker.dispatch(_, _) { Journal.save returned _ }
   claim before io.write_stdout(_) { Journal.save returned _ }
-  claim before Book.start_call(_, _) { not Journal.save called }
+  claim before Book.start_call(_, _, _) { not Journal.save called }
 
   now = @settings.now()
   for news in batch { @handle(news, now) }
   @book.run_timers(now)
 
-  var started = List<Call>()
-  room = if @may_call() { @pacer.room(Clock.monotonic()) } else { 0 }
-  while started.size < room and @book.start_call(now) is some(call) { started.push(call) }
-
+  started = @start_calls(now)
   @journal.save(edit @book)
 
   for call in take started { @dispatch(call) }
   @announce()
 }
 
+fn Worker.start_calls(edit self, now: Moment) -> List<Call> {
+  var started = List<Call>()
+  instant = Clock.monotonic()
+  while @may_call() and @book.waiting() is some(priority) and @pacer.has_room(priority, instant) {
+    call = @book.start_call(priority, now) else continue
+    @pacer.start_call(call.about().customer, priority, instant)
+    started.push(call)
+  }
+
+  started
+}
+
 fn Worker.dispatch(edit self, take call: Call) {
-  @pacer.start_call(Clock.monotonic())
+  @pacer.send_call(Clock.monotonic())
   if not queue.try_put(calls, call) { panic("there's room for each call in flight") }
 }
 
@@ -160,12 +169,12 @@ fn Worker.handle(edit self, news: News, now: Moment) {
     :input_failed(e) => fail e
     :stop => @is_stopping = true
     :reply(customer, :ended(outcome)) => {
-      @pacer.end_call(0s, Clock.monotonic())
+      @pacer.end_call(customer, 0s, Clock.monotonic())
       @book.end_call(customer, outcome, now)
     }
     :reply(customer, :silence(problem, pause)) => {
       Log.line("a charge for {customer} is unanswered: {problem}")
-      @pacer.end_call(pause, Clock.monotonic())
+      @pacer.end_call(customer, pause, Clock.monotonic())
       @book.end_call(customer, none, now)
     }
   }
@@ -186,10 +195,10 @@ fn Worker.may_call(self) -> Bool {
 }
 
 fn Worker.is_finished(self) -> Bool {
-  if @is_stopping { return @pacer.in_flight == 0 }
+  if @is_stopping { return @pacer.is_idle() }
   @settings.runs_once
     and @has_input_ended
-    and not @book.has_call_waiting()
+    and @book.waiting() is none
     and not @book.has_unanswered()
 }
 
@@ -199,8 +208,8 @@ fn Worker.time_to_spare(self) -> Duration {
 
   var wait = longest_sleep
   if @book.next_timer() is some(time) { wait = min(wait, time - @settings.now()) }
-  if @may_call() and @book.has_call_waiting() {
-    wait = min(wait, @pacer.time_until_room(Clock.monotonic()))
+  if @may_call() and @book.waiting() is some(priority) {
+    wait = min(wait, @pacer.time_until_room(priority, Clock.monotonic()))
   }
 
   wait
