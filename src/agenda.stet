@@ -15,13 +15,51 @@ type Place = timer(Moment) | in_line(Card, Turn)
 pub type Agenda {
   places: Map<Customer, Place> = Map(),
   timers: SortedSet<(Moment, Customer)> = SortedSet.new(),
-  holders: Map<Card, Customer> = Map(),
-  line: Line = Line.new(),  // A card is blocked while its holder isn't in line for it.
+  pub readonly holders: Map<Card, Customer> = Map(),
+  line: Line = Line.new(),
+}
+  // The line has the turns of those whose place is in it, and no others.
+  claim every customer, place in @places {
+    if place is :in_line(card, turn) {
+      turn.customer == customer and turn.rank < Priority.all.size and @line.has(card, turn)
+    }
+  }
+
+  claim every card: Card, turn: Turn {
+    if @line.has(card, turn) { @places.get(turn.customer) == :in_line(card, turn) }
+  }
+
+  claim every card: Card { @line.blocked.has(card) == @is_tied_up(card) }
+
+pub spec fn Agenda.has_place(self, customer: Customer) -> Bool { @places.has(customer) }
+
+// The card that a customer is in line for.
+pub spec fn Agenda.card_of(self, customer: Customer) -> Card? {
+  if @places.get(customer) is some(:in_line(card, _)) { some(card) } else { none }
+}
+
+// Whether a customer is in line with this priority.
+pub spec fn Agenda.is_in_line(self, customer: Customer, priority: Priority) -> Bool {
+  @places.get(customer) is some(:in_line(_, turn)) and turn.rank == Int(priority)
+}
+
+// Whether no call can be made about a card, since its holder isn't in line to resolve its charge.
+pub spec fn Agenda.is_tied_up(self, card: Card) -> Bool {
+  @holders.get(card) is some(holder) and @card_of(holder) != card
+}
+
+// Whether everyone but this customer has the place that they had earlier.
+spec fn Agenda.only_moved(self, customer: Customer, earlier: Agenda) -> Bool {
+  every other: Customer {
+    other == customer or @places.get(other) == earlier.places.get(other)
+  }
 }
 
 pub fn Agenda.new() -> Agenda { Agenda {} }
 
 pub fn Agenda.wake_at(edit self, customer: Customer, time: Moment) {
+  claim @has_place(customer) and @card_of(customer) is none and @only_moved(customer, old self)
+
   @remove(customer)
   @places[customer] = :timer(time)
   _ = @timers.add((time, customer))
@@ -29,6 +67,9 @@ pub fn Agenda.wake_at(edit self, customer: Customer, time: Moment) {
 
 // `card` is the one that the call will be about.
 pub fn Agenda.line_up(edit self, customer: Customer, priority: Priority, due: Moment, card: Card) {
+  claim @is_in_line(customer, priority) and @card_of(customer) == card
+  claim @only_moved(customer, old self)
+
   @remove(customer)
   turn = Turn { rank: Int(priority), due, customer }
   @places[customer] = :in_line(card, turn)
@@ -37,6 +78,8 @@ pub fn Agenda.line_up(edit self, customer: Customer, priority: Priority, due: Mo
 }
 
 pub fn Agenda.remove(edit self, customer: Customer) {
+  claim not @has_place(customer) and @only_moved(customer, old self)
+
   match @places.swap_remove(customer) else return {
     :timer(time) => { _ = @timers.remove((time, customer)) }
     :in_line(card, turn) => {
@@ -48,6 +91,8 @@ pub fn Agenda.remove(edit self, customer: Customer) {
 
 // Takes the customer out of the agenda while a call is made about the card.
 pub fn Agenda.hold(edit self, card: Card, customer: Customer) {
+  claim not @has_place(customer) and @only_moved(customer, old self)
+
   @remove(customer)
   @holders[card] = customer
   @line.block(card)
@@ -63,9 +108,35 @@ pub fn Agenda.holds_any_card(self) -> Bool { not @holders.is_empty() }
 pub fn Agenda.first_timer(self) -> (Moment, Customer)? { copy @timers.first() }
 
 // The priority of the turn that `first_in_line` gets, which may not be their own.
-pub fn Agenda.first_priority(self) -> Priority? { Priority.all[(try @line.first()).0.rank] }
+pub fn Agenda.first_priority(self) -> Priority? {
+  // Nobody more urgent is in line, unless their card is tied up.
+  claim every customer: Customer, priority: Priority {
+    if @is_in_line(customer, priority)
+        and @card_of(customer) is some(card)
+        and not @is_tied_up(card) {
+      result is some(first) and Int(first) <= Int(priority)
+    }
+  }
+
+  Priority.all[(try @line.first()).0.rank]
+}
 
 pub fn Agenda.first_in_line(self) -> Customer? {
+  claim (result is none) == (@first_priority() is none)
+
+  // Nobody gets a turn for a card that someone else holds.
+  claim if result is some(first) {
+    @card_of(first) is some(card) and (not @holders.has(card) or @holders.get(card) == first)
+  }
+
+  // The turn is their own, or else it's that of someone who needs the card that they hold.
+  claim if result is some(first) and @first_priority() is some(priority) {
+    @is_in_line(first, priority)
+      or (@card_of(first) is some(card)
+        and @holders.get(card) == first
+        and any other: Customer { @is_in_line(other, priority) and @card_of(other) == card })
+  }
+
   (turn, card) = try @line.first()
   copy @holders.get(card) else Customer(copy turn.customer)
 }
