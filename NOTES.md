@@ -51,6 +51,7 @@ SPEC.md is a brief, so these were decided without the owner.
   that can't be reached pauses them for a second.
 - A charge's key is CUSTOMER:PERIOD:ATTEMPT, so a new data folder needs a payment service that hasn't
   seen an older folder's keys.
-- A damaged journal stops the collector from starting. But a bad last entry is taken for one that a
-  crash cut short, and is dropped with a line in the log.
+- A damaged journal stops the collector from starting, as does one with an unanswered charge on a
+  card that's closed or has another. But a bad last entry is taken for one that a crash cut short,
+  and is dropped with a line in the log.
 - A price is at most a billion dollars, and a period or trial at most 36,500 days.

@@ -120,6 +120,11 @@ pub spec fn Account.is_in_debt(self) -> Bool { @debt is not none }
 // Whether it has signed up, has yet to pay, and hasn't run out of cards to try.
 pub spec fn Account.is_new_signup(self) -> Bool { @standing is :joining and @debt is none }
 
+// The card that a call would be about.
+pub spec fn Account.next_card(self, closed: Set<Card>, now: Moment) -> Card? {
+  if @unanswered is some(charge) { some(charge.card) } else { @wallet.ready_card(closed, now) }
+}
+
 // Whether it has its plan at this time, and owes nothing.
 spec fn Account.is_paid_up(self, now: Moment) -> Bool {
   @standing is :paid and now < @term.ends and @debt is none and @plan == @term.plan
@@ -197,6 +202,8 @@ pub fn Account.advance(
 
   // A bill only becomes a debt when no card is left to try.
   claim if @is_in_debt() and not old @is_in_debt() { @wallet.ready_card(closed, now) is none }
+
+  claim if result is :turn(_, card) { @next_card(closed, now) == card }
 
   // New signups and debts ask for their turns as such, and nobody else does.
   claim if result is :turn(priority, _) {
@@ -312,6 +319,10 @@ fn Account.quote(self, now: Moment) -> Quote {
 // Takes the account's turn. A charge counts as unanswered from here on, before it has been sent.
 pub fn Account.start_call(edit self, closed: Set<Card>, now: Moment) -> Call? {
   claim if old @unanswered is some(earlier) { result == :resolve(earlier) }
+  claim if result is some(call) {
+    @unanswered == call.about() and (old self).next_card(closed, now) == call.about().card
+  }
+
   claim if result is some(:charge(charge)) {
     old @unanswered is none
       and @unanswered == charge

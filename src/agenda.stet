@@ -49,7 +49,7 @@ pub spec fn Agenda.is_tied_up(self, card: Card) -> Bool {
 }
 
 // Whether everyone but this customer has the place that they had earlier.
-spec fn Agenda.only_moved(self, customer: Customer, earlier: Agenda) -> Bool {
+pub spec fn Agenda.only_moved(self, customer: Customer, earlier: Agenda) -> Bool {
   every other: Customer {
     other == customer or @places.get(other) == earlier.places.get(other)
   }

@@ -6,7 +6,7 @@ import ./account { Account }
 import ./actions { Action, Request }
 import ./agenda { Agenda }
 import ./cards { Card }
-import ./charges { Call, Customer, Outcome, Priority }
+import ./charges { Call, Charge, Customer, Outcome, Priority }
 import ./notices { AboutAction, Announcement, Notice, Refusal, Refused, Unreadable }
 import ./plans { Catalog }
 
@@ -24,10 +24,39 @@ pub type Book {
   newly_closed: List<Card> = [],
   has_outbox_changed: Bool = false,
 }
+  claim every customer, account in @accounts { account.customer == customer }
+
+  // An unanswered charge has its card to itself, so no other charge can find that card closed.
+  claim every _, account in @accounts { holds_its_card(account, @agenda, @closed_cards) }
+
+  // A card is held for no other reason.
+  claim every card, holder in @agenda.holders { @unanswered_of(holder)?.card == card }
+
+  // A customer has one call at a time, which is about their unanswered charge.
+  claim every customer in @on_a_call {
+    @unanswered_of(customer) is not none and not @agenda.has_place(customer)
+  }
+
+  // Only the end of its own call gets rid of an unanswered charge.
+  claim every method except [end_call] {
+    every customer, account in old @accounts {
+      account.unanswered is none or @unanswered_of(customer) == account.unanswered
+    }
+  }
+
   // A card that's closed stays so.
   claim every method {
     every card in old @closed_cards { @closed_cards.has(card) }
   }
+
+spec fn holds_its_card(account: Account, agenda: Agenda, closed: Set<Card>) -> Bool {
+  charge = account.unanswered else return true
+  agenda.holders.get(charge.card) == account.customer and not closed.has(charge.card)
+}
+
+spec fn Book.unanswered_of(self, customer: Customer) -> Charge? {
+  (try @accounts.get(customer)).unanswered
+}
 
 pub fn Book.new() -> Book { Book {} }
 
@@ -90,20 +119,39 @@ pub fn Book.run_timers(edit self, now: Moment) {
 
 pub fn Book.next_timer(self) -> Moment? { @agenda.first_timer().map(timer => timer.0) }
 
-// Brings an account up to date, and gives it its place in the agenda.
 fn Book.tend(edit self, customer: Customer, now: Moment) {
+  claim if @agenda.card_of(customer) is some(card) {
+    @accounts.get(customer) is some(account) and account.next_card(@closed_cards, now) == card
+  }
+
+  claim every other: Customer { @unanswered_of(other) == (old self).unanswered_of(other) }
+
   @touched.add(customer)
   if @on_a_call.has(customer) { return }  // It's tended when the call ends.
 
   var notices = List<Notice>()
-  edit account = @accounts[customer]
-  match account.advance(@closed_cards, now, edit notices) {
-    :turn(priority, card) => @agenda.line_up(customer, priority, account.term.ends, card)
-    :wake(time) => @agenda.wake_at(customer, time)
-    :nothing => @agenda.remove(customer)
-  }
-
+  schedule(edit @accounts[customer], edit @agenda, @closed_cards, now, edit notices)
   @announce_all(customer, notices, now)
+}
+
+// Brings an account up to date, and gives it its place in the agenda.
+fn schedule(
+  edit account: Account,
+  edit agenda: Agenda,
+  closed: Set<Card>,
+  now: Moment,
+  edit notices: List<Notice>,
+) {
+  claim account.customer == old account.customer and account.unanswered == old account.unanswered
+  claim identical(agenda.holders, old agenda.holders)
+    and agenda.only_moved(account.customer, old agenda)
+  claim if agenda.card_of(account.customer) is some(card) { account.next_card(closed, now) == card }
+
+  match account.advance(closed, now, edit notices) {
+    :turn(priority, card) => agenda.line_up(account.customer, priority, account.term.ends, card)
+    :wake(time) => agenda.wake_at(account.customer, time)
+    :nothing => agenda.remove(account.customer)
+  }
 }
 
 // ## Calls to the payment service
@@ -117,7 +165,16 @@ pub fn Book.has_unanswered(self) -> Bool { @agenda.holds_any_card() }
 // There may still be none, and then a less urgent call may be waiting. How the call ends has to be
 // passed to `end_call`.
 pub fn Book.start_call(edit self, priority: Priority, now: Moment) -> Call? {
-  claim if result is some(:charge(charge)) { not @closed_cards.has(charge.card) }
+  // No charge is started on a closed card, or while its customer or its card has an unanswered one.
+  claim if result is some(:charge(charge)) {
+    not @closed_cards.has(charge.card)
+      and @unanswered_of(charge.customer) == charge
+      and every customer, account in old @accounts {
+        if account.unanswered is some(earlier) {
+          customer != charge.customer and earlier.card != charge.card
+        }
+      }
+  }
 
   // Its card may have been closed while it waited, and then its place changes.
   customer = try @agenda.first_in_line()
@@ -140,23 +197,29 @@ pub fn Book.end_call(edit self, customer: Customer, outcome: Outcome?, now: Mome
     @closed_cards.has(charge.card)
   }
 
+  claim every other, account in old @accounts {
+    if other != customer or outcome is none { @unanswered_of(other) == account.unanswered }
+  }
+
   @on_a_call.swap_remove(customer)
+  @touched.add(customer)
+
+  var notices = List<Notice>()
+  edit account = @accounts[customer]
   if outcome is some(ending) {
-    charge = copy @accounts[customer].unanswered else panic("a call is about an unanswered charge")
+    charge = copy account.unanswered else panic("a call is about an unanswered charge")
     if ending is :declined(:closed) and @closed_cards.add(charge.card) {
       @newly_closed.push(charge.card)
     }
 
     @agenda.release(charge.card)
-
-    var notices = List<Notice>()
-    @accounts[customer].record_outcome(ending, now, edit notices)
-    @announce_all(customer, notices, now)
+    account.record_outcome(ending, now, edit notices)
   } else {
-    @accounts[customer].record_silence(now)
+    account.record_silence(now)
   }
 
-  @tend(customer, now)
+  schedule(edit account, edit @agenda, @closed_cards, now, edit notices)
+  @announce_all(customer, notices, now)
 }
 
 // ## Notices
@@ -242,23 +305,78 @@ fn Book.forget_changes(edit self) {
   @has_outbox_changed = false
 }
 
+// The collector never saves such a charge, so the entries have been altered or mixed up.
+pub data CardConflict { customer: Customer }
+
+CardConflict is Shown {
+  fn text(self) -> LogLine {
+    "the saved charge for {@customer} is on a card that's closed or in use, so nothing was collected"
+  }
+}
+
 // Builds a book from the entries that `read_entries` passes on, oldest first. The calls that were
 // under way are lost, so their charges are lined up to be resolved.
 pub fn Book.restore<E>(now: Moment, read_entries: fn(fn(take Entry)) fails E) -> Book {
-  var book = Book.new()
-  read_entries(entry => book.replay(entry))
-  for customer in book.accounts.keys() {
-    if book.accounts[customer].unanswered is some(charge) {
-      book.agenda.hold(charge.card, customer)
+  var saved = Saved {}
+  read_entries(entry => saved.replay(entry))
+  Book.from_saved(saved, now)
+}
+
+fn Book.from_saved(take saved: Saved, now: Moment) -> Book {
+  Saved { accounts, closed_cards, last_action, last_notice, outbox } = take saved
+  var kept = accounts, agenda = Agenda.new(), news = List<(Customer, List<Notice>)>()
+  customers = kept.keys()
+  for at, customer in customers {
+    invariant every key, account in kept { account.customer == key }
+    invariant every key, _ in kept { customers.has(key) }
+    invariant every done in customers[..at] {
+      kept.get(done) is some(account) and holds_its_card(account, agenda, closed_cards)
     }
 
-    book.tend(customer, now)
+    invariant every card, holder in agenda.holders {
+      kept.get(holder) is some(account) and account.unanswered?.card == card
+    }
+
+    edit account = kept[customer]
+    if account.unanswered is some(charge) {
+      if agenda.holders.has(charge.card) or closed_cards.has(charge.card) {
+        fail CardConflict { customer }
+      }
+
+      agenda.hold(charge.card, customer)
+    }
+
+    var notices = List<Notice>()
+    schedule(edit account, edit agenda, closed_cards, now, edit notices)
+    if not notices.is_empty() { news.push((customer, notices)) }
   }
 
+  touched = Set.of(customers)
+  var book = Book {
+    accounts: kept,
+    closed_cards,
+    last_action,
+    last_notice,
+    outbox,
+    agenda,
+    touched,
+  }
+
+  for (customer, notices) in take news { book.announce_all(customer, notices, now) }
   book
 }
 
-fn Book.replay(edit self, take entry: Entry) {
+// What the entries so far add up to.
+type Saved {
+  accounts: Map<Customer, Account> = Map(),
+  closed_cards: Set<Card> = Set(),
+  last_action: Int = 0,
+  last_notice: Int = 0,
+  outbox: List<Announcement> = [],
+}
+  claim every customer, account in @accounts { account.customer == customer }
+
+fn Saved.replay(edit self, take entry: Entry) {
   for account in take entry.accounts { @accounts[copy account.customer] = account }
   @closed_cards.extend(entry.closed_cards)
   @last_action = entry.last_action

@@ -137,6 +137,17 @@ test "a restored book resolves the charge that was under way, and still holds it
   expect again.next_call(on_day(0)) == :resolve(charge) and again.next_call(on_day(0)) is none
 }
 
+test "a book isn't restored with two unanswered charges on one card" {
+  entries = ["ann", "bo"].map(customer => {
+    var book = Book.new()
+    book.sign_up(customer, ["family"], on_day(0))
+    _ = book.next_charge(on_day(0))
+    book.take_changes()
+  })
+
+  expect restored(entries, on_day(0)) fails CardConflict { customer: "bo" }
+}
+
 test "notices are kept until they've been announced" {
   var book = Book.new()
   book.sign_up("ann", ["visa"], on_day(0))
