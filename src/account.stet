@@ -74,6 +74,7 @@ pub type Account {
 
   // Only the customer can take back a cancellation.
   claim every method except [sign_up_again] { @is_canceled or not old @is_canceled }
+  claim every method except [sign_up_again] { @has_ended() or not old @has_ended() }
 
   // Only its outcome gets rid of an unanswered charge, and nothing else pays for its period or
   // changes the customer's access.
@@ -329,6 +330,7 @@ pub fn Account.start_call(edit self, closed: Set<Card>, now: Moment) -> Call? {
       and charge.attempt > old @attempts
       and not closed.has(charge.card)
       and not @is_canceled
+      and not @has_ended()
   }
 
   // A term that's running isn't charged for again. Only a change to another plan can replace it.
@@ -441,7 +443,7 @@ fn Account.begin_period(
   now: Moment,
   edit notices: List<Notice>,
 ) {
-  proved require @unanswered is none
+  proved require @unanswered is none and not @has_ended()
   proved require quote.credit_used + quote.credit_left <= @credit + @term.cents
   proved require quote.to_charge == 0 or quote.credit_left == 0
 

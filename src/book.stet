@@ -44,6 +44,13 @@ pub type Book {
     }
   }
 
+  // Someone who has canceled stays so until they act again.
+  claim every method except [act, apply] {
+    every customer: Customer {
+      if @is_subscribed(customer) { (old self).is_subscribed(customer) }
+    }
+  }
+
   // A card that's closed stays so.
   claim every method {
     every card in old @closed_cards { @closed_cards.has(card) }
@@ -52,6 +59,10 @@ pub type Book {
 spec fn holds_its_card(account: Account, agenda: Agenda, closed: Set<Card>) -> Bool {
   charge = account.unanswered else return true
   agenda.holders.get(charge.card) == account.customer and not closed.has(charge.card)
+}
+
+spec fn Book.is_subscribed(self, customer: Customer) -> Bool {
+  @accounts.get(customer) is some(account) and not account.is_canceled and not account.has_ended()
 }
 
 spec fn Book.unanswered_of(self, customer: Customer) -> Charge? {
@@ -63,6 +74,22 @@ pub fn Book.new() -> Book { Book {} }
 // ## Customers' actions
 
 pub fn Book.act(edit self, action: Action, catalog: Catalog, now: Moment) {
+  // A cancellation always counts, unless its number has been used.
+  claim if action.request.value is :cancel and action.seq > old @last_action {
+    not @is_subscribed(action.customer)
+  }
+
+  claim @last_action == max(old @last_action, action.seq)
+
+  // Only the customer's own signup takes it back, and not an old one that's sent again.
+  claim if @is_subscribed(action.customer) and not (old self).is_subscribed(action.customer) {
+    action.request.value is :sign_up(_) and action.seq > old @last_action
+  }
+
+  claim every other: Customer {
+    other == action.customer or @accounts.get(other) == (old @accounts).get(other)
+  }
+
   Action { seq, customer, request } = action
   if seq <= @last_action {
     return @announce(customer, :action_skipped(AboutAction { seq }), now)
@@ -143,6 +170,8 @@ fn schedule(
   edit notices: List<Notice>,
 ) {
   claim account.customer == old account.customer and account.unanswered == old account.unanswered
+  claim account.is_canceled == old account.is_canceled
+  claim account.has_ended() or not old account.has_ended()
   claim identical(agenda.holders, old agenda.holders)
     and agenda.only_moved(account.customer, old agenda)
   claim if agenda.card_of(account.customer) is some(card) { account.next_card(closed, now) == card }
@@ -175,6 +204,8 @@ pub fn Book.start_call(edit self, priority: Priority, now: Moment) -> Call? {
         }
       }
   }
+
+  claim if result is some(:charge(charge)) { (old self).is_subscribed(charge.customer) }
 
   // Its card may have been closed while it waited, and then its place changes.
   customer = try @agenda.first_in_line()

@@ -119,6 +119,15 @@ test "a customer who cancels while waiting in line isn't charged" {
   expect book.next_call(on_day(0)) is none and book.next_timer() is none
 }
 
+test "a cancellation during a call stops the backup card from being tried" {
+  var book = Book.new()
+  book.sign_up("ann", ["visa", "backup"], on_day(0))
+  _ = book.next_charge(on_day(0))
+  book.ask("ann", :cancel, on_day(0))
+  book.end_call("ann", each(Outcome.voided, :declined(:closed)), on_day(0))
+  expect book.next_call(on_day(0)) is none and book.last_news() is :subscription_ended(_)
+}
+
 // ## Saving and restoring
 
 fn restored(entries: [Entry], now: Moment) -> Book {

@@ -133,6 +133,9 @@ fn Worker.run_round(edit self, batch: [News]) {
   claim before io.write_stdout(_) { Journal.save returned _ }
   claim before Book.start_call(_, _, _) { not Journal.save called }
 
+  // A cancellation or a signup in this batch is known before any call is chosen.
+  claim before Book.start_call(_, _, _) { Worker.handle.calls.size == batch.size }
+
   now = @settings.now()
   for news in batch { @handle(news, now) }
   @book.run_timers(now)
@@ -162,6 +165,15 @@ fn Worker.dispatch(edit self, take call: Call) {
 }
 
 fn Worker.handle(edit self, news: News, now: Moment) {
+  claim if news is :action(action) { Book.act(action: action) called }
+
+  // The book hears how each call ended, and is never told of an outcome that the service didn't
+  // give.
+  claim if news is :reply(customer, _) { Book.end_call(customer: customer) called }
+  claim before Book.end_call(_, _, outcome, _) {
+    outcome == if news is :reply(_, :ended(given)) { some(given) } else { none }
+  }
+
   match news {
     :action(action) => @book.act(action, @settings.catalog, now)
     :unreadable(line) => @book.report_unreadable(line, now)
