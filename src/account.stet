@@ -116,6 +116,8 @@ pub fn Account.has_access(self) -> Bool { @standing is :trial(_) | :paid }
 
 pub spec fn Account.has_ended(self) -> Bool { @standing is :ended }
 
+pub spec fn Account.is_subscribed(self) -> Bool { not @is_canceled and not @has_ended() }
+
 pub spec fn Account.is_in_debt(self) -> Bool { @debt is not none }
 
 // Whether it has signed up, has yet to pay, and hasn't run out of cards to try.
@@ -203,6 +205,10 @@ pub fn Account.advance(
 
   // A bill only becomes a debt when no card is left to try.
   claim if @is_in_debt() and not old @is_in_debt() { @wallet.ready_card(closed, now) is none }
+
+  // A new signup asks for its turn at once, and only an account that has ended asks for nothing.
+  claim if @is_new_signup() and @unanswered is none { result is :turn(_, _) }
+  claim (result is :nothing) == @has_ended()
 
   claim if result is :turn(_, card) { @next_card(closed, now) == card }
 
@@ -320,6 +326,7 @@ fn Account.quote(self, now: Moment) -> Quote {
 // Takes the account's turn. A charge counts as unanswered from here on, before it has been sent.
 pub fn Account.start_call(edit self, closed: Set<Card>, now: Moment) -> Call? {
   claim if old @unanswered is some(earlier) { result == :resolve(earlier) }
+  claim if result is some(:resolve(_)) { old @unanswered is not none }
   claim if result is some(call) {
     @unanswered == call.about() and (old self).next_card(closed, now) == call.about().card
   }

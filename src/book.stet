@@ -37,6 +37,14 @@ pub type Book {
     @unanswered_of(customer) is not none and not @agenda.has_place(customer)
   }
 
+  // Nobody is forgotten, and everyone in line has the priority that they have now.
+  claim every customer, account in @accounts {
+    @on_a_call.has(customer) or has_its_place(account, @agenda)
+  }
+  claim every customer: Customer {
+    if @agenda.has_place(customer) { @accounts.has(customer) }
+  }
+
   // Only the end of its own call gets rid of an unanswered charge.
   claim every method except [end_call] {
     every customer, account in old @accounts {
@@ -45,7 +53,7 @@ pub type Book {
   }
 
   // Someone who has canceled stays so until they act again.
-  claim every method except [act, apply] {
+  claim every method except [act] {
     every customer: Customer {
       if @is_subscribed(customer) { (old self).is_subscribed(customer) }
     }
@@ -61,8 +69,30 @@ spec fn holds_its_card(account: Account, agenda: Agenda, closed: Set<Card>) -> B
   agenda.holders.get(charge.card) == account.customer and not closed.has(charge.card)
 }
 
+spec fn has_its_place(account: Account, agenda: Agenda) -> Bool {
+  card = agenda.card_of(account.customer)
+    else return account.has_ended()
+      or (agenda.has_place(account.customer)
+        and (account.unanswered is not none or not account.is_new_signup()))
+
+  agenda.is_in_line(account.customer, :signup) == account.is_new_signup()
+    and agenda.is_in_line(account.customer, :debt) == account.is_in_debt()
+    and (account.unanswered is none or account.unanswered?.card == card)
+}
+
+// Whether a customer's card has an unanswered charge, their own or another's, that's being asked
+// about or isn't due to be yet.
+spec fn Book.is_held_up(self, account: Account) -> Bool {
+  card = account.unanswered?.card else @agenda.card_of(account.customer)
+  card is some(wanted) and @agenda.is_tied_up(wanted)
+}
+
+spec fn Book.has_signup_ready(self) -> Bool {
+  any _, account in @accounts { account.is_new_signup() and not @is_held_up(account) }
+}
+
 spec fn Book.is_subscribed(self, customer: Customer) -> Bool {
-  @accounts.get(customer) is some(account) and not account.is_canceled and not account.has_ended()
+  @accounts.get(customer) is some(account) and account.is_subscribed()
 }
 
 spec fn Book.unanswered_of(self, customer: Customer) -> Charge? {
@@ -101,36 +131,63 @@ pub fn Book.act(edit self, action: Action, catalog: Catalog, now: Moment) {
   if @accounts.has(customer) { @tend(customer, now) }
 
   var notices: List<Notice> = [:action_accepted(AboutAction { seq })]
-  @apply(customer, request.value, catalog, now, edit notices) catch reason {
+  apply(edit @accounts, customer, request.value, catalog, now, edit notices) catch reason {
     return @announce(customer, :action_refused(Refused { seq, reason }), now)
   }
 
+  prove every _, account in @accounts { holds_its_card(account, @agenda, @closed_cards) }
+  prove every other, account in @accounts {
+    other == customer or @on_a_call.has(other) or has_its_place(account, @agenda)
+  }
+
+  @touched.add(customer)
+  if not @on_a_call.has(customer) {
+    schedule(edit @accounts[customer], edit @agenda, @closed_cards, now, edit notices)
+  }
+
   @announce_all(customer, notices, now)
-  @tend(customer, now)
 }
 
-fn Book.apply(
-  edit self,
+fn apply(
+  edit accounts: Map<Customer, Account>,
   customer: Customer,
   request: Request,
   catalog: Catalog,
   now: Moment,
   edit notices: List<Notice>,
 ) {
-  if request is not :sign_up(_) and not @accounts.has(customer) { fail Refusal.not_subscribed }
+  proved require every key, account in accounts { account.customer == key }
+  claim every other: Customer {
+    if fails or other != customer { accounts.get(other) == (old accounts).get(other) }
+  }
+
+  claim if succeeds {
+    accounts.get(customer) is some(account)
+      and account.customer == customer
+      and account.unanswered == (old accounts).get(customer)?.unanswered
+  }
+
+  claim if accounts.get(customer) is some(account) and account.is_subscribed() {
+    request is :sign_up(_)
+      or (request is not :cancel
+        and (old accounts).get(customer) is some(was)
+        and was.is_subscribed())
+  }
+
+  if request is not :sign_up(_) and not accounts.has(customer) { fail Refusal.not_subscribed }
   match request {
     :sign_up(form) => {
       plan = catalog.find(form.plan) else fail Refusal.unknown_plan
-      if @accounts.has(customer) {
-        return @accounts[customer].sign_up_again(plan, form.cards, now)
+      if accounts.has(customer) {
+        return accounts[customer].sign_up_again(plan, form.cards, now)
       }
 
-      @accounts[customer] = Account.sign_up(customer, plan, form.cards, now, edit notices)
+      accounts[customer] = Account.sign_up(customer, plan, form.cards, now, edit notices)
     }
     :change_plan(form) =>
-      @accounts[customer].change_plan(catalog.find(form.plan) else fail Refusal.unknown_plan)
-    :set_cards(form) => @accounts[customer].set_cards(form.cards)
-    :cancel => @accounts[customer].cancel()
+      accounts[customer].change_plan(catalog.find(form.plan) else fail Refusal.unknown_plan)
+    :set_cards(form) => accounts[customer].set_cards(form.cards)
+    :cancel => accounts[customer].cancel()
   }
 }
 
@@ -151,7 +208,10 @@ fn Book.tend(edit self, customer: Customer, now: Moment) {
     @accounts.get(customer) is some(account) and account.next_card(@closed_cards, now) == card
   }
 
-  claim every other: Customer { @unanswered_of(other) == (old self).unanswered_of(other) }
+  claim @unanswered_of(customer) == (old self).unanswered_of(customer)
+  claim every other: Customer {
+    other == customer or @accounts.get(other) == (old @accounts).get(other)
+  }
 
   @touched.add(customer)
   if @on_a_call.has(customer) { return }  // It's tended when the call ends.
@@ -172,6 +232,13 @@ fn schedule(
   claim account.customer == old account.customer and account.unanswered == old account.unanswered
   claim account.is_canceled == old account.is_canceled
   claim account.has_ended() or not old account.has_ended()
+  claim has_its_place(account, agenda)
+  claim every other: Account {
+    if other.customer != account.customer and has_its_place(other, old agenda) {
+      has_its_place(other, agenda)
+    }
+  }
+
   claim identical(agenda.holders, old agenda.holders)
     and agenda.only_moved(account.customer, old agenda)
   claim if agenda.card_of(account.customer) is some(card) { account.next_card(closed, now) == card }
@@ -186,14 +253,32 @@ fn schedule(
 // ## Calls to the payment service
 
 // The priority of the most urgent call that's waiting.
-pub fn Book.waiting(self) -> Priority? { @agenda.first_priority() }
+pub fn Book.waiting(self) -> Priority? {
+  claim if @has_signup_ready() { result == :signup }
+
+  @agenda.first_priority()
+}
 
 pub fn Book.has_unanswered(self) -> Bool { @agenda.holds_any_card() }
 
-// Returns the most urgent call if it has this priority, which should be the one that's `waiting`.
-// There may still be none, and then a less urgent call may be waiting. How the call ends has to be
-// passed to `end_call`.
+// Returns the most urgent call. There's none if it's no longer needed at this priority, and then
+// another may be waiting. How the call ends has to be passed to `end_call`.
 pub fn Book.start_call(edit self, priority: Priority, now: Moment) -> Call? {
+  proved require @waiting() == priority
+
+  // A debt only goes ahead of a signup, or at any priority but its own, to free a card that someone
+  // more urgent is waiting for.
+  claim if result is some(call)
+      and @accounts.get(call.about().customer) is some(debtor)
+      and debtor.is_in_debt()
+      and (priority is not :debt or old @has_signup_ready()) {
+    call is :resolve(charge) and any other, account in @accounts {
+      @agenda.card_of(other) == charge.card
+        and not account.is_in_debt()
+        and (account.is_new_signup() or not old @has_signup_ready())
+    }
+  }
+
   // No charge is started on a closed card, or while its customer or its card has an unanswered one.
   claim if result is some(:charge(charge)) {
     not @closed_cards.has(charge.card)
@@ -211,6 +296,71 @@ pub fn Book.start_call(edit self, priority: Priority, now: Moment) -> Call? {
   customer = try @agenda.first_in_line()
   @tend(customer, now)
   if @agenda.first_in_line() != customer or @waiting() != priority { return none }
+
+  prove if old @has_signup_ready() { priority is :signup }
+  prove has_its_place(@accounts[customer], @agenda)
+  spec is_borrowed = @accounts[customer].is_in_debt() and priority is not :debt
+  prove if is_borrowed { not @agenda.is_in_line(customer, priority) }
+  prove if is_borrowed {
+    @unanswered_of(customer) is some(charge) and @agenda.card_of(customer) == charge.card
+  }
+
+  prove every other: Customer {
+    if priority is not :debt and @agenda.is_in_line(other, priority) {
+      @accounts.get(other) is some(account)
+        and not account.is_in_debt()
+        and account.is_new_signup() == (priority is :signup)
+    }
+  }
+
+  prove if is_borrowed {
+    any other, account in @accounts {
+      other != customer
+        and @agenda.card_of(other) == @agenda.card_of(customer)
+        and not account.is_in_debt()
+        and account.is_new_signup() == (priority is :signup)
+    }
+  }
+
+  spec earlier = self
+  call = @take_turn(customer, now)
+  prove every other, account in earlier.accounts {
+    other == customer
+      or (@accounts.get(other) == account
+        and @agenda.card_of(other) == earlier.agenda.card_of(other))
+  }
+
+  prove if is_borrowed {
+    any other, account in @accounts {
+      @agenda.card_of(other) == call.about().card
+        and not account.is_in_debt()
+        and account.is_new_signup() == (priority is :signup)
+    }
+  }
+
+  call
+}
+
+fn Book.take_turn(edit self, customer: Customer, now: Moment) -> Call {
+  proved require @accounts.get(customer) is some(account)
+    and account.next_card(@closed_cards, now) is some(card)
+    and (not @agenda.holders.has(card) or @agenda.holders.get(card) == customer)
+
+  claim result.about().customer == customer and @unanswered_of(customer) == result.about()
+  claim if (old self).unanswered_of(customer) is some(earlier) {
+    result == :resolve(earlier)
+  } else {
+    result is :charge(charge)
+      and not @closed_cards.has(charge.card)
+      and not (old @agenda).holders.has(charge.card)
+      and (old self).is_subscribed(customer)
+  }
+
+  claim @accounts[customer].is_in_debt() == (old @accounts)[customer].is_in_debt()
+  claim @agenda.only_moved(customer, old @agenda)
+  claim every other: Customer {
+    other == customer or @accounts.get(other) == (old @accounts).get(other)
+  }
 
   edit account = @accounts[customer]
   call = account.start_call(@closed_cards, now) else panic("it has just asked for a turn")
@@ -359,9 +509,15 @@ fn Book.from_saved(take saved: Saved, now: Moment) -> Book {
   customers = kept.keys()
   for at, customer in customers {
     invariant every key, account in kept { account.customer == key }
+    invariant every key: Customer {
+      if agenda.has_place(key) { kept.has(key) }
+    }
+
     invariant every key, _ in kept { customers.has(key) }
     invariant every done in customers[..at] {
-      kept.get(done) is some(account) and holds_its_card(account, agenda, closed_cards)
+      kept.get(done) is some(account)
+        and holds_its_card(account, agenda, closed_cards)
+        and has_its_place(account, agenda)
     }
 
     invariant every card, holder in agenda.holders {
