@@ -17,6 +17,14 @@ pub type Pacer {
   debts_count_until: MonotonicTime,  // when the latest debt's call stops counting toward the rate
   paused_until: MonotonicTime,
 } where in_flight.size <= max_in_flight
+  // If a debt's call is among those that leave no room, so is a signup's.
+  claim if @in_flight.size == @max_in_flight and @max_in_flight > 1 and @has_in_flight(:debt) {
+    @has_in_flight(:signup)
+  }
+
+spec fn Pacer.has_in_flight(self, priority: Priority) -> Bool {
+  any _, other in @in_flight { other == priority }
+}
 
 pub fn Pacer.new(per_second: Rate, max_in_flight: InFlight, now: MonotonicTime) -> Pacer {
   Pacer {
@@ -31,6 +39,14 @@ pub fn Pacer.is_idle(self) -> Bool { @in_flight.is_empty() }
 
 // Whether a call of this priority may start.
 pub fn Pacer.has_room(self, priority: Priority, now: MonotonicTime) -> Bool {
+  // A signup can have whatever the limits allow, and nobody can have more.
+  claim if priority is :signup or result {
+    result
+      == (now >= @paused_until
+        and @in_flight.size < @max_in_flight
+        and @unsent < @window.remaining(@limit, now))
+  }
+
   now >= @paused_until and @has_slot(priority) and @is_within_rate(priority, now)
 }
 
@@ -60,6 +76,11 @@ pub fn Pacer.time_until_room(self, priority: Priority, now: MonotonicTime) -> Du
 }
 
 pub fn Pacer.start_call(edit self, customer: Customer, priority: Priority, now: MonotonicTime) {
+  proved require @has_room(priority, now)
+
+  // A debt's call leaves room for a signup's.
+  claim if priority is :debt and @max_in_flight > 1 and @limit.n > 1 { @has_room(:signup, now) }
+
   @in_flight[customer] = priority
   @unsent += 1
   if priority is :debt { @debts_count_until = now + @limit.per }

@@ -140,16 +140,20 @@ fn Worker.run_round(edit self, batch: [News]) {
   for news in batch { @handle(news, now) }
   @book.run_timers(now)
 
-  started = @start_calls(now)
+  started = @start_calls(now, Clock.monotonic())
   @journal.save(edit @book)
 
   for call in take started { @dispatch(call) }
   @announce()
 }
 
-fn Worker.start_calls(edit self, now: Moment) -> List<Call> {
+fn Worker.start_calls(edit self, now: Moment, instant: MonotonicTime) -> List<Call> {
+  // No call is left waiting while there's room for it.
+  claim if @may_call() and @book.waiting() is some(priority) {
+    not @pacer.has_room(priority, instant)
+  }
+
   var started = List<Call>()
-  instant = Clock.monotonic()
   while @may_call() and @book.waiting() is some(priority) and @pacer.has_room(priority, instant) {
     call = @book.start_call(priority, now) else continue
     @pacer.start_call(call.about().customer, priority, instant)
