@@ -59,6 +59,11 @@ pub type Account {
   // A period that has been paid for stays so.
   claim every method { @periods_paid >= old @periods_paid }
 
+  // So no two charges have the same period and attempt.
+  claim every method {
+    @attempts >= old @attempts or @periods_paid > old @periods_paid
+  }
+
   // What a customer does leaves their term alone, until it has ended and they sign up again.
   claim every method except [advance, record_outcome, begin_period] {
     @term == old @term or (old @has_ended() and @term.ends >= old @term.ends)
@@ -210,6 +215,7 @@ pub fn Account.advance(
   claim if @is_new_signup() and @unanswered is none { result is :turn(_, _) }
   claim (result is :nothing) == @has_ended()
 
+  claim every notice in old notices { notices.has(notice) }
   claim if result is :turn(_, card) { @next_card(closed, now) == card }
 
   // New signups and debts ask for their turns as such, and nobody else does.
@@ -335,6 +341,7 @@ pub fn Account.start_call(edit self, closed: Set<Card>, now: Moment) -> Call? {
     old @unanswered is none
       and @unanswered == charge
       and charge.attempt > old @attempts
+      and charge.attempt == @attempts
       and not closed.has(charge.card)
       and not @is_canceled
       and not @has_ended()

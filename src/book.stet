@@ -45,6 +45,13 @@ pub type Book {
     if @agenda.has_place(customer) { @accounts.has(customer) }
   }
 
+  // No account is lost or replaced, so a period that has been paid for stays so.
+  claim every method {
+    every customer, was in old @accounts {
+      @accounts.get(customer) is some(account) and account.periods_paid >= was.periods_paid
+    }
+  }
+
   // Only the end of its own call gets rid of an unanswered charge.
   claim every method except [end_call] {
     every customer, account in old @accounts {
@@ -165,6 +172,7 @@ fn apply(
     accounts.get(customer) is some(account)
       and account.customer == customer
       and account.unanswered == (old accounts).get(customer)?.unanswered
+      and account.periods_paid == ((old accounts).get(customer)?.periods_paid else 0)
   }
 
   claim if accounts.get(customer) is some(account) and account.is_subscribed() {
@@ -231,6 +239,8 @@ fn schedule(
 ) {
   claim account.customer == old account.customer and account.unanswered == old account.unanswered
   claim account.is_canceled == old account.is_canceled
+    and account.periods_paid >= old account.periods_paid
+  claim every notice in old notices { notices.has(notice) }
   claim account.has_ended() or not old account.has_ended()
   claim has_its_place(account, agenda)
   claim every other: Account {
@@ -378,6 +388,16 @@ pub fn Book.end_call(edit self, customer: Customer, outcome: Outcome?, now: Mome
     @closed_cards.has(charge.card)
   }
 
+  // Money that's taken buys its period, and the customer's receipt is in the outbox.
+  claim if outcome == :approved and (old self).unanswered_of(customer) is some(charge) {
+    @accounts[customer].periods_paid >= charge.period and any news in @outbox {
+      news.customer == customer
+        and news.notice.value is :receipt(receipt)
+        and receipt.period == charge.period
+        and receipt.charged == charge.quote.to_charge
+    }
+  }
+
   claim every other, account in old @accounts {
     if other != customer or outcome is none { @unanswered_of(other) == account.unanswered }
   }
@@ -417,7 +437,17 @@ fn Book.announce(edit self, customer: Customer?, take notice: Notice, now: Momen
 }
 
 fn Book.announce_all(edit self, customer: Customer, take notices: List<Notice>, now: Moment) {
-  for notice in take notices { @announce(customer, notice, now) }
+  claim every notice in old notices {
+    any news in @outbox { news.customer == customer and news.notice.value == notice }
+  }
+
+  for at, notice in take notices {
+    invariant every done in (old notices)[..at] {
+      any news in @outbox { news.customer == customer and news.notice.value == done }
+    }
+
+    @announce(customer, notice, now)
+  }
 }
 
 pub fn Book.clear_outbox(edit self) {
