@@ -66,6 +66,24 @@ pub type Book {
     }
   }
 
+  // Each account that changes and each card that's found closed is noted, until it's handed over to
+  // be saved.
+  claim every method except [take_changes, take_snapshot, forget_changes] {
+    every customer: Customer {
+      @touched.has(customer)
+        or (not (old @touched).has(customer)
+          and @accounts.get(customer) == (old @accounts).get(customer))
+    }
+  }
+
+  claim every method except [take_changes, take_snapshot, forget_changes] {
+    every card: Card {
+      @newly_closed.has(card)
+        or (not (old @newly_closed).has(card)
+          and @closed_cards.has(card) == (old @closed_cards).has(card))
+    }
+  }
+
   // A card that's closed stays so.
   claim every method {
     every card in old @closed_cards { @closed_cards.has(card) }
@@ -372,6 +390,7 @@ fn Book.take_turn(edit self, customer: Customer, now: Moment) -> Call {
     other == customer or @accounts.get(other) == (old @accounts).get(other)
   }
 
+  @touched.add(customer)
   edit account = @accounts[customer]
   call = account.start_call(@closed_cards, now) else panic("it has just asked for a turn")
   @agenda.hold(call.about().card, customer)
@@ -472,10 +491,20 @@ pub Entry is Json { is_saved = true }
 const accounts_per_entry = 1000
 
 // Every new action changes the outbox, so `last_action` needs no test of its own.
-pub fn Book.has_changes(self) -> Bool { @has_outbox_changed or not @touched.is_empty() }
+pub fn Book.has_changes(self) -> Bool {
+  claim result or every customer: Customer { not @touched.has(customer) }
+
+  @has_outbox_changed or not @touched.is_empty()
+}
 
 // Returns what has changed since the last call.
 pub fn Book.take_changes(edit self) -> Entry {
+  claim every customer in old @touched { result.accounts.has(@accounts[customer]) }
+  claim result.closed_cards == old @newly_closed
+  claim result.last_action == @last_action
+    and result.last_notice == @last_notice
+    and result.outbox == @outbox
+
   entry = Entry {
     accounts: @touched.map(customer => @accounts[customer]),
     closed_cards: @newly_closed,

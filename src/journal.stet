@@ -37,6 +37,12 @@ pub fn open(path: Path, now: Moment) -> (Journal, Book) {
 
 // The book's changes are durable when this returns. After a failure, open the journal again.
 pub fn Journal.save(edit self, edit changed: Book) {
+  claim if succeeds and old changed.has_changes() {
+    io.Appender.sync returned _ or rewrite returned _
+  }
+
+  claim before io.Appender.sync(_) { io.Appender.add returned _ }
+
   if not changed.has_changes() { return }
   if @file.size > 2 * @snapshot_size + min_growth {
     self = rewrite(@path, edit changed)

@@ -55,6 +55,10 @@ type Worker {
 // Runs until it's canceled, or a single run has finished. After a cancel, it starts no more calls,
 // but waits for the ones under way and records how they end.
 pub fn run(journal_path: Path, service: Service, settings: Settings) {
+  // A call only leaves by way of a round, which saves it first.
+  claim never uses Worker.dispatch except [Worker.run_round]
+  claim never uses Service.send except [make_calls]
+
   with Inbox = Queue<News>.new(inbox_size), Calls = Queue<Call>.new(settings.max_in_flight) {
     tasks.cancel_when(
       () => tasks.uncanceled(forever, () => run_tasks(journal_path, service, settings)),
