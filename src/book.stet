@@ -11,7 +11,7 @@ import ./notices { AboutAction, Announcement, Notice, Refusal, Refused, Unreadab
 import ./plans { Catalog }
 
 pub type Book {
-  accounts: Map<Customer, Account> = Map(),  // None is ever removed.
+  accounts: Map<Customer, Account> = Map(),
   closed_cards: Set<Card> = Set(),
   last_action: Int = 0,
   last_notice: Int = 0,
@@ -41,6 +41,7 @@ pub type Book {
   claim every customer, account in @accounts {
     @on_a_call.has(customer) or has_its_place(account, @agenda)
   }
+
   claim every customer: Customer {
     if @agenda.has_place(customer) { @accounts.has(customer) }
   }
@@ -94,15 +95,17 @@ spec fn holds_its_card(account: Account, agenda: Agenda, closed: Set<Card>) -> B
   agenda.holders.get(charge.card) == account.customer and not closed.has(charge.card)
 }
 
+// Whether it's in line for the right card at the right priority, or else has a reason not to be.
 spec fn has_its_place(account: Account, agenda: Agenda) -> Bool {
-  card = agenda.card_of(account.customer)
-    else return account.has_ended()
-      or (agenda.has_place(account.customer)
-        and (account.unanswered is not none or not account.is_new_signup()))
+  customer = account.customer
+  if agenda.card_of(customer) is some(card) {
+    return agenda.is_in_line(customer, :signup) == account.is_new_signup()
+      and agenda.is_in_line(customer, :debt) == account.is_in_debt()
+      and (account.unanswered is none or account.unanswered?.card == card)
+  }
 
-  agenda.is_in_line(account.customer, :signup) == account.is_new_signup()
-    and agenda.is_in_line(account.customer, :debt) == account.is_in_debt()
-    and (account.unanswered is none or account.unanswered?.card == card)
+  may_sleep = account.unanswered is not none or not account.is_new_signup()
+  account.has_ended() or (may_sleep and agenda.has_place(customer))
 }
 
 // Whether a customer's card has an unanswered charge, their own or another's, that's being asked
@@ -114,6 +117,15 @@ spec fn Book.is_held_up(self, account: Account) -> Bool {
 
 spec fn Book.has_signup_ready(self) -> Bool {
   any _, account in @accounts { account.is_new_signup() and not @is_held_up(account) }
+}
+
+// Whether someone with no debt is in line for this card. For a signup's priority, it's a signup.
+spec fn Book.is_wanted(self, card: Card, priority: Priority) -> Bool {
+  any customer, account in @accounts {
+    @agenda.card_of(customer) == card
+      and not account.is_in_debt()
+      and account.is_new_signup() == (priority is :signup)
+  }
 }
 
 spec fn Book.is_subscribed(self, customer: Customer) -> Bool {
@@ -173,6 +185,7 @@ pub fn Book.act(edit self, action: Action, catalog: Catalog, now: Moment) {
   @announce_all(customer, notices, now)
 }
 
+// It takes just the accounts, since one that it changes has lost its place until it's scheduled.
 fn apply(
   edit accounts: Map<Customer, Account>,
   customer: Customer,
@@ -294,17 +307,11 @@ pub fn Book.has_unanswered(self) -> Bool { @agenda.holds_any_card() }
 pub fn Book.start_call(edit self, priority: Priority, now: Moment) -> Call? {
   proved require @waiting() == priority
 
-  // A debt only goes ahead of a signup, or at any priority but its own, to free a card that someone
-  // more urgent is waiting for.
+  // A debt only gets more than its own priority to free a card for someone more urgent.
   claim if result is some(call)
-      and @accounts.get(call.about().customer) is some(debtor)
-      and debtor.is_in_debt()
-      and (priority is not :debt or old @has_signup_ready()) {
-    call is :resolve(charge) and any other, account in @accounts {
-      @agenda.card_of(other) == charge.card
-        and not account.is_in_debt()
-        and (account.is_new_signup() or not old @has_signup_ready())
-    }
+      and priority is not :debt
+      and @accounts[call.about().customer].is_in_debt() {
+    call is :resolve(charge) and @is_wanted(charge.card, priority)
   }
 
   // No charge is started on a closed card, or while its customer or its card has an unanswered one.
@@ -325,50 +332,29 @@ pub fn Book.start_call(edit self, priority: Priority, now: Moment) -> Call? {
   @tend(customer, now)
   if @agenda.first_in_line() != customer or @waiting() != priority { return none }
 
-  prove if old @has_signup_ready() { priority is :signup }
-  prove has_its_place(@accounts[customer], @agenda)
-  spec is_borrowed = @accounts[customer].is_in_debt() and priority is not :debt
-  prove if is_borrowed { not @agenda.is_in_line(customer, priority) }
-  prove if is_borrowed {
-    @unanswered_of(customer) is some(charge) and @agenda.card_of(customer) == charge.card
-  }
-
-  prove every other: Customer {
-    if priority is not :debt and @agenda.is_in_line(other, priority) {
-      @accounts.get(other) is some(account)
-        and not account.is_in_debt()
-        and account.is_new_signup() == (priority is :signup)
-    }
-  }
-
-  prove if is_borrowed {
-    any other, account in @accounts {
-      other != customer
-        and @agenda.card_of(other) == @agenda.card_of(customer)
-        and not account.is_in_debt()
-        and account.is_new_signup() == (priority is :signup)
-    }
-  }
-
-  spec earlier = self
-  call = @take_turn(customer, now)
-  prove every other, account in earlier.accounts {
-    other == customer
-      or (@accounts.get(other) == account
-        and @agenda.card_of(other) == earlier.agenda.card_of(other))
-  }
-
-  prove if is_borrowed {
-    any other, account in @accounts {
-      @agenda.card_of(other) == call.about().card
-        and not account.is_in_debt()
-        and account.is_new_signup() == (priority is :signup)
-    }
-  }
-
-  call
+  proof debts_only_borrow_turns(self, customer, priority)
+  @take_turn(customer, now)
 }
 
+proof fn debts_only_borrow_turns(book: Book, first: Customer, priority: Priority) {
+  require book.agenda.first_in_line() == first and book.agenda.first_priority() == priority
+  claim if priority is not :debt
+      and book.accounts.get(first) is some(debtor)
+      and debtor.is_in_debt() {
+    debtor.unanswered is some(charge) and book.is_wanted(charge.card, priority)
+  }
+
+  prove book.accounts.get(first) is some(account) and has_its_place(account, book.agenda)
+  prove every other: Customer {
+    if priority is not :debt and book.agenda.is_in_line(other, priority) {
+      book.accounts.get(other) is some(account)
+        and not account.is_in_debt()
+        and account.is_new_signup() == (priority is :signup)
+    }
+  }
+}
+
+// Starts this customer's call, and holds its card until the charge has an outcome.
 fn Book.take_turn(edit self, customer: Customer, now: Moment) -> Call {
   proved require @accounts.get(customer) is some(account)
     and account.next_card(@closed_cards, now) is some(card)
@@ -385,7 +371,12 @@ fn Book.take_turn(edit self, customer: Customer, now: Moment) -> Call {
   }
 
   claim @accounts[customer].is_in_debt() == (old @accounts)[customer].is_in_debt()
-  claim @agenda.only_moved(customer, old @agenda)
+  claim every card: Card, priority: Priority {
+    if @accounts[customer].is_in_debt() and (old self).is_wanted(card, priority) {
+      @is_wanted(card, priority)
+    }
+  }
+
   claim every other: Customer {
     other == customer or @accounts.get(other) == (old @accounts).get(other)
   }
