@@ -129,6 +129,16 @@ test "an unanswered charge is asked about ever more slowly, even after a new car
   expect story.hear(:voided) == :turn(:signup, "new") and story.news() == ""
 }
 
+test "an answer makes the next silence a short one again" {
+  var story = signed_up(basic, ["main", "backup"])
+  _ = story.send()
+  for _ in 0..5 { story.account.record_silence(story.now) }
+  _ = story.hear(:declined(:try_later))
+  _ = story.send()
+  story.account.record_silence(story.now)
+  expect story.at(story.now) == :wake(story.now + 2s)
+}
+
 test "a voided charge is tried again on the same card, under a new key" {
   var story = signed_up(basic, ["main", "backup"])
   _ = story.charge(:voided)
@@ -342,6 +352,7 @@ test "a customer whose debt has ended comes back as a new signup, with a new dea
   is_written_off = each(true, false)
   if not is_written_off { story.account.cancel() }
   expect story.at(on_day(58)) == :nothing
+  expect story.account.change_plan(premium) fails Refusal.not_subscribed
 
   story.account.sign_up_again(basic, ["new"], on_day(100))
   expect story.at(on_day(100)) == :turn(:signup, "new")

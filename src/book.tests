@@ -85,6 +85,23 @@ test "a new signup goes before a renewal, and that before an old debt" {
   }
 }
 
+test "renewals go in the order that they came due, however late they're noticed" {
+  var book = Book.new()
+  for day, customer in ["zed", "ann"] {
+    book.sign_up(customer, [customer], on_day(day))
+    _ = book.settle(:approved, on_day(day))
+  }
+
+  for customer in ["zed", "ann"] { expect book.next_charge(on_day(40)).customer == customer }
+}
+
+test "a signup that comes before its debt's write-off has been noticed is a new one" {
+  var book = Book.new()
+  book.sign_up("ann", [], on_day(0))
+  book.sign_up("ann", ["visa"], on_day(28))
+  expect book.last_news() == :action_accepted(AboutAction { seq: 2 }) and book.waiting() == :signup
+}
+
 test "a signup whose only card closed as it waited doesn't pass its priority to a debt" {
   var book = Book.new()
   book.sign_up("debtor", ["a"], on_day(0))
@@ -155,6 +172,13 @@ test "a book isn't restored with two unanswered charges on one card" {
   })
 
   expect restored(entries, on_day(0)) fails CardConflict { customer: "bo" }
+}
+
+test "what came due while the collector was stopped is announced as it's restored" {
+  var book = Book.new()
+  book.sign_up("ann", [], on_day(0))
+  again = restored([book.take_changes()], on_day(28))
+  expect again.last_news() is :subscription_ended(_) and again.has_changes()
 }
 
 test "notices are kept until they've been announced" {

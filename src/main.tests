@@ -262,6 +262,20 @@ test "a service that asks for a pause gets one" {
   })
 }
 
+test "a service that can't be reached is left alone for a second" {
+  with_bank(() => {
+    set_peer("bank", :down)
+    process = start_command("{collector} --in-flight 1")
+    process.type_text(crowd(3))
+    wait(300ms)
+    set_peer("bank", :ok)
+    wait(500ms)
+    expect Peers.payments.is_empty()
+    wait(700ms)
+    expect Peers.payments.size == 2
+  })
+}
+
 // ## Signups and old debts
 
 // Signs up this many customers with no cards, so that each has a debt, in actions numbered
@@ -318,6 +332,22 @@ test "a signup is charged at once while debts' calls hang, even with a renewal's
     expect has_paid("newcomer") and Peers.payments.size == 2
     wait(1m)
     expect Peers.payments.size == 23
+  })
+}
+
+test "a signup carries on as soon as a pause is over, while debts' calls hang" {
+  with_bank(() => {
+    new_cards = run_up_debts(3)
+    set_peer("bank", :stall)
+    process = start_command("{collector} --in-flight 3")
+    process.type_text(new_cards)
+    wait(500ms)
+    set_peer_behavior("bank", Behavior { response: :status(429), headers: [("retry-after", "3")] })
+    process.type_text(sign_up(999, "newcomer", ["visa"]))
+    wait(500ms)
+    set_peer("bank", :ok)
+    wait(3s)
+    expect has_paid("newcomer") and Peers.payments.size == 1
   })
 }
 

@@ -137,8 +137,10 @@ fn Worker.run_round(edit self, batch: [News]) {
   claim before io.write_stdout(_) { Journal.save returned _ }
   claim before Book.start_call(_, _, _) { not Journal.save called }
 
-  // A cancellation or a signup in this batch is known before any call is chosen.
-  claim before Book.start_call(_, _, _) { Worker.handle.calls.size == batch.size }
+  // This batch's cancellations and signups, and all that's due, are known before a call is chosen.
+  claim before Book.start_call(_, _, _) {
+    Worker.handle.calls.size == batch.size and Book.run_timers returned _
+  }
 
   now = @settings.now()
   for news in batch { @handle(news, now) }
