@@ -154,6 +154,11 @@ fn Worker.run_round(edit self, batch: [News]) {
 }
 
 fn Worker.start_calls(edit self, now: Moment, instant: MonotonicTime) -> List<Call> {
+  // The pacer counts each call at the priority that the book gave it.
+  claim before Pacer.start_call(_, _, counted, _) {
+    last Book.start_call(_, given, _) returned _ and given == counted
+  }
+
   // No call is left waiting while there's room for it.
   claim if @may_call() and @book.waiting() is some(priority) {
     not @pacer.has_room(priority, instant)
