@@ -42,8 +42,7 @@ SPEC.md is a brief, so these were decided without the owner.
 - Giving cards or changing plan ends the cards' rests, so a debt is tried again at once. Changing
   plan doesn't revive an expired card, and nothing revives a closed one.
 - A card has one unanswered charge at a time. So a signup does wait for a debt's charge that's
-  already under way on the same card. Each time that charge is due to be asked about, it has the
-  signup's priority.
+  already under way on the same card.
 - A signup that every card has declined counts as a debt.
 - An unanswered charge is asked about after 2 s, 5 s, 15 s, a minute and then every 5 minutes, for as
   long as it takes. A 4xx is no answer either, so it's logged and costs the customer nothing.
