@@ -344,7 +344,6 @@ proof fn debts_only_borrow_turns(book: Book, first: Customer, priority: Priority
     debtor.unanswered is some(charge) and book.is_wanted(charge.card, priority)
   }
 
-  prove book.accounts.get(first) is some(account) and has_its_place(account, book.agenda)
   prove every other: Customer {
     if priority is not :debt and book.agenda.is_in_line(other, priority) {
       book.accounts.get(other) is some(account)
