@@ -368,6 +368,18 @@ test "a signup is charged at once while debts use up the rate" {
   })
 }
 
+// ## Actions that are waiting to be read
+
+test "a cancellation that's waiting when the collector starts is read before the renewal" {
+  with_bank(() => {
+    expect run_command("{collector} --once", input: sign_up(1, "ann", ["visa"])).exit_code == 0
+    move_clock(24h * 31)
+    process = start_command(collector, piped_input: action(2, "ann", "cancel").bytes)
+    wait(1m)
+    expect Peers.payments.size == 1 and diary(process.stdout(), "ann") == ["31 subscription_ended"]
+  })
+}
+
 // ## Crashes and lost calls
 
 // Runs the collector under faults, and then again with the same input, as its sender would.
