@@ -3,7 +3,7 @@
 import json
 import server/scenarios {
   Behavior, CommandResult, FakeResponse, PeerRequest, Peers, move_clock, peer_address, run_command,
-  set_peer, set_peer_behavior, start_command, wait,
+  set_disk_fault, set_peer, set_peer_behavior, start_command, wait,
 }
 
 with scenarios
@@ -377,6 +377,47 @@ test "a cancellation that's waiting when the collector starts is read before the
     process = start_command(collector, piped_input: action(2, "ann", "cancel").bytes)
     wait(1m)
     expect Peers.payments.size == 1 and diary(process.stdout(), "ann") == ["31 subscription_ended"]
+  })
+}
+
+// Actions that change nothing, numbered from 101.
+fn backlog(size: Int) -> Text {
+  List<Text>.filled_by(size, at => action(101 + at, "stranger", "cancel")).join("")
+}
+
+test "however many actions are waiting, they're all carried out before a charge is chosen" {
+  with_bank(() => {
+    expect run_command("{collector} --once", input: sign_up(1, "ann", ["visa"])).exit_code == 0
+    input = sign_up(2, "bo", ["amex"])
+      + backlog(each(0, 1020, 1021, 1022, 2500))
+      + action(9001, "ann", "set_cards", cards: ["diners"])
+      + action(9002, "bo", "cancel")
+
+    is_running = each(false, true)
+    if not is_running { move_clock(24h * 31) }
+    process = start_command(collector)
+    if is_running {
+      wait(1s)
+      move_clock(24h * 31)
+    }
+
+    process.type_text(input)
+    wait(1s)
+    expect Peers.payments.map(paid => paid.customer) == ["ann", "ann"]
+    expect process.stdout().contains(`"card":"diners"`)
+  })
+}
+
+test "a cancellation that comes during a slow save stops the next charge" {
+  with_bank(() => {
+    process = start_command("{collector} --rate 1")
+    wait(1s)
+    set_disk_fault(:slow(2s))
+    process.type_text(sign_up(1, "ann", ["visa"]) + sign_up(2, "bo", ["amex"]))
+    wait(1s)
+    process.type_text(action(3, "bo", "cancel"))
+    wait(2m)
+    expect has_paid("ann") and not has_paid("bo")
   })
 }
 
