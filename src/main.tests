@@ -388,21 +388,26 @@ fn backlog(size: Int) -> Text {
 test "however many actions are waiting, they're all carried out before a charge is chosen" {
   with_bank(() => {
     expect run_command("{collector} --once", input: sign_up(1, "ann", ["visa"])).exit_code == 0
-    input = sign_up(2, "bo", ["amex"])
+    input = sign_up(3, "bo", ["amex"])
       + backlog(each(0, 1020, 1021, 1022, 2500))
       + action(9001, "ann", "set_cards", cards: ["diners"])
       + action(9002, "bo", "cancel")
 
+    // They pile up before it starts, or else while it's busy with a slow save.
     is_running = each(false, true)
     if not is_running { move_clock(24h * 31) }
     process = start_command(collector)
     if is_running {
       wait(1s)
+      set_disk_fault(:slow(2s))
+      process.type_text(action(2, "stranger", "cancel"))
+      wait(1s)
+      set_disk_fault(:ok)
       move_clock(24h * 31)
     }
 
     process.type_text(input)
-    wait(1s)
+    wait(5s)
     expect Peers.payments.map(paid => paid.customer) == ["ann", "ann"]
     expect process.stdout().contains(`"card":"diners"`)
   })
@@ -418,6 +423,20 @@ test "a cancellation that comes during a slow save stops the next charge" {
     process.type_text(action(3, "bo", "cancel"))
     wait(2m)
     expect has_paid("ann") and not has_paid("bo")
+  })
+}
+
+test "input that never has a lull only holds calls back for ten seconds" {
+  with_bank(() => {
+    process = start_command(collector)
+    process.type_text(sign_up(1, "ann", ["visa"]))
+    for at in 0..1300 {
+      expect at > 1200 or not has_paid("ann")
+      process.type_text(action(2 + at, "stranger", "cancel"))
+      wait(8ms)
+    }
+
+    expect has_paid("ann")
   })
 }
 

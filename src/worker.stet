@@ -16,6 +16,12 @@ import ./plans { Catalog }
 // When the inbox is full, input isn't read, so a fast sender can't use up the memory.
 const inbox_size = 1024
 
+// Actions that are waiting are read before a call is chosen, since any of them may be a
+// cancellation. They're over at the first lull, and a flood that has none can only hold calls back
+// for so long.
+const lull = 10ms
+const longest_catch_up = 10s
+
 // A sleep doesn't follow the date when that's changed, so the date is looked at this often.
 const longest_sleep = 1m
 
@@ -32,11 +38,19 @@ fn Settings.now(self) -> Moment { Clock.now() + @clock_offset }
 type News =
   | action(Action)
   | unreadable(Unreadable)
+  | caught_up
   | input_ended
   | input_failed(io.Error)
   | reply(Customer, Reply)
   | stop
 
+// What the worker has to know at once, whatever is in its inbox.
+type Flags { has_backlog: Bool = true }
+
+fn Flags.is_behind(self) -> Bool { @has_backlog }
+fn Flags.set_behind(edit self, is_behind: Bool) { @has_backlog = is_behind }
+
+shared port Status = Flags { is_behind, set_behind }
 shared port Inbox = Queue<News> { handle }
 shared port Calls = Queue<Call> { handle }
 
@@ -49,6 +63,7 @@ type Worker {
   journal: Journal,
   pacer: Pacer,
   has_input_ended: Bool = false,
+  behind_since: MonotonicTime? = none,
   is_stopping: Bool = false,
 }
 
@@ -59,7 +74,9 @@ pub fn run(journal_path: Path, service: Service, settings: Settings) {
   claim never uses Worker.dispatch except [Worker.run_round]
   claim never uses Service.send except [make_calls]
 
-  with Inbox = Queue<News>.new(inbox_size), Calls = Queue<Call>.new(settings.max_in_flight) {
+  with Status = Flags {},
+      Inbox = Queue<News>.new(inbox_size),
+      Calls = Queue<Call>.new(settings.max_in_flight) {
     tasks.cancel_when(
       () => tasks.uncanceled(forever, () => run_tasks(journal_path, service, settings)),
       report_cancel,
@@ -94,7 +111,7 @@ fn make_calls(service: Service) {
 fn read_actions() {
   var input = io.stdin(), line_number = 0
   loop {
-    line = input.read_line() catch e {
+    line = next_line(edit input) catch e {
       _ = queue.put(inbox, :input_failed(e))
       return
     } else break
@@ -106,10 +123,27 @@ fn read_actions() {
       News.unreadable(Unreadable { line: line_number, problem: "{e}" })
     }
 
+    if queue.try_put(inbox, news) { continue }
+    Status.set_behind(true)
     if not queue.put(inbox, news) { return }
   }
 
+  Status.set_behind(false)
   _ = queue.put(inbox, :input_ended)
+}
+
+// Tells the worker once a backlog has all been read. For a file, that's only at its end.
+fn next_line(edit input: io.Reader) -> List<u8>? {
+  if not Status.is_behind() or input.size() is not none { return input.read_line() }
+
+  tasks.limit_waits(lull, () => input.read_line()) catch io.Error {
+    reason: :busy | :canceled,
+    ..,
+  } {
+    Status.set_behind(false)
+    _ = queue.put(inbox, :caught_up)
+    input.read_line()
+  }
 }
 
 fn keep_book(journal_path: Path, settings: Settings) {
@@ -121,12 +155,10 @@ fn keep_book(journal_path: Path, settings: Settings) {
     pacer: Pacer.new(settings.rate, settings.max_in_flight, Clock.monotonic()),
   }
 
-  var batch = List<News>()
   loop {
-    worker.run_round(batch)
+    worker.run_round(queue.drain(inbox))
     if worker.is_finished() { return worker.journal.save(edit worker.book) }
-    received = tasks.limit_waits(worker.time_to_spare(), () => queue.pop_many(inbox, inbox_size))
-    batch = if received is :ok(news) { news } else { [] }
+    _ = tasks.limit_waits(worker.time_to_spare(), () => queue.wait_for_item(inbox))
   }
 }
 
@@ -143,6 +175,7 @@ fn Worker.run_round(edit self, batch: [News]) {
   }
 
   now = @settings.now()
+  @behind_since = if Status.is_behind() { some(@behind_since else Clock.monotonic()) } else { none }
   for news in batch { @handle(news, now) }
   @book.run_timers(now)
 
@@ -160,12 +193,14 @@ fn Worker.start_calls(edit self, now: Moment, instant: MonotonicTime) -> List<Ca
   }
 
   // No call is left waiting while there's room for it.
-  claim if @may_call() and @book.waiting() is some(priority) {
+  claim if @may_call(instant) and @book.waiting() is some(priority) {
     not @pacer.has_room(priority, instant)
   }
 
   var started = List<Call>()
-  while @may_call() and @book.waiting() is some(priority) and @pacer.has_room(priority, instant) {
+  while @may_call(instant)
+      and @book.waiting() is some(priority)
+      and @pacer.has_room(priority, instant) {
     call = @book.start_call(priority, now) else continue
     @pacer.start_call(call.about().customer, priority, instant)
     started.push(call)
@@ -192,6 +227,7 @@ fn Worker.handle(edit self, news: News, now: Moment) {
   match news {
     :action(action) => @book.act(action, @settings.catalog, now)
     :unreadable(line) => @book.report_unreadable(line, now)
+    :caught_up => {}
     :input_ended => @has_input_ended = true
     :input_failed(e) => fail e
     :stop => @is_stopping = true
@@ -217,8 +253,11 @@ fn Worker.announce(edit self) {
 }
 
 // A single run reads all of its input first, since a cancellation may be on the last line.
-fn Worker.may_call(self) -> Bool {
-  not @is_stopping and (@has_input_ended or not @settings.runs_once)
+fn Worker.may_call(self, instant: MonotonicTime) -> Bool {
+  if @is_stopping { return false }
+  if @settings.runs_once { return @has_input_ended }
+  since = @behind_since else return true
+  instant >= since + longest_catch_up
 }
 
 fn Worker.is_finished(self) -> Bool {
@@ -233,10 +272,11 @@ fn Worker.is_finished(self) -> Bool {
 fn Worker.time_to_spare(self) -> Duration {
   if @book.has_changes() { return 0s }
 
+  instant = Clock.monotonic()
   var wait = longest_sleep
   if @book.next_timer() is some(time) { wait = min(wait, time - @settings.now()) }
-  if @may_call() and @book.waiting() is some(priority) {
-    wait = min(wait, @pacer.time_until_room(priority, Clock.monotonic()))
+  if @may_call(instant) and @book.waiting() is some(priority) {
+    wait = min(wait, @pacer.time_until_room(priority, instant))
   }
 
   wait
