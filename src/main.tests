@@ -515,6 +515,21 @@ test "at a signal, the calls under way are finished and no more are started" {
   })
 }
 
+test "a signal isn't lost while the collector is stuck with a full inbox" {
+  with_bank(() => {
+    process = start_command("{collector} --rate 1")
+    wait(1s)
+    set_disk_fault(:slow(8s))
+    process.type_text(crowd(50))
+    wait(1s)
+    set_disk_fault(:ok)
+    process.type_text(backlog(2500))
+    wait(1s)
+    process.signal(:term)
+    expect process.wait_for_exit(30s) == 0 and Peers.call_times.size == 1
+  })
+}
+
 test "notices that couldn't be printed come out in the next run" {
   with_bank(() => {
     set_peer("bank", :slow(2s))
