@@ -530,6 +530,34 @@ test "a signal isn't lost while the collector is stuck with a full inbox" {
   })
 }
 
+test "whatever the collector is stuck on at a signal, it chooses no more calls and exits with 0" {
+  with_bank(() => {
+    expect run_command("{collector} --once", input: crowd(3)).exit_code == 0
+    stall = each(2s, 8s)
+    is_running = each(false, true)
+    if not is_running {
+      move_clock(24h * 31)
+      set_disk_fault(:slow(stall))
+    }
+
+    process = start_command(collector)
+    if is_running {
+      wait(1s)
+      set_disk_fault(:slow(stall))
+      process.type_text(action(4, "stranger", "cancel"))
+    }
+
+    wait(500ms)
+    set_disk_fault(:ok)
+    move_clock(24h * 31)
+    process.type_text(backlog(each(0, 1024, 2500)))
+    if each(false, true) { process.close_input() }
+    wait(500ms)
+    process.signal(:term)
+    expect process.wait_for_exit(10s) == 0 and Peers.call_times.size == 3
+  })
+}
+
 test "notices that couldn't be printed come out in the next run" {
   with_bank(() => {
     set_peer("bank", :slow(2s))
