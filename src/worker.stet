@@ -38,19 +38,19 @@ fn Settings.now(self) -> Moment { Clock.now() + @clock_offset }
 type News =
   | action(Action)
   | unreadable(Unreadable)
-  | caught_up
   | input_ended
   | input_failed(io.Error)
   | reply(Customer, Reply)
-  | stop
+  | flags_changed
 
 // What the worker has to know at once, whatever is in its inbox.
-type Flags { has_backlog: Bool = true }
+data Flags { is_behind: Bool = true, is_stopping: Bool = false }
 
-fn Flags.is_behind(self) -> Bool { @has_backlog }
-fn Flags.set_behind(edit self, is_behind: Bool) { @has_backlog = is_behind }
+fn Flags.get(self) -> Flags { self }
+fn Flags.set_behind(edit self, is_behind: Bool) { @is_behind = is_behind }
+fn Flags.stop(edit self) { @is_stopping = true }
 
-shared port Status = Flags { is_behind, set_behind }
+shared port Status = Flags { get, set_behind, stop }
 shared port Inbox = Queue<News> { handle }
 shared port Calls = Queue<Call> { handle }
 
@@ -86,8 +86,12 @@ pub fn run(journal_path: Path, service: Service, settings: Settings) {
 
 fn report_cancel() {
   _ = tasks.sleep(forever)
-  _ = as_cleanup(() => queue.put(inbox, :stop))
+  Status.stop()
+  wake_worker()
 }
+
+// If the inbox is full, the worker has a round to run anyway.
+fn wake_worker() { _ = queue.try_put(inbox, :flags_changed) }
 
 fn run_tasks(journal_path: Path, service: Service, settings: Settings) {
   tasks.cancel_when(
@@ -134,14 +138,14 @@ fn read_actions() {
 
 // Tells the worker once a backlog has all been read. For a file, that's only at its end.
 fn next_line(edit input: io.Reader) -> List<u8>? {
-  if not Status.is_behind() or input.size() is not none { return input.read_line() }
+  if not Status.get().is_behind or input.size() is not none { return input.read_line() }
 
   tasks.limit_waits(lull, () => input.read_line()) catch io.Error {
     reason: :busy | :canceled,
     ..,
   } {
     Status.set_behind(false)
-    _ = queue.put(inbox, :caught_up)
+    wake_worker()
     input.read_line()
   }
 }
@@ -175,7 +179,7 @@ fn Worker.run_round(edit self, batch: [News]) {
   }
 
   now = @settings.now()
-  @behind_since = if Status.is_behind() { some(@behind_since else Clock.monotonic()) } else { none }
+  @read_flags()
   for news in batch { @handle(news, now) }
   @book.run_timers(now)
 
@@ -184,6 +188,12 @@ fn Worker.run_round(edit self, batch: [News]) {
 
   for call in take started { @dispatch(call) }
   @announce()
+}
+
+fn Worker.read_flags(edit self) {
+  flags = Status.get()
+  @is_stopping = flags.is_stopping
+  @behind_since = if flags.is_behind { some(@behind_since else Clock.monotonic()) } else { none }
 }
 
 fn Worker.start_calls(edit self, now: Moment, instant: MonotonicTime) -> List<Call> {
@@ -227,10 +237,9 @@ fn Worker.handle(edit self, news: News, now: Moment) {
   match news {
     :action(action) => @book.act(action, @settings.catalog, now)
     :unreadable(line) => @book.report_unreadable(line, now)
-    :caught_up => {}
     :input_ended => @has_input_ended = true
     :input_failed(e) => fail e
-    :stop => @is_stopping = true
+    :flags_changed => {}
     :reply(customer, :ended(outcome)) => {
       @pacer.end_call(customer, 0s, Clock.monotonic())
       @book.end_call(customer, outcome, now)
