@@ -297,6 +297,26 @@ test "choosing the same plan again changes nothing, even if its price has risen"
   expect story.send().quote.to_charge == 900
 }
 
+// ## Acting while a decline is on its way
+
+test "a card that's given again before its expiry has been heard of is tried again" {
+  var story = subscribed(basic)
+  story.now = on_day(30)
+  _ = story.send()
+  story.account.set_cards(["visa"])
+  expect story.hear(:declined(:expired)) == :turn(:renewal, "visa")
+}
+
+test "a change of plan doesn't fail because an earlier one was declined" {
+  var story = subscribed(basic)
+  story.account.change_plan(yearly)
+  story.now = on_day(10)
+  _ = story.send()
+  story.account.change_plan(premium)
+  expect story.hear(:declined(:insufficient_funds)) == :turn(:plan_change, "visa")
+  expect story.send().quote.to_charge == 1200
+}
+
 // ## Cancellations
 
 test "a canceled subscription runs to the end of its period" {
