@@ -317,6 +317,45 @@ test "a change of plan doesn't fail because an earlier one was declined" {
   expect story.send().quote.to_charge == 1200
 }
 
+type Choice = same_cards | swapped_cards | new_card | basic | premium | yearly | cancel | sign_up
+
+fn Story.choose(edit self, choice: Choice) {
+  match choice {
+    :same_cards => @account.set_cards(["main", "backup"])
+    :swapped_cards => @account.set_cards(["backup", "main"])
+    :new_card => @account.set_cards(["new"])
+    :basic => @account.change_plan(basic)
+    :premium => @account.change_plan(premium)
+    :yearly => @account.change_plan(yearly)
+    :cancel => @account.cancel()
+    :sign_up => @account.sign_up_again(basic, ["main"], @now)
+  } catch _ {}  // One that's refused changes nothing.
+}
+
+test "it makes no difference whether a customer acts before or after a decline is heard" (
+  choices: List<Choice>,
+  reason: Decline,
+  is_upgrade: Bool,
+  is_on_backup: Bool,
+) {
+  var early = subscribed(basic, ["main", "backup"])
+  if is_upgrade { early.account.change_plan(yearly) }
+  early.now = on_day(if is_upgrade { 10 } else { 30 })
+  if is_on_backup { _ = early.charge(:declined(:do_not_honor)) }
+  _ = early.send()
+  var late = copy early
+
+  for choice in choices { early.choose(choice) }
+  early.account.record_outcome(:declined(reason), early.now, edit early.notices)
+
+  late.account.record_outcome(:declined(reason), late.now, edit late.notices)
+  for choice in choices { late.choose(choice) }
+
+  expect early.decline_to_the_end(:insufficient_funds)
+    == late.decline_to_the_end(:insufficient_funds)
+  expect early.account.wallet == late.account.wallet
+}
+
 // ## Cancellations
 
 test "a canceled subscription runs to the end of its period" {
