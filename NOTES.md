@@ -39,8 +39,9 @@ SPEC.md is a brief, so these were decided without the owner.
 - A charge that was under way at a cancellation still counts, and buys its period.
 - A grace period starts when no card is left to try, and doesn't end while a charge is waiting or
   unanswered. So an outage costs nobody their access.
-- Giving cards or changing plan ends the cards' rests, so a debt is tried again at once. Changing
-  plan doesn't revive an expired card, and nothing revives a closed one.
+- Giving cards or changing plan ends the cards' rests, so a debt is tried again at once. That goes
+  for a charge that's under way too, if it's then declined. Changing plan doesn't revive an expired
+  card, and nothing revives a closed one.
 - A card has one unanswered charge at a time. So a signup does wait for a debt's charge that's
   already under way on the same card.
 - A signup that every card has declined counts as a debt.

@@ -24,6 +24,10 @@ type Standing = joining | trial(was_reminded: Bool) | paid | suspended | ended
 
 data Debt { since: Moment, was_warned: Bool = false }
 
+// What a customer has done to give their cards another try. Giving cards does more than a change of
+// plan, since it revives an expired one too.
+type FreshStart = new_plan | new_cards
+
 pub type Account {
   pub readonly customer: Customer,
   standing: Standing,
@@ -39,6 +43,7 @@ pub type Account {
   pub readonly unanswered: Charge? = none,
   silences: Size = 0,               // since the last approval or decline
   ask_at: Moment = Moment.epoch(),  // when to ask about `unanswered`
+  fresh_start: FreshStart? = none,  // since the latest charge was started
 }
   // Credit, and the term that could still become credit, all came from the customer's own money.
   claim @credit <= @total_paid and @term.cents <= @total_paid - @credit
@@ -141,7 +146,10 @@ spec fn Account.is_paid_up(self, now: Moment) -> Bool {
 // ## What a customer can do
 // Each of these only notes what's wanted, even while a charge is unanswered. `advance` acts on it.
 
-pub fn Account.set_cards(edit self, cards: [Card]) { @wallet = Wallet.of(cards) }
+pub fn Account.set_cards(edit self, cards: [Card]) {
+  @wallet = Wallet.of(cards)
+  @fresh_start = :new_cards
+}
 
 pub fn Account.change_plan(edit self, plan: Plan) {
   if @is_canceled or @standing is :ended { fail Refusal.not_subscribed }
@@ -176,8 +184,10 @@ pub fn Account.sign_up_again(edit self, plan: Plan, cards: [Card], now: Moment) 
 // A customer keeps the price that their plan had when they took it.
 fn Account.choose(edit self, plan: Plan) {
   chosen = copy if plan.name == @term.plan.name { @term.plan } else { plan }
-  if chosen != @plan { @wallet.forget_declines() }
+  if chosen == @plan { return }
   @plan = chosen
+  @wallet.forget_declines()
+  if @fresh_start is none { @fresh_start = :new_plan }
 }
 
 // ## As time passes
@@ -386,6 +396,7 @@ pub fn Account.start_call(edit self, closed: Set<Card>, now: Moment) -> Call? {
 
   @unanswered = charge
   @ask_at = now
+  @fresh_start = none
   :charge(charge)
 }
 
@@ -440,7 +451,9 @@ pub fn Account.record_outcome(
   match outcome {
     :approved => @begin_period(charge.quote, charge.replaces_from, charge, now, edit notices)
     :declined(reason) => {
-      @wallet.note_decline(charge.card, reason, now)
+      // The decline counts as having come before whatever the customer has done since the charge.
+      if @fresh_start != :new_cards { @wallet.note_decline(charge.card, reason, now) }
+      if @fresh_start == :new_plan { @wallet.forget_declines() }
       notices.push(:declined(Declined { card: charge.card, reason, cents: charge.quote.to_charge }))
     }
     :voided => return  // That isn't the card's fault, and the service may still be in trouble.

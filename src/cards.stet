@@ -61,7 +61,7 @@ pub fn Wallet.next_retry(self, closed: Set<Card>) -> Moment? {
     .min()
 }
 
-// The card may have been replaced since it was charged, and then there's nothing to note.
+// A card that's listed twice rests in both places.
 pub fn Wallet.note_decline(edit self, card: Card, reason: Decline, now: Moment) {
   for edit held in @cards {
     if held.card != card { continue }
