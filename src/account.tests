@@ -297,6 +297,15 @@ test "choosing the same plan again changes nothing, even if its price has risen"
   expect story.send().quote.to_charge == 900
 }
 
+test "a plan that was chosen in a trial keeps its price when it's chosen again" {
+  var story = signed_up(premium)
+  story.account.change_plan(basic)
+  story.account.cancel()
+  story.account.sign_up_again(Plan { ..basic, cents: 1100 }, ["visa"], on_day(5))
+  story.now = on_day(7)
+  expect story.send().quote.to_charge == 900
+}
+
 // ## Acting while a decline is on its way
 
 test "a card that's given again before its expiry has been heard of is tried again" {
