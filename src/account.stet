@@ -74,6 +74,11 @@ pub type Account {
     @term == old @term or (old @has_ended() and @term.ends >= old @term.ends)
   }
 
+  // Nor does it change their plan's price, unless they go to another plan or start over.
+  claim every method except [advance, record_outcome, begin_period] {
+    if @plan.name == old @plan.name and not old @has_ended() { @plan == old @plan }
+  }
+
   // Only an approved charge counts as money paid.
   claim every method except [record_outcome, begin_period] { @total_paid == old @total_paid }
 
