@@ -24,6 +24,7 @@ SPEC.md is a brief, so these were decided without the owner.
 
 ## Other rules
 - A customer keeps the price that their plan had when they took it, even if the plans file changes.
+  One who signs up again after their subscription has ended pays today's.
 - A change of plan takes effect once it's paid for, and starts a new period. The day under way
   counts as used. If every card declines it, the old plan carries on and nothing is owed.
 - A change of plan in a trial takes effect when the trial ends. A trial earns no credit.

@@ -177,6 +177,7 @@ pub fn Account.sign_up_again(edit self, plan: Plan, cards: [Card], now: Moment) 
   if @standing is :ended {
     @standing = :joining
     @term = Term { plan, ends: max(@term.ends, now), cents: 0 }
+    @plan = plan
   } else if not @is_canceled {
     fail Refusal.already_subscribed
   }
@@ -188,9 +189,8 @@ pub fn Account.sign_up_again(edit self, plan: Plan, cards: [Card], now: Moment) 
 
 // A customer keeps the price that their plan had when they took it.
 fn Account.choose(edit self, plan: Plan) {
-  chosen = copy if plan.name == @term.plan.name { @term.plan } else { plan }
-  if chosen == @plan { return }
-  @plan = chosen
+  if plan.name == @plan.name { return }
+  @plan = if plan.name == @term.plan.name { @term.plan } else { plan }
   @wallet.forget_declines()
   if @fresh_start is none { @fresh_start = :new_plan }
 }

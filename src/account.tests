@@ -415,6 +415,14 @@ test "a customer who comes back keeps their credit, and gets no second trial" {
   expect charge.quote.to_charge == 900 and charge.period == 3
 }
 
+test "a customer who comes back after the end pays today's price" {
+  var story = subscribed(basic)
+  story.account.cancel()
+  expect story.at(on_day(40)) == :nothing
+  story.account.sign_up_again(Plan { ..basic, cents: 1100 }, ["visa"], on_day(40))
+  expect story.send().quote.to_charge == 1100
+}
+
 test "a customer whose debt has ended comes back as a new signup, with a new deadline" {
   var story = overdue_since_day_30()
   is_written_off = each(true, false)
@@ -452,6 +460,7 @@ test "a plan that's chosen again at a new price, while its charge is unanswered,
   story.account.change_plan(premium)
   story.now = on_day(10)
   _ = story.send()
+  if each(false, true) { story.account.change_plan(yearly) }
   story.account.change_plan(Plan { ..premium, cents: 2000 })
   expect story.hear(:approved) == :wake(on_day(40))
   story.now = on_day(40)
