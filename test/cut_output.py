@@ -1,0 +1,64 @@
+#!/usr/bin/env python3
+"""Has the output's file fill up in the middle of a notice, and then adds the next run's to it."""
+import json
+import os
+import resource
+import shutil
+import signal
+import subprocess
+
+FILE_LIMIT = 10_000
+SIGN_UP = {"seq": 1, "customer": "ann", "type": "sign_up", "plan": "free", "cards": []}
+
+# The plan is free, so the service is never called.
+environment = {**os.environ, "PAYMENTS_URL": "http://127.0.0.1:1", "PAYMENTS_TOKEN": "placeholder"}
+
+
+def limit_files():
+    signal.signal(signal.SIGXFSZ, signal.SIG_IGN)
+    resource.setrlimit(resource.RLIMIT_FSIZE, (FILE_LIMIT, FILE_LIMIT))
+
+
+def run(date, actions="", set_up=None):
+    options = f"--plans plans.json --data data --once --now {date}T00:00:00Z"
+    with open("notices", "a") as notices:
+        return subprocess.run(
+            [os.environ["PROGRAM"], *options.split()],
+            input=actions.encode(),
+            stdout=notices,
+            stderr=subprocess.DEVNULL,
+            env=environment,
+            preexec_fn=set_up,
+        ).returncode
+
+
+def leave_room(size):
+    with open("notices", "w") as notices:
+        notices.write("\n" * (FILE_LIMIT - size))
+
+
+def whole_notices():
+    """Reads the output as README.md says to."""
+    types = {}
+    for line in open("notices").read().split():
+        try:
+            notice = json.loads(line)
+        except ValueError:
+            continue
+        types.setdefault(notice["number"], notice["type"])
+    return types
+
+
+def check_renewal(room):
+    shutil.rmtree("data", ignore_errors=True)
+    assert run("2027-03-01", json.dumps(SIGN_UP)) == 0
+    leave_room(room)
+    assert run("2027-04-01", set_up=limit_files) == 1
+    assert run("2027-04-01") == 0
+    assert whole_notices() == {4: "receipt"}, (room, whole_notices())
+
+
+with open("plans.json", "w") as plans:
+    json.dump({"plans": [{"name": "free", "cents": 0, "days": 30}]}, plans)
+
+check_renewal(room=50)
