@@ -58,7 +58,27 @@ def check_renewal(room):
     assert whole_notices() == {4: "receipt"}, (room, whole_notices())
 
 
+def check_signup(room, failed_runs):
+    """Returns whether there was too little room for its notices."""
+    shutil.rmtree("data", ignore_errors=True)
+    leave_room(room)
+    if run("2027-03-01", json.dumps(SIGN_UP), limit_files) == 0:
+        return False
+
+    for _ in range(failed_runs - 1):
+        assert run("2027-03-01", set_up=limit_files) == 1
+    assert run("2027-03-01") == 0
+    assert whole_notices() == {1: "action_accepted", 2: "access_granted", 3: "receipt"}, room
+    return True
+
+
 with open("plans.json", "w") as plans:
     json.dump({"plans": [{"name": "free", "cents": 0, "days": 30}]}, plans)
 
 check_renewal(room=50)
+
+# Cut a batch of notices at every byte.
+room = 0
+while check_signup(room, failed_runs=1 + room % 2):
+    room += 1
+assert room > 300, room
