@@ -16,6 +16,7 @@ pub type Book {
   last_action: Int = 0,
   last_notice: Int = 0,
   pub readonly outbox: List<Announcement> = [],
+  pub readonly has_leftovers: Bool = false,  // whether an earlier run left notices in `outbox`
   agenda: Agenda = Agenda.new(),
   on_a_call: Set<Customer> = Set(),
 
@@ -461,6 +462,7 @@ fn Book.announce_all(edit self, customer: Customer, take notices: List<Notice>, 
 
 pub fn Book.clear_outbox(edit self) {
   @outbox.clear()
+  @has_leftovers = false
   @has_outbox_changed = true
 }
 
@@ -593,6 +595,7 @@ fn Book.from_saved(take saved: Saved, now: Moment) -> Book {
     closed_cards,
     last_action,
     last_notice,
+    has_leftovers: not outbox.is_empty(),
     outbox,
     agenda,
     touched,

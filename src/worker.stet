@@ -255,7 +255,9 @@ fn Worker.handle(edit self, news: News, now: Moment) {
 fn Worker.announce(edit self) {
   if @book.outbox.is_empty() { return }
 
-  var lines = ""
+  // The last run may have left part of a line, which would spoil the first of these. A spare copy
+  // guards against that, and unlike a blank line, it's something that every reader can cope with.
+  var lines = if @book.has_leftovers { "{json.encode(@book.outbox[0])}\n" } else { "" }
   for announcement in @book.outbox { lines.add("{json.encode(announcement)}\n") }
   io.write_stdout(lines)
   @book.clear_outbox()
