@@ -248,6 +248,19 @@ test "an outage that's longer than the grace period costs nobody their access" {
   })
 }
 
+test "an unanswered charge is still asked about after the clock is set back" {
+  with_bank(() => {
+    set_peer_behavior("bank", Behavior { path: "/charges", delay: 1m })
+    process = start_command(collector)
+    process.type_text(sign_up(1, "ann", ["visa"]))
+    wait(11s)
+    set_peer("bank", :ok)
+    move_clock(24h * -1)
+    wait(7m)
+    expect Peers.payments.size == 1 and receipts(process.stdout()).size == 1
+  })
+}
+
 test "a service that asks for a pause gets one" {
   with_bank(() => {
     set_peer_behavior("bank", Behavior { response: :status(429), headers: [("retry-after", "60")] })
