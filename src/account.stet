@@ -230,6 +230,9 @@ pub fn Account.advance(
   claim if @is_new_signup() and @unanswered is none { result is :turn(_, _) }
   claim (result is :nothing) == @has_ended()
 
+  // Whatever the clock said earlier, an unanswered charge is asked about within five minutes.
+  claim if @unanswered is not none and result is :wake(time) { time <= now + 5m }
+
   claim every notice in old notices { notices.has(notice) }
   claim if result is :turn(_, card) { @next_card(closed, now) == card }
 

@@ -181,6 +181,22 @@ test "what came due while the collector was stopped is announced as it's restore
   expect again.last_news() is :subscription_ended(_) and again.has_changes()
 }
 
+test "wherever the clock is moved to, an unanswered charge is asked about within five minutes" (
+  moved_by_minutes: i16,
+  is_restarted: Bool,
+) {
+  var book = Book.new()
+  book.sign_up("ann", ["visa"], on_day(100))
+  charge = book.next_charge(on_day(100))
+  book.end_call("ann", none, on_day(100))
+
+  now = on_day(100) + 1m * Int(moved_by_minutes)
+  if is_restarted { book = restored([book.take_changes()], now) }
+  book.run_timers(now)
+  book.run_timers(now + 5m)
+  expect book.next_call(now + 5m) == :resolve(charge)
+}
+
 test "notices are kept until they've been announced" {
   var book = Book.new()
   book.sign_up("ann", ["visa"], on_day(0))
