@@ -47,7 +47,7 @@ SPEC.md is a brief, so these were decided without the owner.
   already under way on the same card.
 - A signup that every card has declined counts as a debt.
 - An unanswered charge is asked about after 2 s, 5 s, 15 s, a minute and then every 5 minutes, for as
-  long as it takes. A 4xx is no answer either, so it's logged and costs the customer nothing.
+  long as it takes, even if the clock is set back. A 4xx is no answer either, so it's logged and costs the customer nothing.
 - A 429 or 503 pauses all calls for its Retry-After, up to an hour, or else for a second. A service
   that can't be reached pauses them for a second.
 - A charge's key is CUSTOMER:PERIOD:ATTEMPT, so a new data folder needs a payment service that hasn't

@@ -17,7 +17,8 @@ const grace = day * 7
 const write_off = day * 28
 
 // How long to wait before asking about a charge, after each silence in a row. The last one repeats.
-const waits_after_silence = [2s, 5s, 15s, 1m, 5m]
+const waits_after_silence = [2s, 5s, 15s, 1m, longest_wait]
+const longest_wait = 5m
 
 // `joining` is a signup that has no access until its first payment.
 type Standing = joining | trial(was_reminded: Bool) | paid | suspended | ended
@@ -243,6 +244,7 @@ pub fn Account.advance(
 
   if @standing is :ended { return :nothing }
   if @unanswered is some(charge) {
+    if @ask_at > now + longest_wait { @ask_at = now }  // The clock has been set back.
     return if now >= @ask_at { :turn(@priority(now), charge.card) } else { :wake(@ask_at) }
   }
 

@@ -19,6 +19,7 @@ pub type Book {
   pub readonly has_leftovers: Bool = false,  // whether an earlier run left notices in `outbox`
   agenda: Agenda = Agenda.new(),
   on_a_call: Set<Customer> = Set(),
+  timers_ran_at: Moment? = none,
 
   // What has changed since the last entry was taken.
   touched: Set<Customer> = Set(),
@@ -238,6 +239,12 @@ pub fn Book.report_unreadable(edit self, line: Unreadable, now: Moment) {
 // ## As time passes
 
 pub fn Book.run_timers(edit self, now: Moment) {
+  // Setting the clock back mustn't put off asking about the unanswered charges.
+  if @timers_ran_at is some(last) and now < last {
+    for holder in @agenda.holders.values() { @tend(holder, now) }
+  }
+
+  @timers_ran_at = now
   while @agenda.first_timer() is some((time, customer)) and time <= now { @tend(customer, now) }
 }
 
