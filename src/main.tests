@@ -12,8 +12,8 @@ with scenarios
 
 data Payment { customer: Text, period: Int, cents: Int }
 
-// It declines a card whose name is a reason, such as "closed", and approves any other. It fails the
-// test at any charge that breaks a rule that it can see.
+// It declines a card whose name is a reason, such as "closed", voids the card "voided", and
+// approves any other. It fails the test at any charge that breaks a rule that it can see.
 shared type Bank {
   answers: Map<Text, Text> = Map(),
   closed_cards: Set<Text> = Set(),
@@ -41,6 +41,7 @@ Bank is Peers {
 fn Bank.charge(edit self, request: PeerRequest) -> Text {
   card = request.text_at("card")
   expect not @closed_cards.has(card)
+  if card == "voided" { return `{"status":"voided"}` }
   if card == "closed" { @closed_cards.add(card) }
   if card is "closed" | "expired" | "insufficient_funds" {
     return "\{\"status\":\"declined\",\"reason\":\"{card}\"}"
@@ -258,6 +259,17 @@ test "an unanswered charge is still asked about after the clock is set back" {
     move_clock(24h * -1)
     wait(7m)
     expect Peers.payments.size == 1 and receipts(process.stdout()).size == 1
+  })
+}
+
+test "a service that voids each charge as it arrives is called ever more slowly" {
+  with_bank(() => {
+    process = start_command(collector)
+    process.type_text(sign_up(1, "ann", ["voided"]))
+    wait(30s)
+
+    // After the first charge, there's a question and a new charge at 2 s, 7 s and 22 s.
+    expect Peers.call_times.size == 7 and process.stderr().contains("unanswered")
   })
 }
 
