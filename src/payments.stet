@@ -27,6 +27,9 @@ data OutcomeBody is Json { status: Status, reason: Text? }
 type Status = approved | declined | voided
 
 pub fn Service.send(self, call: Call) -> Reply {
+  // A charge only ends by itself in an approval or a decline. Any other is followed by a wait.
+  claim if call is :charge(_) and result is :ended(outcome) { outcome is :approved | :declined(_) }
+
   result = match call {
     :charge(charge) => {
       body = ChargeBody {
