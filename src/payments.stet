@@ -27,7 +27,7 @@ data OutcomeBody is Json { status: Status, reason: Text? }
 type Status = approved | declined | voided
 
 pub fn Service.send(self, call: Call) -> Reply {
-  // A charge only ends by itself in an approval or a decline. Any other is followed by a wait.
+  // Only a resolution can void a charge, or a service that voided each one would get no rest.
   claim if call is :charge(_) and result is :ended(outcome) { outcome is :approved | :declined(_) }
 
   result = match call {
@@ -49,13 +49,13 @@ pub fn Service.send(self, call: Call) -> Reply {
   }
 
   match result {
-    :response(response) => reply_from(response, Clock.now())
+    :response(response) => reply_from(response, call, Clock.now())
     :not_sent(_) => :silence(result.describe(), usual_pause)
     else => :silence(result.describe(), 0s)
   }
 }
 
-fn reply_from(response: web.Response, now: Moment) -> Reply {
+fn reply_from(response: web.Response, call: Call, now: Moment) -> Reply {
   if not response.ok() {
     is_overloaded = response.status is 429 | 503
     pause = if is_overloaded {
@@ -69,9 +69,10 @@ fn reply_from(response: web.Response, now: Moment) -> Reply {
 
   body = json.try_decode<OutcomeBody>(response.lossy_text())
     else return :silence("an unreadable answer", 0s)
-  :ended(match body.status {
-    :approved => :approved
-    :declined => :declined(Decline.from_name(body.reason else "") else :do_not_honor)
-    :voided => :voided
-  })
+  match body.status {
+    :approved => :ended(:approved)
+    :declined => :ended(:declined(Decline.from_name(body.reason else "") else :do_not_honor))
+    :voided if call is :resolve(_) => :ended(:voided)
+    :voided => :silence("voided as it arrived", 0s)
+  }
 }

@@ -22,7 +22,7 @@ fn reply_to(status: u16, body: Str) -> Reply {
 
 test reply_to {
   200, `{"status":"approved"}`                    => :ended(:approved)
-  200, `{"status":"voided"}`                      => :ended(:voided)
+  200, `{"status":"voided"}`                      => :silence("voided as it arrived", 0s)
   200, `{"status":"declined","reason":"closed"}`  => :ended(:declined(:closed))
   200, `{"status":"declined","reason":"eclipse"}` => :ended(:declined(:do_not_honor))
   200, `{"status":"declined"}`                    => :ended(:declined(:do_not_honor))
@@ -32,6 +32,11 @@ test reply_to {
   500, `{"status":"voided"}`                      => :silence("status 500", 0s)
   429, ""                                         => :silence("status 429", 1s)
   503, ""                                         => :silence("status 503", 1s)
+}
+
+test "a resolution can void a charge" {
+  var http = web.FakeHttp { replies: [web.reply(200, `{"status":"voided"}`)] }
+  with Http = edit http { expect service().send(:resolve(upgrade)) == :ended(:voided) }
 }
 
 test "a charge is sent once, for what's left after credit, and then resolved by its key" {
