@@ -17,8 +17,8 @@ import ./plans { Catalog }
 const inbox_size = 1024
 
 // Actions that are waiting are read before a call is chosen, since any of them may be a
-// cancellation. They're over at the first lull, and a flood that has none can only hold calls back
-// for so long.
+// cancellation. The first lull in the input ends that, or else a time limit does, so that a flood
+// can't stop collection.
 const lull = 10ms
 const longest_catch_up = 10s
 
@@ -140,10 +140,8 @@ fn read_actions() {
 fn next_line(edit input: io.Reader) -> List<u8>? {
   if not Status.get().is_behind or input.size() is not none { return input.read_line() }
 
-  tasks.limit_waits(lull, () => input.read_line()) catch io.Error {
-    reason: :busy | :canceled,
-    ..,
-  } {
+  tasks.limit_waits(lull, () => input.read_line()) catch e {
+    if e.reason is not :busy | :canceled { fail e }
     Status.set_behind(false)
     wake_worker()
     input.read_line()
