@@ -78,6 +78,9 @@ pub fn Pacer.time_until_room(self, priority: Priority, now: MonotonicTime) -> Du
 pub fn Pacer.start_call(edit self, customer: Customer, priority: Priority, now: MonotonicTime) {
   proved require @has_room(priority, now)
 
+  // The call counts toward both limits.
+  claim @in_flight.get(customer) == priority and @unsent == old @unsent + 1
+
   // A debt's call leaves room for a signup's.
   claim if priority is :debt and @max_in_flight > 1 and @limit.n > 1 { @has_room(:signup, now) }
 
