@@ -2,6 +2,10 @@
 
 ## Open questions
 SPEC.md is a brief, so these were decided without the owner.
+- **Does the real payment service answer a bad card with a 4xx?** That counts as no answer, so the
+  same card is tried for ever. A customer who gives such a card keeps their access without paying,
+  their backups are never tried, and `--once` never exits. If some status means "bad card", it
+  should be a decline. Taking every 4xx for one would cost everyone their access in some outages.
 - **Can the real payment service void a charge that it hasn't seen?** The collector resolves an
   unanswered charge by asking for its outcome, and needs the service to refuse that charge from then
   on if it had never arrived. A plain "not found" wouldn't do, since the charge may still be on its
@@ -12,6 +16,27 @@ SPEC.md is a brief, so these were decided without the owner.
   service would still be working on that call. It keeps one call free for signups instead, so rule 7
   still has two limits. If another signup has that call, the next waits for any call to end (10 s at
   most), or for the next second. And with `--in-flight 1` or `--rate 1`, there's no call to keep.
+- **Should a signup skip a card that a debt's unanswered charge is holding?** It waits for as long
+  as that charge is unanswered, even if it has a backup. It could be charged on the backup instead.
+- **Who bears the cost when a change of plan is approved late?** The business does. Credit is worked
+  out when the charge starts, and the old plan runs on until the answer comes. So after an outage,
+  days are credited that have since been used. Backdating the new period would instead charge the
+  customer for days without the new plan.
+- **Should a declined change of plan fall back to the old plan once the period is over?** It
+  doesn't, so the new plan's price becomes a debt, even if the change was asked for in time. Falling
+  back could keep a customer who can afford the old plan, but could also charge one for a dearer
+  plan that they meant to leave.
+- **Should actions carry their own time?** They count from when they're read. So a write-off, or a
+  renewal that credit pays for, that came due while the collector was stopped goes ahead of an
+  action that was sent in time.
+- **Should the reader of notices confirm them?** A notice counts as delivered once it's written. One
+  that's lost in a pipe or a power cut after that shows as a gap in the numbers, and isn't repeated.
+- **Should a bad end of the journal stop the collector?** It can't be told from a crash, so it's
+  dropped. If it was really damage, what was saved there is lost, such as a cancellation that was
+  accepted. Stopping instead would need someone to step in after some crashes.
+- **Should a charge's key name its data folder?** It doesn't. If a folder is lost, that stops the
+  same charges from being taken again. But a customer who then signs up afresh gets their old
+  charge's answer, and so a period and a receipt with no money taken.
 
 ## Rules that must always hold
 1. Nobody pays twice for one billing period, whatever is lost, delayed or restarted.
@@ -26,10 +51,11 @@ SPEC.md is a brief, so these were decided without the owner.
 - A customer keeps the price that their plan had when they took it, even if the plans file changes.
   One who signs up again after their subscription has ended pays today's.
 - A change of plan takes effect once it's paid for, and starts a new period. The day under way
-  counts as used. If every card declines it, the old plan carries on and nothing is owed.
+  counts as used. If every card declines it while the old period is running, the old plan carries on
+  and nothing is owed.
 - A change of plan in a trial takes effect when the trial ends. A trial earns no credit.
-- Credit that a charge doesn't need is kept for later periods, even after the subscription ends. It's
-  never paid out.
+- Credit that a charge doesn't need is kept for later periods, even after the subscription ends.
+  It's never paid out.
 - A late renewal keeps its billing day. But a period starts at the payment if the customer had no
   access or was on another plan, or if it would already be over. Missed periods aren't charged for.
 - If the clock is set back, a period still starts no earlier than the last one's end, unless it's a
@@ -46,13 +72,14 @@ SPEC.md is a brief, so these were decided without the owner.
 - A card has one unanswered charge at a time. So a signup does wait for a debt's charge that's
   already under way on the same card.
 - A signup that every card has declined counts as a debt.
-- An unanswered charge is asked about after 2 s, 5 s, 15 s, a minute and then every 5 minutes, for as
-  long as it takes, even if the clock is set back. A 4xx is no answer either, so it's logged and costs the customer nothing.
+- An unanswered charge is asked about after 2 s, 5 s, 15 s, a minute and then every 5 minutes, for
+  as long as it takes, even if the clock is set back. A 4xx is no answer either, so it's logged and
+  costs the customer nothing.
 - A 429 or 503 pauses all calls for its Retry-After, up to an hour, or else for a second. A service
-  that can't be reached pauses them for a second.
-- A charge's key is CUSTOMER:PERIOD:ATTEMPT, so a new data folder needs a payment service that hasn't
-  seen an older folder's keys.
+  that can't be reached pauses them for a second. A restart forgets the pause and the rate's count.
+- A charge's key is CUSTOMER:PERIOD:ATTEMPT, so a new data folder needs a payment service that
+  hasn't seen an older folder's keys.
 - A damaged journal stops the collector from starting, as does one with an unanswered charge on a
-  card that's closed or has another. But a bad last entry is taken for one that a crash cut short,
-  and is dropped with a line in the log.
+  card that's closed or has another. But bad lines at its end are taken for an entry that a crash
+  cut short, and are dropped with a line in the log.
 - A price is at most a billion dollars, and a period or trial at most 36,500 days.
