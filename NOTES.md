@@ -1,58 +1,36 @@
 # Notes
 
 ## Open questions
-SPEC.md is a brief, so these were decided without the owner.
 - **Does the real payment service answer a bad card with a 4xx?** That counts as no answer, so the
   same card is tried for ever. A customer who gives such a card keeps their access without paying,
   their backups are never tried, and `--once` never exits. If some status means "bad card", it
   should be a decline. Taking every 4xx for one would cost everyone their access in some outages.
-- **Can the real payment service void a charge that it hasn't seen?** The collector resolves an
-  unanswered charge by asking for its outcome, and needs the service to refuse that charge from then
-  on if it had never arrived. A plain "not found" wouldn't do, since the charge may still be on its
-  way.
-- **Is a billing period a fixed number of days?** It's taken to be, and not a calendar month.
-- **Should old debts get a share of a saturated service?** They get none while newer work waits.
-- **Should the collector hang up on a debt's call to make room for a signup?** It doesn't, since the
-  service would still be working on that call. It keeps one call free for signups instead, so rule 7
-  still has two limits. If another signup has that call, the next waits for any call to end (10 s at
-  most), or for the next second. And with `--in-flight 1` or `--rate 1`, there's no call to keep.
-- **Should a signup skip a card that a debt's unanswered charge is holding?** It waits for as long
-  as that charge is unanswered, even if it has a backup. It could be charged on the backup instead.
-- **Who bears the cost when a change of plan is approved late?** The business does. Credit is worked
-  out when the charge starts, and the old plan runs on until the answer comes. So after an outage,
-  days are credited that have since been used. Backdating the new period would instead charge the
-  customer for days without the new plan.
-- **Should a declined change of plan fall back to the old plan once the period is over?** It
-  doesn't, so the new plan's price becomes a debt, even if the change was asked for in time. Falling
-  back could keep a customer who can afford the old plan, but could also charge one for a dearer
-  plan that they meant to leave.
-- **Should actions carry their own time?** They count from when they're read. So a write-off, or a
-  renewal that credit pays for, that came due while the collector was stopped goes ahead of an
-  action that was sent in time.
-- **Should the reader of notices confirm them?** A notice counts as delivered once it's written. One
-  that's lost in a pipe or a power cut after that shows as a gap in the numbers, and isn't repeated.
-- **Should a bad end of the journal stop the collector?** It can't be told from a crash, so it's
-  dropped. If it was really damage, what was saved there is lost, such as a cancellation that was
-  accepted. Stopping instead would need someone to step in after some crashes.
-- **Should a charge's key name its data folder?** It doesn't. If a folder is lost, that stops the
-  same charges from being taken again. But a customer who then signs up afresh gets their old
-  charge's answer, and so a period and a receipt with no money taken.
 
 ## Rules that must always hold
 1. Nobody pays twice for one billing period, whatever is lost, delayed or restarted.
 2. While one of my charges is unanswered, no other is tried.
 3. A card that was declined as closed is never charged again.
-4. My credit for unused days is never more than I paid for them.
+4. My credit for unused days is never more than I paid for them. Unused days are counted when the
+   charge starts, however late its answer is.
 5. If my money was taken, I get the period and a receipt.
 6. Once I've canceled, no new charge is started.
-7. A new signup never waits behind an old debt.
+7. A new signup never waits behind an old debt. One call is kept free for signups, but the collector
+   doesn't hang up on a debt's call, so a signup can still wait:
+   - for any call to end (10 s at most), or for the next second, if another signup has the free call
+     or if `--in-flight` or `--rate` is 1, which leaves none to keep;
+   - for as long as a debt's charge on the same card is unanswered, even if it has a backup;
+   - as any call does, for its own unanswered charge, a pause or the reading of waiting actions.
 
 ## Other rules
+- A billing period is a fixed number of days, and not a calendar month.
 - A customer keeps the price that their plan had when they took it, even if the plans file changes.
   One who signs up again after their subscription has ended pays today's.
 - A change of plan takes effect once it's paid for, and starts a new period. The day under way
   counts as used. If every card declines it while the old period is running, the old plan carries on
-  and nothing is owed.
+  and nothing is owed. If the period is over by then, the new plan's price becomes a debt, even if
+  the change was asked for in time.
+- The old plan runs on while a change's charge is unanswered, and the new period isn't backdated. So
+  the business bears the cost of days that were credited and have since been used.
 - A change of plan in a trial takes effect when the trial ends. A trial earns no credit.
 - Credit that a charge doesn't need is kept for later periods, even after the subscription ends.
   It's never paid out.
@@ -69,8 +47,12 @@ SPEC.md is a brief, so these were decided without the owner.
 - Giving cards or changing plan ends the cards' rests, so a debt is tried again at once. That goes
   for a charge that's under way too, if it's then declined. Changing plan doesn't revive an expired
   card, and nothing revives a closed one.
-- A card has one unanswered charge at a time. So a signup does wait for a debt's charge that's
-  already under way on the same card.
+- A card has one unanswered charge at a time, and whoever else wants it waits.
+- Debts get no share of a saturated service while newer work waits.
+- Actions carry no time of their own. So a write-off, or a renewal that credit pays for, that came
+  due while the collector was stopped goes ahead of an action that was waiting to be read.
+- A notice counts as delivered once it's written. One that's lost in a pipe or a power cut after
+  that shows as a gap in the numbers, and isn't repeated.
 - A signup that every card has declined counts as a debt.
 - An unanswered charge is asked about after 2 s, 5 s, 15 s, a minute and then every 5 minutes, for
   as long as it takes, even if the clock is set back. A 4xx is no answer either, so it's logged and
@@ -78,8 +60,10 @@ SPEC.md is a brief, so these were decided without the owner.
 - A 429 or 503 pauses all calls for its Retry-After, up to an hour, or else for a second. A service
   that can't be reached pauses them for a second. A restart forgets the pause and the rate's count.
 - A charge's key is CUSTOMER:PERIOD:ATTEMPT, so a new data folder needs a payment service that
-  hasn't seen an older folder's keys.
+  hasn't seen an older folder's keys. Otherwise a customer who signs up afresh gets their old
+  charge's answer, and so a period and a receipt with no money taken.
 - A damaged journal stops the collector from starting, as does one with an unanswered charge on a
   card that's closed or has another. But bad lines at its end are taken for an entry that a crash
-  cut short, and are dropped with a line in the log.
+  cut short, and are dropped with a line in the log. If that was really damage, what was saved there
+  is lost, even a cancellation that was accepted.
 - A price is at most a billion dollars, and a period or trial at most 36,500 days.
