@@ -12,13 +12,18 @@ with scenarios
 
 data Payment { customer: Text, period: Int, cents: Int }
 
-// It declines a card whose name is a reason, such as "closed", voids the card "voided", and
-// approves any other. It fails the test at any charge that breaks a rule that it can see.
+// It declines a card whose name is a reason, such as "closed", voids the cards "voided" and "junk",
+// and approves any other. It fails the test at any charge that breaks a rule that it can see.
 shared type Bank {
   answers: Map<Text, Text> = Map(),
   closed_cards: Set<Text> = Set(),
   payments: List<Payment> = [],
   call_times: List<Moment> = [],
+  calls: List<Text> = [],
+
+  // A charge on one of these cards gets just a status, and its answer has to be asked for.
+  statuses: Map<Text, Int> = Map.of_pairs([("junk", 400)]),
+  unresolved: Map<Text, Text> = Map(),  // the customer of each such charge, by its key
 }
 
 Bank is Peers {
@@ -26,28 +31,42 @@ Bank is Peers {
     expect request.header("authorization") == "Bearer placeholder-token"
     @call_times.push(request.at)
     key = request.text_at("key")
-    if not @answers.has(key) {
-      @answers[key] = match request.route {
-        ["POST", "charges"] => @charge(request)
-        ["POST", "resolutions"] => `{"status":"voided"}`
-        else => panic("there's no such route")
+    match request.route {
+      ["POST", "charges"] => {
+        card = request.text_at("card")
+        @calls.push("charge {key} {card}")
+        if not @answers.has(key) {
+          @answers[key] = @charge(request)
+          if @statuses.get(card) is some(status) {
+            @unresolved[key] = request.text_at("customer")
+            return FakeResponse { status }
+          }
+        }
       }
+      ["POST", "resolutions"] => {
+        @calls.push("resolve {key}")
+        @unresolved.swap_remove(key)
+        if not @answers.has(key) { @answers[key] = `{"status":"voided"}` }
+      }
+      else => panic("there's no such route")
     }
 
     FakeResponse { body: @answers[key] }
   }
 }
 
+fn Bank.set_status(edit self, card: Str, status: Int) { @statuses[card] = status }
+
 fn Bank.charge(edit self, request: PeerRequest) -> Text {
-  card = request.text_at("card")
-  expect not @closed_cards.has(card)
-  if card == "voided" { return `{"status":"voided"}` }
+  (customer, card) = (request.text_at("customer"), request.text_at("card"))
+  expect not @closed_cards.has(card) and not @unresolved.values().has(customer)
+  if card is "voided" | "junk" { return `{"status":"voided"}` }
   if card == "closed" { @closed_cards.add(card) }
   if card is "closed" | "expired" | "insufficient_funds" {
     return "\{\"status\":\"declined\",\"reason\":\"{card}\"}"
   }
 
-  (customer, period) = (request.text_at("customer"), request.int_at("period"))
+  period = request.int_at("period")
   expect not @payments.any(paid => paid.customer == customer and paid.period == period)
   @payments.push(Payment { customer, period, cents: request.int_at("cents") })
   `{"status":"approved"}`
@@ -298,6 +317,115 @@ test "a service that can't be reached is left alone for a second" {
     expect Peers.payments.is_empty()
     wait(700ms)
     expect Peers.payments.size == 2
+  })
+}
+
+// ## Rejected charges
+
+// Returns the notices without their times, or their numbers.
+fn summary(output: Str) -> List<Text> {
+  output.lines().map(line => {
+    notice = json.parse(line)
+    match notice.at("type").text() {
+      "declined" => "declined {notice.at("card").text()} {notice.at("reason").text()} {notice.at("cents").int()}"
+      "receipt" => "receipt {notice.at("charged").int()}"
+      "subscription_ended" => "subscription_ended {notice.at("reason").text()}"
+      kind => copy kind
+    }
+  })
+}
+
+test "a rejected charge is resolved and then declined, and the backup pays" {
+  with_bank(() => {
+    Peers.set_status("junk", each(400, 402, 422))
+    var process = start_command("{collector} --once"), output = ""
+    process.type_text(sign_up(1, "ann", ["junk", "good"]))
+    process.close_input()
+    is_restarted = each(false, true)
+    if is_restarted {
+      wait(1s)
+      process.signal(:term)
+      expect process.wait_for_exit(1s) == 0 and Peers.calls == ["charge ann:1:1 junk"]
+      output = process.stdout()
+      process = start_command("{collector} --once")
+      process.close_input()
+    }
+
+    expect process.wait_for_exit(10s) == 0
+    expect Peers.calls == ["charge ann:1:1 junk", "resolve ann:1:1", "charge ann:1:2 good"]
+    expect summary(output + process.stdout())
+      == ["action_accepted", "declined junk do_not_honor 900", "access_granted", "receipt 900"]
+  })
+}
+
+test "a trial whose only card is rejected runs out" {
+  with_bank(() => {
+    process = start_command(collector)
+    process.type_text(action(1, "bo", "sign_up", "premium", ["junk"]))
+    wait(1m)
+    wait_days(7)
+    wait(1m)
+    expect Peers.calls.size == 2
+    wait_days(30)
+    expect diary(process.stdout(), "bo") == [
+      "0 access_granted",
+      "4 trial_ending",
+      "7 declined",
+      "7 payment_overdue",
+      "8 declined",
+      "12 grace_ending",
+      "13 declined",
+      "14 access_suspended",
+      "35 subscription_ended",
+    ]
+    expect summary(process.stdout()).last() == "subscription_ended unpaid"
+    expect Peers.calls.count(call => call.starts_with("charge")) == 3
+  })
+}
+
+test "a rejected charge that turns out to be approved or declined stands" {
+  with_bank(() => {
+    input = sign_up(1, "cy", ["good", "backup"])
+    expect run_command("{collector} --once", input: input).exit_code == 0
+    Peers.set_status("good", 400)
+    renewal = run_command("{collector} --once --now 2027-04-01T00:00:00Z")
+    expect summary(renewal.stdout) == ["receipt 900"]
+    expect Peers.calls[1..] == ["charge cy:2:1 good", "resolve cy:2:1"]
+
+    Peers.set_status("expired", 400)
+    signup = run_command("{collector} --once", input: sign_up(2, "di", ["expired"]))
+    expect summary(signup.stdout)
+      == ["action_accepted", "declined expired expired 900", "payment_overdue"]
+  })
+}
+
+// Has Di's renewal come due in an outage that lasts from day 31 to day 41, in which every call gets
+// this status. Returns what's announced by soon after it.
+fn renew_in_an_outage(status: Int) -> Text {
+  expect run_command("{collector} --once", input: sign_up(1, "di", ["good"])).exit_code == 0
+  set_peer("bank", :status(status))
+  process = start_command("{collector} --now 2027-04-01T00:00:00Z")
+  wait(1m)
+  wait_days(10)
+  expect process.stdout() == ""
+  set_peer("bank", :ok)
+  wait(6m)
+  process.stdout()
+}
+
+test "an outage's other statuses don't count against a card" {
+  with_bank(() => {
+    output = renew_in_an_outage(401)
+    expect summary(output) == ["receipt 900"] and output.contains(`"starts":"2027-03-31T09:00`)
+    expect Peers.calls[1..] == ["resolve di:2:1", "charge di:2:2 good"]
+  })
+}
+
+test "a charge that's rejected in an outage is only declined once that's over" {
+  with_bank(() => {
+    output = renew_in_an_outage(400)
+    expect summary(output) == ["declined good do_not_honor 900", "payment_overdue"]
+    expect output.contains(`"access_ends":"2027-04-18T00:0`)
   })
 }
 
