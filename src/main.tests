@@ -62,7 +62,7 @@ fn Bank.charge(edit self, request: PeerRequest) -> Text {
   expect not @closed_cards.has(card) and not @unresolved.values().has(customer)
   if card is "voided" | "junk" { return `{"status":"voided"}` }
   if card == "closed" { @closed_cards.add(card) }
-  if card is "closed" | "expired" | "insufficient_funds" {
+  if card is "closed" | "expired" | "insufficient_funds" | "do_not_honor" {
     return "\{\"status\":\"declined\",\"reason\":\"{card}\"}"
   }
 
@@ -426,6 +426,55 @@ test "a charge that's rejected in an outage is only declined once that's over" {
     output = renew_in_an_outage(400)
     expect summary(output) == ["declined good do_not_honor 900", "payment_overdue"]
     expect output.contains(`"access_ends":"2027-04-18T00:0`)
+  })
+}
+
+type Rejection = Int where it is 400 | 402 | 422
+type CardKind = bad | good | expired | insufficient_funds
+type PlanChoice = basic | premium
+type Deed = sign_up(PlanChoice) | change_plan(PlanChoice) | set_cards | cancel | nothing
+type Days = Int where 0 <= it <= 31
+type Visits = List<Visit> where it.size <= 6
+
+data Visit { deed: Deed, backups: (CardKind?, CardKind?), card: CardKind, days_away: Days }
+
+fn Visit.action(self, seq: Int, customer: Str, bad_card: Str) -> Text {
+  kinds = [some(@card), @backups.0, @backups.1].filter_map(kind => kind)
+  cards = kinds.map(kind => if kind is :bad { bad_card } else { kind.name })
+  match @deed {
+    :sign_up(plan) => action(seq, customer, "sign_up", plan.name, cards)
+    :change_plan(plan) => action(seq, customer, "change_plan", plan.name)
+    :set_cards => action(seq, customer, "set_cards", cards: cards)
+    :cancel => action(seq, customer, "cancel")
+    :nothing => ""
+  }
+}
+
+fn notices_to(output: Str, customer: Str) -> Text {
+  output.lines().filter(line => line.contains("\"customer\":\"{customer}\"")).join("\n")
+}
+
+// Ann and Bo do all the same things, but where her card is rejected, his is declined.
+test "whatever a customer does, a rejected card serves them just as a declined one does" (
+  status: Rejection,
+  first_plan: PlanChoice,
+  first: Visit,
+  later: Visits,
+) {
+  with_bank(() => {
+    Peers.set_status("junk", status)
+    for at, visit in [Visit { ..first, deed: :sign_up(first_plan) }] + later {
+      input =
+        visit.action(2 * at + 1, "ann", "junk") + visit.action(2 * at + 2, "bo", "do_not_honor")
+      process = start_command("{collector} --once", piped_input: input.bytes)
+      process.close_input()
+      expect process.wait_for_exit(1m) == 0
+      expect summary(notices_to(process.stdout(), "ann").replace("junk", "do_not_honor"))
+        == summary(notices_to(process.stdout(), "bo"))
+
+      // The extra hour keeps a deadline from falling in the seconds that a resolution takes.
+      move_clock(24h * visit.days_away + 1h)
+    }
   })
 }
 
