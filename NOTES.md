@@ -1,10 +1,11 @@
 # Notes
 
 ## Open questions
-- **Does the real payment service answer a bad card with a 4xx?** That counts as no answer, so the
-  same card is tried for ever. A customer who gives such a card keeps their access without paying,
-  their backups are never tried, and `--once` never exits. If some status means "bad card", it
-  should be a decline. Taking every 4xx for one would cost everyone their access in some outages.
+- **Can an outage answer charges with 400, 402 or 422?** Those can't be told from bad cards, so they
+  become declines, and rule 9 then only holds for as long as resolutions fail too. If resolutions
+  work throughout, a renewal is overdue at once and loses access after 7 days. And someone who was
+  overdue already, and whose grace ran out in the outage, is suspended at its end, even if they had
+  given a good card in time.
 
 ## Rules that must always hold
 1. Nobody pays twice for one billing period, whatever is lost, delayed or restarted.
@@ -20,6 +21,9 @@
      or if `--in-flight` or `--rate` is 1, which leaves none to keep;
    - for as long as a debt's charge on the same card is unanswered, even if it has a backup;
    - as any call does, for its own unanswered charge, a pause or the reading of waiting actions.
+8. A card that the service keeps rejecting never stops my backups from being tried, and never keeps
+   my access going unpaid.
+9. A rejected charge is resolved before another is tried, and an outage costs nobody their access.
 
 ## Other rules
 - A billing period is a fixed number of days, and not a calendar month.
@@ -55,8 +59,9 @@
   that shows as a gap in the numbers, and isn't repeated.
 - A signup that every card has declined counts as a debt.
 - An unanswered charge is asked about after 2 s, 5 s, 15 s, a minute and then every 5 minutes, for
-  as long as it takes, even if the clock is set back. A 4xx is no answer either, so it's logged and
-  costs the customer nothing.
+  as long as it takes, even if the clock is set back. That goes for a rejected charge too.
+- A rejection is remembered across a stop and a start. If a crash comes before it's saved, the charge
+  counts as a silent one, so its card gets another try.
 - A 429 or 503 pauses all calls for its Retry-After, up to an hour, or else for a second. A service
   that can't be reached pauses them for a second. A restart forgets the pause and the rate's count.
 - A charge's key is CUSTOMER:PERIOD:ATTEMPT, so a new data folder needs a payment service that

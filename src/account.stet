@@ -2,7 +2,7 @@
 // payment service's answers are passed in, and what should be announced is added to `notices`.
 import json { Json }
 import ./billing { Quote, Term, day }
-import ./cards { Card, Wallet }
+import ./cards { Card, Decline, Wallet }
 import ./charges { Call, Charge, Customer, Outcome, Priority }
 import ./notices {
   AboutPlan, Declined, EndReason, Ended, Notice, Overdue, Receipt, Refusal, TrialEnding,
@@ -45,6 +45,7 @@ pub type Account {
   silences: Size = 0,               // since the last approval or decline
   ask_at: Moment = Moment.epoch(),  // when to ask about `unanswered`
   fresh_start: FreshStart? = none,  // since the latest charge was started
+  was_rejected: Bool = false,       // whether the service rejected the latest charge
 }
   // Credit, and the term that could still become credit, all came from the customer's own money.
   claim @credit <= @total_paid and @term.cents <= @total_paid - @credit
@@ -87,6 +88,9 @@ pub type Account {
   claim every method except [advance, chase_debt] {
     if @is_in_debt() { old @is_in_debt() }
   }
+
+  // A rejection is remembered until the next charge, and nothing else passes for one.
+  claim every method except [start_call, record_rejection] { @was_rejected == old @was_rejected }
 
   // Only the customer can take back a cancellation.
   claim every method except [sign_up_again] { @is_canceled or not old @is_canceled }
@@ -367,6 +371,8 @@ pub fn Account.start_call(edit self, closed: Set<Card>, now: Moment) -> Call? {
       and not @has_ended()
   }
 
+  claim @was_rejected == (old @was_rejected and result is not some(:charge(_)))
+
   // A term that's running isn't charged for again. Only a change to another plan can replace it.
   claim if result is some(:charge(charge))
       and @has_access()
@@ -407,12 +413,21 @@ pub fn Account.start_call(edit self, closed: Set<Card>, now: Moment) -> Call? {
   @unanswered = charge
   @ask_at = now
   @fresh_start = none
+  @was_rejected = false
   :charge(charge)
 }
 
 pub fn Account.record_silence(edit self, now: Moment) {
   @ask_at = now + waits_after_silence[min(@silences, waits_after_silence.size - 1)]
   @silences += 1
+}
+
+// The charge may have gone through all the same, so it still has to be resolved.
+pub fn Account.record_rejection(edit self, now: Moment) {
+  claim @was_rejected
+
+  @was_rejected = true
+  @record_silence(now)
 }
 
 pub fn Account.record_outcome(
@@ -457,19 +472,47 @@ pub fn Account.record_outcome(
       and @term == old @term
   }
 
+  // A voided charge is a decline if it was rejected, and otherwise it's nothing against the card.
+  claim if old @unanswered is some(charge) and outcome is :voided {
+    if old @was_rejected {
+      notices.last() is some(:declined(decline))
+        and decline.card == charge.card
+        and decline.reason is :do_not_honor
+    } else {
+      @wallet == old @wallet and notices == old notices
+    }
+  }
+
+  // A card that was declined or rejected makes way for the backups, unless the customer has acted.
+  claim if old @unanswered is some(charge)
+      and (outcome is :declined(_) or (outcome is :voided and old @was_rejected))
+      and old @fresh_start is none
+      and billing.is_before_year_20_000(now) {
+    every closed: Set<Card> { @wallet.ready_card(closed, now) != charge.card }
+  }
+
   charge = @unanswered.take() else panic("an outcome needs a charge")
   match outcome {
     :approved => @begin_period(charge.quote, charge.replaces_from, charge, now, edit notices)
-    :declined(reason) => {
-      // The decline counts as having come before whatever the customer has done since the charge.
-      if @fresh_start != :new_cards { @wallet.note_decline(charge.card, reason, now) }
-      if @fresh_start == :new_plan { @wallet.forget_declines() }
-      notices.push(:declined(Declined { card: charge.card, reason, cents: charge.quote.to_charge }))
-    }
+    :declined(reason) => @note_decline(charge, reason, now, edit notices)
+    :voided if @was_rejected => @note_decline(charge, :do_not_honor, now, edit notices)
     :voided => return  // That isn't the card's fault, and the service may still be in trouble.
   }
 
   @silences = 0
+}
+
+// The decline counts as having come before whatever the customer has done since the charge.
+fn Account.note_decline(
+  edit self,
+  charge: Charge,
+  reason: Decline,
+  now: Moment,
+  edit notices: List<Notice>,
+) {
+  if @fresh_start != :new_cards { @wallet.note_decline(charge.card, reason, now) }
+  if @fresh_start == :new_plan { @wallet.forget_declines() }
+  notices.push(:declined(Declined { card: charge.card, reason, cents: charge.quote.to_charge }))
 }
 
 fn Account.begin_period(

@@ -1,4 +1,3 @@
-import ./cards { Decline }
 import ./samples { basic, on_day, premium, yearly }
 
 // An account and all that it has announced, on a clock that the test moves.
@@ -144,6 +143,24 @@ test "a voided charge is tried again on the same card, under a new key" {
   _ = story.charge(:voided)
   again = story.send()
   expect again.card == "main" and again.key() == "ann:1:2"
+}
+
+test "a rejection counts against its own charge, and not against the next" {
+  var story = signed_up(basic, ["junk", "backup"])
+  _ = story.send()
+  story.account.record_rejection(story.now)
+  story.account.record_silence(story.now)
+  expect story.hear(:voided) == :turn(:signup, "backup") and story.news() == "declined"
+  _ = story.send()
+  expect story.hear(:voided) == :turn(:signup, "backup") and story.news() == ""
+}
+
+test "a card that's given again while its rejection is being resolved is tried again" {
+  var story = signed_up(basic, ["junk"])
+  _ = story.send()
+  story.account.record_rejection(story.now)
+  story.account.set_cards(["junk"])
+  expect story.hear(:voided) == :turn(:signup, "junk") and story.news() == "declined"
 }
 
 // ## Grace periods

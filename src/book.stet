@@ -6,7 +6,7 @@ import ./account { Account }
 import ./actions { Action, Request }
 import ./agenda { Agenda }
 import ./cards { Card }
-import ./charges { Call, Charge, Customer, Outcome, Priority }
+import ./charges { Call, CallEnd, Charge, Customer, Priority }
 import ./notices { AboutAction, Announcement, Notice, Refusal, Refused, Unreadable }
 import ./plans { Catalog }
 
@@ -396,17 +396,16 @@ fn Book.take_turn(edit self, customer: Customer, now: Moment) -> Call {
   call
 }
 
-// There's no `outcome` if the service didn't say how the charge ended.
-pub fn Book.end_call(edit self, customer: Customer, outcome: Outcome?, now: Moment) {
+pub fn Book.end_call(edit self, customer: Customer, ending: CallEnd, now: Moment) {
   require @on_a_call.has(customer)
-  claim if outcome == :declined(:closed)
+  claim if ending == :outcome(:declined(:closed))
       and (old @accounts).get(customer) is some(was)
       and was.unanswered is some(charge) {
     @closed_cards.has(charge.card)
   }
 
   // Money that's taken buys its period, and the customer's receipt is in the outbox.
-  claim if outcome == :approved and (old self).unanswered_of(customer) is some(charge) {
+  claim if ending == :outcome(:approved) and (old self).unanswered_of(customer) is some(charge) {
     @accounts[customer].periods_paid >= charge.period and any news in @outbox {
       news.customer == customer
         and news.notice.value is :receipt(receipt)
@@ -416,7 +415,9 @@ pub fn Book.end_call(edit self, customer: Customer, outcome: Outcome?, now: Mome
   }
 
   claim every other, account in old @accounts {
-    if other != customer or outcome is none { @unanswered_of(other) == account.unanswered }
+    if other != customer or ending is not :outcome(_) {
+      @unanswered_of(other) == account.unanswered
+    }
   }
 
   @on_a_call.swap_remove(customer)
@@ -424,16 +425,18 @@ pub fn Book.end_call(edit self, customer: Customer, outcome: Outcome?, now: Mome
 
   var notices = List<Notice>()
   edit account = @accounts[customer]
-  if outcome is some(ending) {
-    charge = copy account.unanswered else panic("a call is about an unanswered charge")
-    if ending is :declined(:closed) and @closed_cards.add(charge.card) {
-      @newly_closed.push(charge.card)
-    }
+  match ending {
+    :outcome(outcome) => {
+      charge = copy account.unanswered else panic("a call is about an unanswered charge")
+      if outcome is :declined(:closed) and @closed_cards.add(charge.card) {
+        @newly_closed.push(charge.card)
+      }
 
-    @agenda.release(charge.card)
-    account.record_outcome(ending, now, edit notices)
-  } else {
-    account.record_silence(now)
+      @agenda.release(charge.card)
+      account.record_outcome(outcome, now, edit notices)
+    }
+    :rejection => account.record_rejection(now)
+    :silence => account.record_silence(now)
   }
 
   schedule(edit account, edit @agenda, @closed_cards, now, edit notices)

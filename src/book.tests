@@ -1,6 +1,6 @@
 import json
 import ./actions { ChangePlan, SetCards, SignUp }
-import ./charges { Charge }
+import ./charges { Charge, Outcome }
 import ./samples { catalog, on_day }
 
 fn Book.ask(edit self, customer: Customer, request: Request, now: Moment) {
@@ -28,7 +28,7 @@ fn Book.next_charge(edit self, now: Moment) -> Charge {
 
 fn Book.settle(edit self, outcome: Outcome, now: Moment) -> Charge {
   charge = @next_charge(now)
-  @end_call(charge.customer, outcome, now)
+  @end_call(charge.customer, :outcome(outcome), now)
   charge
 }
 
@@ -119,11 +119,11 @@ test "a closed card isn't tried when it's given again, or by someone else" {
   expect book.next_charge(on_day(0)).customer == "ann"
 
   // Ann's charge may be the one that finds the card closed, so Bo waits even through a silence.
-  book.end_call("ann", none, on_day(0))
+  book.end_call("ann", :silence, on_day(0))
   expect book.next_call(on_day(0)) is none
   book.run_timers(on_day(1))
   expect book.next_call(on_day(1)) is some(:resolve(_))
-  book.end_call("ann", :declined(:closed), on_day(1))
+  book.end_call("ann", :outcome(:declined(:closed)), on_day(1))
 
   book.ask("ann", :set_cards(SetCards { cards: ["family"] }), on_day(1))
   expect book.next_charge(on_day(1)).card == "own" and book.next_call(on_day(1)) is none
@@ -141,7 +141,7 @@ test "a cancellation during a call stops the backup card from being tried" {
   book.sign_up("ann", ["visa", "backup"], on_day(0))
   _ = book.next_charge(on_day(0))
   book.ask("ann", :cancel, on_day(0))
-  book.end_call("ann", each(Outcome.voided, :declined(:closed)), on_day(0))
+  book.end_call("ann", :outcome(each(Outcome.voided, :declined(:closed))), on_day(0))
   expect book.next_call(on_day(0)) is none and book.last_news() is :subscription_ended(_)
 }
 
@@ -188,7 +188,7 @@ test "wherever the clock is moved to, an unanswered charge is asked about within
   var book = Book.new()
   book.sign_up("ann", ["visa"], on_day(100))
   charge = book.next_charge(on_day(100))
-  book.end_call("ann", none, on_day(100))
+  book.end_call("ann", :silence, on_day(100))
 
   now = on_day(100) + 1m * Int(moved_by_minutes)
   if is_restarted { book = restored([book.take_changes()], now) }

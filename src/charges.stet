@@ -31,5 +31,9 @@ pub fn Call.about(self) -> read Charge {
 // How a charge ended. One that's voided took no money, and never will.
 pub type Outcome = approved | declined(Decline) | voided
 
+// How a call ended. Only an outcome says what became of its charge. A rejection, where the service
+// turned the charge away as a bad request, leaves it as unanswered as a silence does.
+pub type CallEnd = outcome(Outcome) | rejection | silence
+
 // The order in which calls get their turn, from first to last.
 pub type Priority = signup | plan_change | renewal | debt

@@ -1,5 +1,5 @@
-// Runs a few customers through years of random actions, declines, silences and crashes. The rules
-// are checked from outside, by what the payment service sees and what's announced.
+// Runs a few customers through years of random actions, declines, rejections, silences and crashes.
+// The rules are checked from outside, by what the payment service sees and what's announced.
 import format
 import json
 import random
@@ -13,7 +13,7 @@ import ./samples { catalog, on_day }
 const customers: List<Customer> = ["ann", "bo", "cy"]
 const pauses = [1s, 1m, 5h, 24h, 72h, 240h, 720h]
 
-data SeenCharge { charge: Charge, at: Moment, outcome: Outcome? = none }
+data SeenCharge { charge: Charge, at: Moment, outcome: Outcome? = none, was_rejected: Bool = false }
 
 type World {
   rng: random.Rng,
@@ -71,12 +71,13 @@ fn World.start_calls(edit self) {
   }
 }
 
-// Ends one call. Its request may be lost, or its reply.
+// Ends one call. Its request may be lost, or its reply. A charge may be rejected, whether or not it
+// was carried out.
 fn World.end_call(edit self, loses_one_in: Int) {
   if @calls.is_empty() { return }
   call = @calls.remove(@rng.below(@calls.size))
   customer = call.about().customer
-  if @rng.below(loses_one_in) == 0 { return @book.end_call(customer, none, @now) }
+  if @rng.below(loses_one_in) == 0 { return @end_unanswered(call) }
 
   decision: Outcome = if @rng.below(5) < 3 { :approved } else { :declined(@pick(Decline.all)) }
   edit seen = @charges[call.about().key()]
@@ -84,7 +85,17 @@ fn World.end_call(edit self, loses_one_in: Int) {
     seen.outcome = if call is :charge(_) { decision } else { :voided }
   }
 
-  @book.end_call(customer, if @rng.below(loses_one_in) == 0 { none } else { seen.outcome }, @now)
+  outcome = seen.outcome else panic("it has just been decided")
+  is_declined = outcome is :declined(_) or (outcome is :voided and seen.was_rejected)
+  if @rng.below(loses_one_in) == 0 { return @end_unanswered(call) }
+  @book.end_call(customer, :outcome(outcome), @now)
+  expect @book.outbox.any(news => news.notice.value is :declined(_)) == is_declined
+}
+
+fn World.end_unanswered(edit self, call: Call) {
+  is_rejected = call is :charge(_) and @rng.below(2) == 0
+  if is_rejected { @charges[call.about().key()].was_rejected = true }
+  @book.end_call(call.about().customer, if is_rejected { :rejection } else { :silence }, @now)
 }
 
 fn World.crash(edit self) {

@@ -674,6 +674,13 @@ test "whatever fails, each signup pays once and gets its receipt" {
   })
 }
 
+test "whatever fails, a rejected card gives way to its backup" {
+  with_bank(() => {
+    output = run_despite_faults("{collector} --once", sign_up(1, "ann", ["junk", "good"]))
+    expect Peers.payments.size == 1 and receipts(output).size == 1
+  })
+}
+
 test "whatever fails, a renewal and an upgrade are each paid for once" {
   with_bank(() => {
     expect run_command("{collector} --once", input: sign_up(1, "ann", ["visa"])).exit_code == 0

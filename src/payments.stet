@@ -17,9 +17,10 @@ pub fn configured() -> Service {
   Service { api: web.Client { ..api, timeout: call_timeout } }
 }
 
-// Whatever isn't a clear outcome is a silence, even an error that seems to say that nothing was
-// done. `pause` is how long the service should be left alone, if it's overloaded or unreachable.
-pub type Reply = ended(Outcome) | silence(problem: Text, pause: Duration)
+// Whatever isn't a clear outcome or a rejection is a silence, even an error that seems to say that
+// nothing was done. `pause` is how long the service should be left alone, if it's overloaded or
+// unreachable.
+pub type Reply = ended(Outcome) | rejection(status: u16) | silence(problem: Text, pause: Duration)
 
 data ChargeBody is Json { key: Text, customer: Text, period: Int, card: Text, cents: Int }
 data ResolutionBody is Json { key: Text }
@@ -56,6 +57,13 @@ pub fn Service.send(self, call: Call) -> Reply {
 }
 
 fn reply_from(response: web.Response, call: Call, now: Moment) -> Reply {
+  // No other status counts against a card, and nor does any status of a resolution.
+  claim (result is :rejection(_)) == (call is :charge(_) and response.status is 400 | 402 | 422)
+
+  if call is :charge(_) and response.status is 400 | 402 | 422 {
+    return :rejection(response.status)
+  }
+
   if not response.ok() {
     is_overloaded = response.status is 429 | 503
     pause = if is_overloaded {

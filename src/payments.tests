@@ -28,6 +28,10 @@ test reply_to {
   200, `{"status":"declined"}`                    => :ended(:declined(:do_not_honor))
   200, `{"status":"pending"}`                     => :silence("an unreadable answer", 0s)
   200, `{"status":"appro`                         => :silence("an unreadable answer", 0s)
+  400, `{"status":"approved"}`                    => :rejection(400)
+  402, ""                                         => :rejection(402)
+  422, ""                                         => :rejection(422)
+  401, ""                                         => :silence("status 401", 0s)
   404, ""                                         => :silence("status 404", 0s)
   500, `{"status":"voided"}`                      => :silence("status 500", 0s)
   429, ""                                         => :silence("status 429", 1s)
@@ -37,6 +41,14 @@ test reply_to {
 test "a resolution can void a charge" {
   var http = web.FakeHttp { replies: [web.reply(200, `{"status":"voided"}`)] }
   with Http = edit http { expect service().send(:resolve(upgrade)) == :ended(:voided) }
+}
+
+test "no status of a resolution is a rejection" {
+  status: u16 = each(400, 402, 422)
+  var http = web.FakeHttp { replies: [web.reply(status, "")] }
+  with Http = edit http {
+    expect service().send(:resolve(upgrade)) == :silence("status {status}", 0s)
+  }
 }
 
 test "a charge is sent once, for what's left after credit, and then resolved by its key" {

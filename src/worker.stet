@@ -225,11 +225,15 @@ fn Worker.dispatch(edit self, take call: Call) {
 fn Worker.handle(edit self, news: News, now: Moment) {
   claim if news is :action(action) { Book.act(action: action) called }
 
-  // The book hears how each call ended, and is never told of an outcome that the service didn't
-  // give.
+  // The book hears how each call ended, and is never told of an outcome or a rejection that the
+  // service didn't give.
   claim if news is :reply(customer, _) { Book.end_call(customer: customer) called }
-  claim before Book.end_call(_, _, outcome, _) {
-    outcome == if news is :reply(_, :ended(given)) { some(given) } else { none }
+  claim before Book.end_call(_, _, ending, _) {
+    match news {
+      :reply(_, :ended(given)) => ending == :outcome(given)
+      :reply(_, :rejection(_)) => ending is :rejection
+      else => ending is :silence
+    }
   }
 
   match news {
@@ -240,12 +244,17 @@ fn Worker.handle(edit self, news: News, now: Moment) {
     :flags_changed => {}
     :reply(customer, :ended(outcome)) => {
       @pacer.end_call(customer, 0s, Clock.monotonic())
-      @book.end_call(customer, outcome, now)
+      @book.end_call(customer, :outcome(outcome), now)
+    }
+    :reply(customer, :rejection(status)) => {
+      Log.line("a charge for {customer} is unanswered: rejected with status {status}")
+      @pacer.end_call(customer, 0s, Clock.monotonic())
+      @book.end_call(customer, :rejection, now)
     }
     :reply(customer, :silence(problem, pause)) => {
       Log.line("a charge for {customer} is unanswered: {problem}")
       @pacer.end_call(customer, pause, Clock.monotonic())
-      @book.end_call(customer, none, now)
+      @book.end_call(customer, :silence, now)
     }
   }
 }

@@ -26,6 +26,8 @@ environment = {
 def cards_of(number):
     if number % 10 == 0:
         return [f"closed-{number % 70}", f"visa-{number}"]
+    if number % 53 == 0:
+        return [f"junk-{number}", f"visa-{number}"]
     return [f"silent-{number}"] if number % 97 == 0 else [f"visa-{number // 2}"]
 
 

@@ -3,7 +3,8 @@
     python3 test/payment_service.py PORT
 
 It declines a card whose name begins with a reason, such as "closed" or "insufficient_funds-2". It
-approves any other, but hangs up without saying so if the name begins with "silent".
+rejects one that begins with "junk", with status 400. It approves any other, but hangs up without
+saying so if the name begins with "silent".
 """
 import json
 import sys
@@ -52,6 +53,12 @@ class Handler(BaseHTTPRequestHandler):
             raise ConnectionError("the request was cut short")
 
         request = json.loads(body)
+        if request.get("card", "").startswith("junk"):
+            self.send_response(400)
+            self.send_header("content-length", 0)
+            self.end_headers()
+            return
+
         answer = json.dumps(self.server.answer(self.path, request)).encode()
         if request.get("card", "").startswith("silent"):
             self.close_connection = True
