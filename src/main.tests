@@ -480,14 +480,24 @@ test "whatever a customer does, a rejected card serves them just as a declined o
 
 // ## Signups and old debts
 
-// Signs up this many customers with no cards, so that each has a debt, in actions numbered
-// from 101. Returns the actions that give them cards, which are numbered from 501.
-fn run_up_debts(count: Int) -> Text {
-  signups = List<Text>.filled_by(count, at => sign_up(101 + at, "debtor{at}", []))
+// Gives these customers trials and no cards, and moves on to when each has a debt.
+fn run_out_trials(first_seq: Int, customers: [Text]) {
+  signups = List<Text>.filled_by(
+    customers.size,
+    at => action(first_seq + at, customers[at], "sign_up", "premium"),
+  )
   expect run_command("{collector} --once", input: signups.join("")).exit_code == 0
+  move_clock(24h * 7)
+  expect run_command("{collector} --once").stdout.count("payment_overdue") == customers.size
+}
+
+// Gives this many customers a debt, in actions numbered from 101. Returns the actions that give
+// them cards, which are numbered from 701.
+fn run_up_debts(count: Int) -> Text {
+  run_out_trials(101, List<Text>.filled_by(count, at => "debtor{at}"))
   List<Text>
     .filled_by(count, at => {
-      action(501 + at, "debtor{at}", "set_cards", cards: ["card{at}"])
+      action(701 + at, "debtor{at}", "set_cards", cards: ["card{at}"])
     })
     .join("")
 }
@@ -497,12 +507,11 @@ fn has_paid(customer: Str) -> Bool { Peers.payments.any(paid => paid.customer ==
 test "a debt's unanswered charge is resolved ahead of other debts once a signup needs its card" {
   with_bank(() => {
     new_cards = run_up_debts(60)
+    run_out_trials(201, ["zed"])  // This is the newest debt, so it's the last of them in line.
     process = start_command("{collector} --rate 5")
-
-    // This is the newest debt, so it's the last of them in line.
     wait(1s)
     set_peer("bank", :drop)
-    process.type_text(sign_up(201, "zed", []) + action(202, "zed", "set_cards", cards: ["family"]))
+    process.type_text(action(202, "zed", "set_cards", cards: ["family"]))
     wait(100ms)
     set_peer("bank", :ok)
     process.type_text(new_cards)
