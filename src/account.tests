@@ -250,6 +250,24 @@ test "the grace period starts at the decline, however late that is" {
   expect story.notices.last() == :payment_overdue(Overdue { cents: 900, access_ends: on_day(57) })
 }
 
+// ## A signup's second try
+
+test "a signup's retry is a debt, but its new card isn't, and its deadline stands" {
+  var story = signed_up(basic)
+  _ = story.charge(:declined(:insufficient_funds))
+  expect story.news() == "declined payment_overdue"
+  expect story.at(on_day(2)) == :turn(:debt, "visa")
+  _ = story.charge(:declined(:insufficient_funds))
+
+  story.account.set_cards(["new"])
+  expect story.at(on_day(19)) == :turn(:signup, "new")
+  _ = story.send()
+  expect story.hear(:declined(:expired)) == :wake(on_day(28))
+    and story.news() == "declined declined"
+  expect story.at(on_day(28)) == :nothing
+  expect story.notices == [:subscription_ended(Ended { reason: :unpaid })]
+}
+
 // ## Changes of plan
 
 test "an upgrade starts a new period once it's paid for, with credit for the unused days" {

@@ -163,6 +163,19 @@ test "a restored book resolves the charge that was under way, and still holds it
   expect again.next_call(on_day(0)) == :resolve(charge) and again.next_call(on_day(0)) is none
 }
 
+test "a signup's second try is still a signup after a restart, and so is its backup" {
+  var book = Book.new()
+  book.sign_up("ann", [], on_day(0))
+  book.ask("ann", :set_cards(SetCards { cards: ["main", "backup"] }), on_day(1))
+  for card in ["main", "backup"] {
+    book = restored([book.take_changes()], on_day(1))
+    expect book.waiting() == :signup
+    expect book.settle(:declined(:try_later), on_day(1)).card == card
+  }
+
+  expect restored([book.take_changes()], on_day(2)).waiting() == :debt
+}
+
 test "a book isn't restored with two unanswered charges on one card" {
   entries = ["ann", "bo"].map(customer => {
     var book = Book.new()

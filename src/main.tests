@@ -579,6 +579,33 @@ test "a signup is charged at once while debts use up the rate" {
   })
 }
 
+test "a signup's second card goes ahead of 500 debts, and an overdue renewal's doesn't" {
+  with_bank(() => {
+    expect run_command("{collector} --once", input: sign_up(1, "fay", ["visa"])).exit_code == 0
+    new_cards = run_up_debts(500)
+    move_clock(24h * 24)
+    process = start_command(collector)
+    process.type_text(action(700, "fay", "set_cards") + new_cards)
+    wait(1500ms)
+    process.type_text(sign_up(2001, "ed", ["insufficient_funds"]))
+    wait(1s)
+    expect diary(process.stdout(), "ed") == ["31 declined", "31 payment_overdue"]
+    expect diary(process.stdout(), "fay") == ["31 payment_overdue"]
+
+    calls_before = Peers.calls.size
+    process.type_text(
+      action(2002, "fay", "set_cards", cards: ["amex"])
+        + action(2003, "ed", "set_cards", cards: ["good"])
+    )
+    wait(1s)
+    expect Peers.calls[calls_before] == "charge ed:1:2 good"
+
+    // Fay's is the newest debt.
+    wait(30s)
+    expect Peers.payments.size == 503 and Peers.calls.last() == "charge fay:2:1 amex"
+  })
+}
+
 // ## Actions that are waiting to be read
 
 test "a cancellation that's waiting when the collector starts is read before the renewal" {
