@@ -89,6 +89,23 @@ pub type Account {
     if @is_in_debt() { old @is_in_debt() }
   }
 
+  // Only the customer can become a new signup again, so a retry after a rest stays a debt.
+  claim every method except [set_cards, change_plan, choose, sign_up_again] {
+    if @is_new_signup() { old @is_new_signup() }
+  }
+
+  // Signing up lasts from the signup until there's access or the subscription ends.
+  claim every method except [sign_up_again] {
+    @is_signing_up() == (old @is_signing_up() and not @has_access() and not @has_ended())
+  }
+
+  // A bill's deadlines count from when it was first overdue, whatever is tried after that.
+  claim every method {
+    if old @debt is some(debt) and not @has_ended() and @periods_paid == old @periods_paid {
+      @debt?.since == debt.since
+    }
+  }
+
   // A rejection is remembered until the next charge, and nothing else passes for one.
   claim every method except [start_call, record_rejection] { @was_rejected == old @was_rejected }
 
@@ -140,6 +157,9 @@ pub spec fn Account.is_subscribed(self) -> Bool { not @is_canceled and not @has_
 
 pub spec fn Account.is_in_debt(self) -> Bool { @debt is not none }
 
+// Whether it has signed up, and has had no access since.
+spec fn Account.is_signing_up(self) -> Bool { @standing is :joining }
+
 // Whether it has signed up, has yet to pay, and hasn't run out of cards to try.
 pub spec fn Account.is_new_signup(self) -> Bool { @standing is :joining and @debt is none }
 
@@ -157,11 +177,20 @@ spec fn Account.is_paid_up(self, now: Moment) -> Bool {
 // Each of these only notes what's wanted, even while a charge is unanswered. `advance` acts on it.
 
 pub fn Account.set_cards(edit self, cards: [Card]) {
+  claim @is_new_signup() == @is_signing_up()
+
   @wallet = Wallet.of(cards)
   @fresh_start = :new_cards
 }
 
 pub fn Account.change_plan(edit self, plan: Plan) {
+  claim @is_new_signup()
+    == if succeeds and plan.name != old @plan.name {
+      @is_signing_up()
+    } else {
+      old @is_new_signup()
+    }
+
   if @is_canceled or @standing is :ended { fail Refusal.not_subscribed }
   @choose(plan)
 }
@@ -178,6 +207,9 @@ pub fn Account.cancel(edit self) {
 pub fn Account.sign_up_again(edit self, plan: Plan, cards: [Card], now: Moment) {
   // Whoever comes back is a new signup, even if their last bill was written off.
   claim if old @has_ended() { succeeds and @is_new_signup() }
+  claim if succeeds {
+    @is_new_signup() == (old @is_signing_up() or old @has_ended())
+  }
 
   if @standing is :ended {
     @standing = :joining
@@ -230,6 +262,11 @@ pub fn Account.advance(
 
   // A bill only becomes a debt when no card is left to try.
   claim if @is_in_debt() and not old @is_in_debt() { @wallet.ready_card(closed, now) is none }
+
+  // The customer is only told once that it's overdue.
+  claim every notice in notices {
+    if notice is :payment_overdue(_) and old @debt is not none { (old notices).has(notice) }
+  }
 
   // A new signup asks for its turn at once, and only an account that has ended asks for nothing.
   claim if @is_new_signup() and @unanswered is none { result is :turn(_, _) }

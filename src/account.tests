@@ -400,6 +400,57 @@ test "it makes no difference whether a customer acts before or after a decline i
   expect early.account.wallet == late.account.wallet
 }
 
+// ## Who counts as a new signup
+
+type Days = Int where 0 <= it <= 30
+type Event = choose(Choice) | send | hear(Outcome) | wait(Days) | restart
+
+test "a customer with no access yet is a new signup from each try of theirs until no card is left" (
+  has_trial: Bool,
+  events: List<Event>,
+) {
+  var story = signed_up(if has_trial { premium } else { basic }, ["main"])
+  var is_signing_up = not has_trial, is_trying = true, overdue_since: Moment? = none
+  for event in events {
+    was = copy story.account
+    match event {
+      :choose(choice) => {
+        story.choose(choice)
+        is_giving_cards = choice is :same_cards | :swapped_cards | :new_card
+          or (choice is :sign_up and (was.is_canceled or was.standing is :ended))
+        if is_giving_cards or story.account.plan.name != was.plan.name { is_trying = true }
+        if choice is :sign_up and was.standing is :ended { is_signing_up = true }
+      }
+      :send => _ = story.account.start_call(story.closed, story.now)
+      :hear(outcome) => if was.unanswered is some(charge) {
+        if outcome is :declined(:closed) { story.closed.add(charge.card) }
+        story.account.record_outcome(outcome, story.now, edit story.notices)
+      }
+      :wait(days) => story.now += day * days
+      :restart => story.account = json.decode<Account>(json.encode(was))
+    }
+
+    need = story.at(story.now)
+    for notice in story.notices {
+      if notice is :access_granted(_) | :subscription_ended(_) { is_signing_up = false }
+      if notice is :receipt(_) | :subscription_ended(_) { overdue_since = none }
+      if notice is :payment_overdue(_) {
+        expect overdue_since is none
+        overdue_since = story.now
+      }
+    }
+
+    story.notices.clear()
+    if need is :turn(priority, _) {
+      expect (priority is :signup) == (is_signing_up and is_trying)
+      expect (priority is :debt) == (overdue_since is not none and priority is not :signup)
+    } else {
+      is_trying = false
+      if overdue_since is some(since) { expect story.now < since + day * 28 }
+    }
+  }
+}
+
 // ## Cancellations
 
 test "a canceled subscription runs to the end of its period" {
