@@ -15,7 +15,8 @@
    charge starts, however late its answer is.
 5. If my money was taken, I get the period and a receipt.
 6. Once I've canceled, no new charge is started.
-7. A new signup never waits behind an old debt. One call is kept free for signups, but the collector
+7. A new signup never waits behind an old debt. While I'm signing up, a card that I've just given
+   goes ahead of old debts, as my first did. One call is kept free for signups, but the collector
    doesn't hang up on a debt's call, so a signup can still wait:
    - for any call to end (10 s at most), or for the next second, if another signup has the free call
      or if `--in-flight` or `--rate` is 1, which leaves none to keep;
@@ -57,7 +58,8 @@
   due while the collector was stopped goes ahead of an action that was waiting to be read.
 - A notice counts as delivered once it's written. One that's lost in a pipe or a power cut after
   that shows as a gap in the numbers, and isn't repeated.
-- A signup that every card has declined counts as a debt.
+- A signup's second try lasts just as its first does. So if one card's rest is over before the others
+  have all been declined, a card is still left to try, and that retry has a signup's priority.
 - An unanswered charge is asked about after 2 s, 5 s, 15 s, a minute and then every 5 minutes, for
   as long as it takes, even if the clock is set back. That goes for a rejected charge too.
 - A rejection is remembered across a stop and a start. If a crash comes before it's saved, the charge

@@ -23,7 +23,9 @@ const longest_wait = 5m
 // `joining` is a signup that has no access until its first payment.
 type Standing = joining | trial(was_reminded: Bool) | paid | suspended | ended
 
-data Debt { since: Moment, was_warned: Bool = false }
+// A signup is back at the checkout from when it gives cards or changes plan until no card is left
+// to try. Its bill is still overdue, but its calls go ahead of debts.
+data Debt { since: Moment, was_warned: Bool = false, is_at_checkout: Bool = false }
 
 // What a customer has done to give their cards another try. Giving cards does more than a change of
 // plan, since it revives an expired one too.
@@ -86,11 +88,11 @@ pub type Account {
 
   // A debt only arises as time passes, and never from what a customer does.
   claim every method except [advance, chase_debt] {
-    if @is_in_debt() { old @is_in_debt() }
+    (old @is_overdue() or not @is_overdue()) and (old @is_in_debt() or not @is_in_debt())
   }
 
   // Only the customer can become a new signup again, so a retry after a rest stays a debt.
-  claim every method except [set_cards, change_plan, choose, sign_up_again] {
+  claim every method except [set_cards, change_plan, choose, sign_up_again, return_to_checkout] {
     if @is_new_signup() { old @is_new_signup() }
   }
 
@@ -136,7 +138,7 @@ pub fn Account.sign_up(
   now: Moment,
   edit notices: List<Notice>,
 ) -> Account {
-  claim result.is_new_signup() == (plan.trial_days == 0) and not result.is_in_debt()
+  claim result.is_new_signup() == (plan.trial_days == 0) and not result.is_overdue()
 
   has_trial = plan.trial_days > 0
   if has_trial { notices.push(:access_granted(AboutPlan { plan: plan.name })) }
@@ -155,13 +157,18 @@ pub spec fn Account.has_ended(self) -> Bool { @standing is :ended }
 
 pub spec fn Account.is_subscribed(self) -> Bool { not @is_canceled and not @has_ended() }
 
-pub spec fn Account.is_in_debt(self) -> Bool { @debt is not none }
+spec fn Account.is_overdue(self) -> Bool { @debt is not none }
+
+// Whether its calls have a debt's priority.
+pub spec fn Account.is_in_debt(self) -> Bool { @is_overdue() and not @is_new_signup() }
 
 // Whether it has signed up, and has had no access since.
 spec fn Account.is_signing_up(self) -> Bool { @standing is :joining }
 
-// Whether it has signed up, has yet to pay, and hasn't run out of cards to try.
-pub spec fn Account.is_new_signup(self) -> Bool { @standing is :joining and @debt is none }
+// Whether it's signing up, and hasn't run out of cards since it last gave some or changed plan.
+pub spec fn Account.is_new_signup(self) -> Bool {
+  @is_signing_up() and (@debt?.is_at_checkout else true)
+}
 
 // The card that a call would be about.
 pub spec fn Account.next_card(self, closed: Set<Card>, now: Moment) -> Card? {
@@ -181,6 +188,7 @@ pub fn Account.set_cards(edit self, cards: [Card]) {
 
   @wallet = Wallet.of(cards)
   @fresh_start = :new_cards
+  @return_to_checkout()
 }
 
 pub fn Account.change_plan(edit self, plan: Plan) {
@@ -206,7 +214,7 @@ pub fn Account.cancel(edit self) {
 // Takes back a cancellation, or starts over after the end. There's no second trial.
 pub fn Account.sign_up_again(edit self, plan: Plan, cards: [Card], now: Moment) {
   // Whoever comes back is a new signup, even if their last bill was written off.
-  claim if old @has_ended() { succeeds and @is_new_signup() }
+  claim if old @has_ended() { succeeds and @is_new_signup() and not @is_overdue() }
   claim if succeeds {
     @is_new_signup() == (old @is_signing_up() or old @has_ended())
   }
@@ -230,6 +238,11 @@ fn Account.choose(edit self, plan: Plan) {
   @plan = if plan.name == @term.plan.name { @term.plan } else { plan }
   @wallet.forget_declines()
   if @fresh_start is none { @fresh_start = :new_plan }
+  @return_to_checkout()
+}
+
+fn Account.return_to_checkout(edit self) {
+  if @standing is :joining and edit @debt is some(debt) { debt.is_at_checkout = true }
 }
 
 // ## As time passes
@@ -261,11 +274,13 @@ pub fn Account.advance(
   claim @term == old @term or @term.is_from(old @term.ends) or @term.plan != old @term.plan
 
   // A bill only becomes a debt when no card is left to try.
-  claim if @is_in_debt() and not old @is_in_debt() { @wallet.ready_card(closed, now) is none }
+  claim if (@is_overdue() and not old @is_overdue()) or (@is_in_debt() and not old @is_in_debt()) {
+    @wallet.ready_card(closed, now) is none
+  }
 
   // The customer is only told once that it's overdue.
   claim every notice in notices {
-    if notice is :payment_overdue(_) and old @debt is not none { (old notices).has(notice) }
+    if notice is :payment_overdue(_) and old @is_overdue() { (old notices).has(notice) }
   }
 
   // A new signup asks for its turn at once, and only an account that has ended asks for nothing.
@@ -332,6 +347,7 @@ fn Account.chase_debt(edit self, cents: Cents, now: Moment, edit notices: List<N
   proved require @unanswered is none and not @has_ended()
 
   var debt = @debt else Debt { since: now }
+  debt.is_at_checkout = false
   overdue = Overdue { cents, access_ends: if @has_access() { debt.since + grace } else { none } }
   if @debt is none { notices.push(:payment_overdue(overdue)) }
 
@@ -373,8 +389,8 @@ fn Account.is_due(self, now: Moment) -> Bool {
 }
 
 fn Account.priority(self, now: Moment) -> Priority {
+  if @standing is :joining and (@debt?.is_at_checkout else true) { return :signup }
   if @debt is not none { return :debt }
-  if @standing is :joining { return :signup }
   if @is_covered(now) { :plan_change } else { :renewal }
 }
 
