@@ -651,6 +651,23 @@ test "however many actions are waiting, they're all carried out before a charge 
   })
 }
 
+test "a signup is charged as soon as the waiting actions have been read" {
+  with_bank(() => {
+    process = start_command(collector)
+    process.type_text(backlog(each(0, 5000)) + sign_up(9001, "hal", ["good"]))
+
+    // If the lull comes during a save, another round follows anyway. Blank lines put it off until
+    // the worker is asleep, as it would be with a fast disk.
+    for _ in 0..each(0, 40) {
+      wait(5ms)
+      process.type_text("\n")
+    }
+
+    wait(800ms)
+    expect has_paid("hal")
+  })
+}
+
 test "a cancellation that comes during a slow save stops the next charge" {
   with_bank(() => {
     process = start_command("{collector} --rate 1")
@@ -757,6 +774,18 @@ test "at a signal, the calls under way are finished and no more are started" {
     // Nothing is left to resolve, or to announce again.
     expect receipts(run_command("{collector} --once").stdout).size == 3
       and Peers.call_times.size == 5
+  })
+}
+
+test "an idle collector exits at a signal" {
+  with_bank(() => {
+    process = start_command(collector)
+    process.type_text(sign_up(1, "ann", ["good"]))
+    wait(1s)
+    expect receipts(process.stdout()).size == 1
+    wait(1s)
+    process.signal(each(:term, :int))
+    expect process.wait_for_exit(1s) == 0
   })
 }
 

@@ -85,6 +85,9 @@ pub fn run(journal_path: Path, service: Service, settings: Settings) {
 }
 
 fn report_cancel() {
+  // The worker may be asleep, and only looks at the flags when it runs a round.
+  claim after Status.stop() returned _ { wake_worker called }
+
   _ = tasks.sleep(forever)
   Status.stop()
   wake_worker()
@@ -138,6 +141,11 @@ fn read_actions() {
 
 // Tells the worker once a backlog has all been read. For a file, that's only at its end.
 fn next_line(edit input: io.Reader) -> List<u8>? {
+  // The worker hears of the lull before this waits for more input, which may never come.
+  claim before io.Reader.read_line(_) {
+    after Status.set_behind(_) returned _ { wake_worker called }
+  }
+
   if not Status.get().is_behind or input.size() is not none { return input.read_line() }
 
   tasks.limit_waits(lull, () => input.read_line()) catch e {
