@@ -18,8 +18,8 @@
 7. A new signup never waits behind an old debt. While I'm signing up, a card that I've just given
    goes ahead of old debts, as my first did. One call is kept free for signups, but the collector
    doesn't hang up on a debt's call, so a signup can still wait:
-   - for any call to end (10 s at most), or for the next second, if another signup has the free call
-     or if `--in-flight` or `--rate` is 1, which leaves none to keep;
+   - for any call to end (10 s at most), or for the next second, if the free call has gone to another
+     signup or to its own last try, or if `--in-flight` or `--rate` is 1, which leaves none to keep;
    - for as long as a debt's charge on the same card is unanswered, even if it has a backup;
    - as any call does, for its own unanswered charge, a pause or the reading of waiting actions.
 8. A card that the service keeps rejecting never stops my backups from being tried, and never keeps
