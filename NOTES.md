@@ -1,11 +1,10 @@
 # Notes
 
 ## Open questions
-- **Can an outage answer charges with 400, 402 or 422?** Those can't be told from bad cards, so they
-  become declines, and rule 9 then only holds for as long as resolutions fail too. If resolutions
-  work throughout, a renewal is overdue at once and loses access after 7 days. And someone who was
-  overdue already, and whose grace ran out in the outage, is suspended at its end, even if they had
-  given a good card in time.
+- **Does a move to months stand if the plans file goes back to days before it has happened?** It's
+  built so that it doesn't: the file is read for each charge, and a customer has only moved once a
+  period in months has been paid for. So a mistake in the file can be undone for those who haven't
+  renewed yet. A billing day that one of them chose meanwhile is kept, but does nothing in days.
 
 ## Rules that must always hold
 1. Nobody pays twice for one billing period, whatever is lost, delayed or restarted.
@@ -25,9 +24,36 @@
 8. A card that the service keeps rejecting never stops my backups from being tried, and never keeps
    my access going unpaid.
 9. A rejected charge is resolved before another is tried, and an outage costs nobody their access.
+   But one that answers charges with 400, 402 or 422 can't be told from bad cards, so those charges
+   are declines once they're voided, and can cost access as any decline can.
+10. While I renew on time and change nothing, each period starts where the last ended and my billing
+    day never drifts, so a monthly plan bills me 12 times a year.
+11. Moving my billing day never makes me pay for a day twice, or more than those days' share of my
+    price.
 
 ## Other rules
-- A billing period is a fixed number of days, and not a calendar month.
+- A period in months ends on the billing day, in UTC, at the time of day when it started. A month
+  that's too short uses its last day, and the billing day is remembered. Trials are in days.
+- A renewal that starts at a paid period's end keeps the billing day, even if it's paid late. Any
+  other period is whole, and its start sets the billing day.
+- Credit is the whole unused days' share of what the period cost, by its real number of days.
+- A customer keeps their plan's length, unless they took it at 30 days and the plans file now gives
+  it 1 month, or at 365 days and now 12 months. Then their next period and all after it are in
+  months, at their own price, and its start sets their billing day unless they've chosen one. That's
+  no change of plan.
+- Choosing a billing day charges nothing, and leaves alone the running period, the cards' rests, and
+  a debt's deadlines and priority. The choice stands until the next one or the subscription's end.
+- A renewal in months that starts at a paid period's end moves to the chosen day. It buys what's left
+  of the whole period that would have begun on the latest chosen day on or before its start, for
+  those days' share of the price, rounded down.
+- If that short period is over when its charge would start, the charge is for a whole one from the
+  payment, and the next renewal makes the move. If only the approval is that late, it buys as many
+  days from the approval.
+- A choice of day applies to a renewal that's overdue, too. If credit covers the short period, that
+  settles the debt at once.
+- A charge that's under way keeps its amount and buys what it would have, whatever day is chosen or
+  however the plans file changes. So `plan_in_days` goes by the plan that the next new charge is for.
+- A reminder gives the amount that's due when it's sent, and a decline gives its own charge's.
 - A customer keeps the price that their plan had when they took it, even if the plans file changes.
   One who signs up again after their subscription has ended pays today's.
 - A change of plan takes effect once it's paid for, and starts a new period. The day under way
@@ -39,8 +65,9 @@
 - A change of plan in a trial takes effect when the trial ends. A trial earns no credit.
 - Credit that a charge doesn't need is kept for later periods, even after the subscription ends.
   It's never paid out.
-- A late renewal keeps its billing day. But a period starts at the payment if the customer had no
-  access or was on another plan, or if it would already be over. Missed periods aren't charged for.
+- A late renewal starts at the last period's end. But a period starts at the payment if the customer
+  had no access or was on another plan, or if it would already be over. Missed periods aren't charged
+  for.
 - If the clock is set back, a period still starts no earlier than the last one's end, unless it's a
   change of plan while that one is running.
 - Only a customer's first signup gets a trial. A signup with no trial has no access until it's paid.
@@ -75,4 +102,5 @@
   is lost, even a cancellation that was accepted.
 - A journal from an older version opens. But once a newer version has saved fields of its own there,
   the older one refuses it and exits with 1.
-- A price is at most a billion dollars, and a period or trial at most 36,500 days.
+- A price is at most a billion dollars, a period at most 36,500 days or 1,200 months, and a trial at
+  most 36,500 days.
