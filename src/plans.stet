@@ -5,6 +5,7 @@ pub const max_cents = 100_000_000_000
 
 pub type Cents = Int where 0 <= it <= max_cents
 pub type PeriodDays = Int where 1 <= it <= 36_500
+pub type PeriodMonths = Int where 1 <= it <= 1200
 pub type TrialDays = Int where 0 <= it <= 36_500
 pub type PlanName = Text where not it.is_empty(), "can't be blank"
 

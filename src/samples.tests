@@ -1,4 +1,5 @@
 // Plans and times that the tests share.
+import time
 import ./plans { Catalog, Plan }
 
 pub const basic = Plan { name: "basic", cents: 900, days: 30 }
@@ -7,3 +8,6 @@ pub const yearly = Plan { name: "yearly", cents: 9000, days: 365 }
 pub const catalog = Catalog { plans: [basic, premium, yearly] }
 
 pub fn on_day(number: Int) -> Moment { Moment.epoch() + 24h * number }
+
+// Returns 09:00 on a date such as "2027-03-01".
+pub fn on(date: Str) -> Moment { time.parse("{date}T09:00:00Z") else panic("that's no date") }
