@@ -1,7 +1,8 @@
 // One customer's subscription, from the signup to its end. It uses no ports: the time and the
 // payment service's answers are passed in, and what should be announced is added to `notices`.
 import json { Json }
-import ./billing { Quote, Term, day }
+import ./billing { Quote, Term }
+import ./calendar { Period, day }
 import ./cards { Card, Decline, Wallet }
 import ./charges { Call, Charge, Customer, Outcome, Priority }
 import ./notices {
@@ -221,7 +222,7 @@ pub fn Account.sign_up_again(edit self, plan: Plan, cards: [Card], now: Moment) 
 
   if @standing is :ended {
     @standing = :joining
-    @term = Term { plan, ends: max(@term.ends, now), cents: 0 }
+    @term = Term { plan, ends: max(@term.ends, now), cents: 0, period: none }
     @plan = plan
   } else if not @is_canceled {
     fail Refusal.already_subscribed
@@ -401,7 +402,18 @@ fn Account.replaces_from(self, now: Moment) -> Moment {
 }
 
 fn Account.quote(self, now: Moment) -> Quote {
-  billing.quote(@plan, @term, @credit, @replaces_from(now))
+  billing.quote(@plan, @term, @credit, @replaces_from(now), @following_period())
+}
+
+// Whether a period of this plan would carry on the access that the customer has.
+fn Account.keeps_plan(self, plan: Plan) -> Bool { @has_access() and plan == @term.plan }
+
+// Returns the period in months that would follow on from the current term, if any would.
+fn Account.following_period(self) -> Period? {
+  months = try @plan.months
+  if not @keeps_plan(@plan) { return none }
+  last = @term.period else return calendar.whole_period(@term.ends, months)
+  calendar.rest_of_period(@term.ends, months, last.billing_day)
 }
 
 // ## Calls to the payment service
@@ -515,7 +527,9 @@ pub fn Account.record_outcome(
       and notices.last() is some(:receipt(receipt))
       and charge.replaces_from <= receipt.starts <= max(charge.replaces_from, now)
       and receipt.ends == @term.ends
-      and receipt.ends == receipt.starts + day * charge.quote.plan.days
+      and receipt.ends == receipt.starts + day * @term.days()
+      and (@term == Term.paid_from(receipt.starts, charge.quote.plan)
+        or (@term.period == charge.quote.period and receipt.starts == charge.replaces_from))
   }
 
   claim if outcome is not :approved {
@@ -580,15 +594,10 @@ fn Account.begin_period(
   proved require quote.credit_used + quote.credit_left <= @credit + @term.cents
   proved require quote.to_charge == 0 or quote.credit_left == 0
 
-  // A renewal keeps its billing day. But nobody pays for days without the plan, or for a period
-  // that was over before it was collected.
-  keeps_plan = @has_access() and quote.plan == @term.plan
-  is_seamless = keeps_plan and now < replaces_from + day * quote.plan.days
-  starts = if is_seamless { replaces_from } else { max(replaces_from, now) }
-
+  keeps_plan = @keeps_plan(quote.plan)
   @total_paid += quote.to_charge
   @credit = quote.credit_left
-  @term = Term.paid_from(starts, quote.plan)
+  @term = quote.term(replaces_from, keeps_plan, now)
   @standing = :paid
   @debt = none
   @periods_paid += 1
@@ -604,7 +613,7 @@ fn Account.begin_period(
   notices.push(:receipt(Receipt {
     period: @periods_paid,
     plan: quote.plan.name,
-    starts,
+    starts: @term.starts(),
     ends: @term.ends,
     charged: quote.to_charge,
     credit_used: quote.credit_used,

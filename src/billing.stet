@@ -1,52 +1,83 @@
 // Works out what a charge comes to, with credit for the unused days of the period that it replaces.
+import ./calendar { Days, Period, day }
 import ./plans { Cents, Plan }
 
-pub const day = 24h
 const seconds_per_day = 86_400
 
 // A stretch of access to a plan. `cents` is what was paid for it, in money or in credit, and is 0
-// for a trial.
-pub data Term { plan: Plan, ends: Moment, cents: Cents }
+// for a trial. It has a `period` if it was paid for in months.
+pub data Term { plan: Plan, ends: Moment, cents: Cents, period: Period? = none }
+
+// A plan in months has no number of days until it has a period.
+fn days_in(plan: Plan, period: Period?) -> Days? {
+  if plan.days is some(days) { days } else { period?.days }
+}
+
+// The days that its cents paid for. A trial of a plan in months has none.
+pub fn Term.days(self) -> Int { days_in(@plan, @period) else 0 }
+
+pub fn Term.starts(self) -> Moment { @ends - day * @days() }
 
 // Whether all the days that it was paid for come at or after `time`.
-pub spec fn Term.is_from(self, time: Moment) -> Bool { time + day * @plan.days <= @ends }
+pub spec fn Term.is_from(self, time: Moment) -> Bool { time + day * @days() <= @ends }
 
 // A Moment stops at the year 20,237, so a period that begins close to that is cut short.
 pub spec fn is_before_year_20_000(time: Moment) -> Bool { time < Moment.epoch() + day * 6_585_322 }
 
+// Returns a whole period. In months, its start sets the billing day.
 pub fn Term.paid_from(start: Moment, plan: Plan) -> Term {
   claim result.plan == plan and result.cents == plan.cents
 
-  Term { plan, ends: start + day * plan.days, cents: plan.cents }
+  period = plan.months.map(months => calendar.whole_period(start, months))
+  days = days_in(plan, period) else panic("a plan has days or months")
+  Term { plan, ends: start + day * days, cents: plan.cents, period }
 }
 
 // Counts whole days, so a day that has begun is used. A clock that has been set back can't make it
 // more than the term ever had.
 fn Term.unused_days(self, now: Moment) -> Int {
-  claim 0 <= result <= @plan.days
+  claim 0 <= result <= @days()
   claim if now >= @ends { result == 0 } else { day * result <= @ends - now }
-  claim result == @plan.days or day * (result + 1) > @ends - now
+  claim result == @days() or day * (result + 1) > @ends - now
 
   if now >= @ends { return 0 }
-  min((@ends - now).seconds() / seconds_per_day, @plan.days)
+  min((@ends - now).seconds() / seconds_per_day, @days())
 }
 
 pub fn Term.unused_credit(self, now: Moment) -> Cents {
   // The credit is the unused days' share of what was paid, rounded down to a whole cent.
-  claim result * @plan.days <= @cents * @unused_days(now) < (result + 1) * @plan.days
+  claim if @days() > 0 {
+    result * @days() <= @cents * @unused_days(now) < (result + 1) * @days()
+  } else {
+    result == 0
+  }
+
   claim result <= @cents
 
-  @cents * @unused_days(now) / @plan.days
+  if @days() == 0 { return 0 }
+  @cents * @unused_days(now) / @days()
 }
 
-// How a plan's price is met. `credit_left` is carried over to later periods.
-pub data Quote { plan: Plan, credit_used: Cents, to_charge: Cents, credit_left: Cents }
-  where credit_used + to_charge == plan.cents
+// How a plan's price is met. `credit_left` is carried over to later periods. In months, `period` is
+// what it buys from the current term's end, and there's none if it starts at the payment.
+pub data Quote {
+  plan: Plan,
+  credit_used: Cents,
+  to_charge: Cents,
+  credit_left: Cents,
+  period: Period? = none,
+} where credit_used + to_charge == plan.cents
 
 // Prices a period of `plan` that replaces whatever is left of `current`.
-pub fn quote(plan: Plan, current: Term, credit: Cents, now: Moment) -> Quote {
+pub fn quote(
+  plan: Plan,
+  current: Term,
+  credit: Cents,
+  now: Moment,
+  period: Period? = none,
+) -> Quote {
   require credit + current.cents <= plans.max_cents
-  claim result.plan == plan
+  claim result.plan == plan and result.period == period
 
   // No credit is made up or lost, and a card is only charged once all of it is spent.
   claim result.credit_used + result.credit_left == credit + current.unused_credit(now)
@@ -59,5 +90,21 @@ pub fn quote(plan: Plan, current: Term, credit: Cents, now: Moment) -> Quote {
     credit_used,
     to_charge: plan.cents - credit_used,
     credit_left: available - credit_used,
+    period,
   }
+}
+
+// Returns what it buys if it's paid for now. A renewal follows on from the last term. But nobody
+// pays for days without the plan, or for a period that was over before it was collected.
+pub fn Quote.term(self, replaces_from: Moment, keeps_plan: Bool, now: Moment) -> Term {
+  if keeps_plan and days_in(@plan, @period) is some(days) and now < replaces_from + day * days {
+    return Term {
+      plan: @plan,
+      ends: replaces_from + day * days,
+      cents: @plan.cents,
+      period: @period,
+    }
+  }
+
+  Term.paid_from(max(replaces_from, now), @plan)
 }

@@ -1,4 +1,4 @@
-import ./samples { basic, on_day, premium, yearly }
+import ./samples { basic, monthly, on, on_day, premium, yearly }
 
 test "credit is for whole unused days" {
   term = Term.paid_from(on_day(0), basic)
@@ -13,12 +13,19 @@ test "credit is rounded down" {
   expect Term.paid_from(on_day(0), yearly).unused_credit(on_day(364)) == 24
 }
 
+test "credit for a month goes by its real number of days" {
+  expect Term.paid_from(on("2027-02-01"), monthly).unused_credit(on("2027-02-15")) == 450
+  expect Term.paid_from(on("2027-03-01"), monthly).unused_credit(on("2027-03-01")) == 900
+  expect Term.paid_from(on("2027-03-01"), monthly).unused_credit(on("2027-03-18")) == 406
+}
+
 test "a clock that's set back earns no more than was paid" {
   expect Term.paid_from(on_day(0), basic).unused_credit(on_day(-100)) == 900
 }
 
 test "a trial earns no credit" {
-  expect Term { plan: premium, ends: on_day(7), cents: 0 }.unused_credit(on_day(1)) == 0
+  expect Term { plan: each(premium, monthly), ends: on_day(7), cents: 0 }.unused_credit(on_day(1))
+    == 0
 }
 
 test "an upgrade is charged less the credit" {

@@ -8,6 +8,7 @@ import ./book { Book, Entry }
 import ./cards { Card, Decline }
 import ./charges { Call, Charge, Customer, Outcome }
 import ./notices { Announcement, Receipt }
+import ./plans { Plan }
 import ./samples { catalog, on_day }
 
 const customers: List<Customer> = ["ann", "bo", "cy"]
@@ -117,10 +118,12 @@ fn World.save_and_announce(edit self) {
   @book.take_snapshot(entry => @saved.push(json.encode(entry)))
 }
 
+fn days_of(plan: Plan) -> Int { plan.days else panic("these plans are in days") }
+
 fn World.check_receipt(edit self, news: Announcement, receipt: Receipt) {
   plan = catalog.find(receipt.plan) else panic("a receipt names a plan")
   expect receipt.charged + receipt.credit_used == plan.cents
-  expect receipt.ends - receipt.starts == 24h * plan.days and receipt.ends > news.at
+  expect receipt.ends - receipt.starts == 24h * days_of(plan) and receipt.ends > news.at
 
   edit earlier = @receipts.get_or_insert(news.customer else panic("a receipt has a customer"), [])
   expect receipt.period == earlier.size + 1
@@ -130,7 +133,7 @@ fn World.check_receipt(edit self, news: Announcement, receipt: Receipt) {
     last_plan = catalog.find(last.plan) else panic("a receipt names a plan")
     var unused_days = 0
     while billed_at + 24h * (unused_days + 1) <= last.ends { unused_days += 1 }
-    credit = last.credit_left + last_plan.cents * unused_days / last_plan.days
+    credit = last.credit_left + last_plan.cents * unused_days / days_of(last_plan)
 
     // Periods overlap only for a change of plan, and then only on days that earn credit.
     expect receipt.starts >= last.ends

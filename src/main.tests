@@ -2,9 +2,10 @@
 // clock. Each begins on 2027-03-01 at 09:00 UTC.
 import json
 import server/scenarios {
-  Behavior, CommandResult, FakeResponse, PeerRequest, Peers, move_clock, peer_address, run_command,
-  set_disk_fault, set_peer, set_peer_behavior, start_command, wait,
+  Behavior, CommandResult, FakeResponse, HostProcess, PeerRequest, Peers, move_clock, peer_address,
+  run_command, set_disk_fault, set_peer, set_peer_behavior, start_command, wait, write_file,
 }
+import ./samples { on }
 
 with scenarios
 
@@ -24,6 +25,8 @@ shared type Bank {
   // A charge on one of these cards gets just a status, and its answer has to be asked for.
   statuses: Map<Text, Int> = Map.of_pairs([("junk", 400)]),
   unresolved: Map<Text, Text> = Map(),  // the customer of each such charge, by its key
+
+  shortfalls: Int = 0,  // how many of the next charges find too little money on a good card
 }
 
 Bank is Peers {
@@ -56,6 +59,7 @@ Bank is Peers {
 }
 
 fn Bank.set_status(edit self, card: Str, status: Int) { @statuses[card] = status }
+fn Bank.set_shortfalls(edit self, count: Int) { @shortfalls = count }
 
 fn Bank.charge(edit self, request: PeerRequest) -> Text {
   (customer, card) = (request.text_at("customer"), request.text_at("card"))
@@ -64,6 +68,11 @@ fn Bank.charge(edit self, request: PeerRequest) -> Text {
   if card == "closed" { @closed_cards.add(card) }
   if card is "closed" | "expired" | "insufficient_funds" | "do_not_honor" {
     return "\{\"status\":\"declined\",\"reason\":\"{card}\"}"
+  }
+
+  if @shortfalls > 0 {
+    @shortfalls -= 1
+    return `{"status":"declined","reason":"insufficient_funds"}`
   }
 
   period = request.int_at("period")
@@ -207,6 +216,143 @@ test "two collectors can't share a folder" {
     wait(1s)
     second = run_command(collector)
     expect second.exit_code == 1 and second.stderr.contains("another collector")
+  })
+}
+
+// ## Billing by the calendar
+
+const plans_in_months = """
+  \{"plans": [
+    \{"name": "basic", "cents": 900, "months": 1},
+    \{"name": "premium", "cents": 1800, "months": 1, "trial_days": 7},
+    \{"name": "annual", "cents": 9900, "months": 12}
+  ]}
+  """
+
+// A collector that's left running while the test moves its clock.
+type Run { process: HostProcess, clock_offset: Duration, earlier_output: Text = "" }
+
+fn start_on(date: Str, plans: Str = plans_in_months) -> Run {
+  write_file("plans.json", plans)
+  clock_offset = on(date) - Clock.now()
+  Run { process: start_command("{collector} --now {on(date)}"), clock_offset }
+}
+
+fn Run.now(self) -> Moment { Clock.now() + @clock_offset }
+
+fn Run.send(self, line: Str) {
+  @process.type_text(line)
+  wait(1s)
+}
+
+// Moves on to soon after 09:00 on this date, and lets the collector do what's due.
+fn Run.go_to(self, date: Str) {
+  move_clock(on(date) - @now())
+  wait(2m)
+}
+
+fn Run.restart(edit self, plans: Str = plans_in_months) {
+  @process.signal(:term)
+  expect @process.wait_for_exit(20s) == 0
+  @earlier_output += @process.stdout()
+  write_file("plans.json", plans)
+  @process = start_command("{collector} --now {@now()}")
+  wait(1s)
+}
+
+fn Run.output(self) -> Text { @earlier_output + @process.stdout() }
+
+// Returns each receipt as "cents starts ends", with the amount charged and the period's dates.
+fn Run.periods(self) -> List<Text> {
+  receipts(@output()).map(line => {
+    receipt = json.parse(line)
+    (starts, ends) = (receipt.at("starts").text(), receipt.at("ends").text())
+    expect starts[10..] == ends[10..]  // the time of day
+    "{receipt.at("charged").int()} {starts[..10]} {ends[..10]}"
+  })
+}
+
+test "a monthly plan that's taken on the 31st renews on each month's last day" {
+  with_bank(() => {
+    var run = start_on("2027-01-31")
+    run.send(sign_up(1, "ann", ["visa"]))
+    dates: [Str] = [
+      "2027-01-31", "2027-02-28", "2027-03-31", "2027-04-30", "2027-05-31", "2027-06-30",
+      "2027-07-31", "2027-08-31", "2027-09-30", "2027-10-31", "2027-11-30", "2027-12-31",
+      "2028-01-31", "2028-02-29",
+    ]
+
+    is_restarted = each(false, true)
+    for date in dates[1..13] {
+      if is_restarted { run.restart() }
+      run.go_to(date)
+    }
+
+    expect run.periods() == List<Text>.filled_by(13, at => "900 {dates[at]} {dates[at + 1]}")
+  })
+}
+
+test "an annual plan that's taken on a leap day gets back to it" {
+  with_bank(() => {
+    run = start_on("2028-02-29")
+    run.send(action(1, "al", "sign_up", "annual", ["visa"]))
+    for year in 2029..=2031 { run.go_to("{year}-02-28") }
+    expect run.periods() == [
+      "9900 2028-02-29 2029-02-28",
+      "9900 2029-02-28 2030-02-28",
+      "9900 2030-02-28 2031-02-28",
+      "9900 2031-02-28 2032-02-29",
+    ]
+  })
+}
+
+test "a trial's end sets the billing day, even if it's paid for late" {
+  with_bank(() => {
+    run = start_on("2027-01-24")
+    run.send(action(1, "bo", "sign_up", "premium", ["visa"]))
+    Peers.set_shortfalls(1)
+    for date in ["2027-01-31", "2027-02-02", "2027-02-28"] { run.go_to(date) }
+    expect run.periods() == ["1800 2027-01-31 2027-02-28", "1800 2027-02-28 2027-03-31"]
+  })
+}
+
+test "a payment after a suspension sets the billing day" {
+  with_bank(() => {
+    run = start_on("2027-01-24")
+    run.send(action(1, "bo", "sign_up", "premium", ["visa"]))
+    Peers.set_shortfalls(3)
+    for date in ["01-31", "02-02", "02-06", "02-07"] { run.go_to("2027-{date}") }
+    expect summary(run.output()).last() == "access_suspended"
+    for date in ["02-13", "03-13"] { run.go_to("2027-{date}") }
+    expect run.periods() == ["1800 2027-02-13 2027-03-13", "1800 2027-03-13 2027-04-13"]
+  })
+}
+
+test "a change of plan is credited by the month's real days, and sets the billing day" {
+  with_bank(() => {
+    run = start_on("2027-02-01")
+    run.send(sign_up(1, "cy", ["visa"]))
+    run.go_to("2027-02-10")
+    move_clock(12h)
+    run.send(action(2, "cy", "change_plan", "premium"))
+    expect run.periods() == ["900 2027-02-01 2027-03-01", "1222 2027-02-10 2027-03-10"]
+    expect run.output().contains(`"credit_used":578`)
+      and run.output().contains(`"ends":"2027-03-10T21:0`)
+  })
+}
+
+test "a plan needs either days or from 1 to 1,200 months" {
+  with_bank(() => {
+    (length, exit_code) = each(
+      (`,"days":30,"months":1`, 2),
+      ("", 2),
+      (`,"months":0`, 2),
+      (`,"months":1201`, 2),
+      (`,"months":1200`, 0),
+    )
+    write_file("plans.json", "\{\"plans\":[\{\"name\":\"basic\",\"cents\":900{length}}]}")
+    run = run_command("{collector} --once", input: sign_up(1, "ann", ["visa"]))
+    expect run.exit_code == exit_code and has_paid("ann") == (exit_code == 0)
   })
 }
 

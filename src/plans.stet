@@ -9,8 +9,14 @@ pub type PeriodMonths = Int where 1 <= it <= 1200
 pub type TrialDays = Int where 0 <= it <= 36_500
 pub type PlanName = Text where not it.is_empty(), "can't be blank"
 
-// `cents` is the price of one billing period, which lasts for `days`.
-pub data Plan { name: PlanName, cents: Cents, days: PeriodDays, trial_days: TrialDays = 0 }
+// `cents` is the price of one whole billing period, which lasts for `days` or `months`.
+pub data Plan {
+  name: PlanName,
+  cents: Cents,
+  days: PeriodDays? = none,
+  months: PeriodMonths? = none,
+  trial_days: TrialDays = 0,
+} where (days is none) != (months is none), "needs either days or months"
 
 pub data Catalog { plans: List<Plan> }
   where has_distinct_names(plans), "two plans have the same name"

@@ -5,6 +5,7 @@ import ./plans { Catalog, Plan }
 pub const basic = Plan { name: "basic", cents: 900, days: 30 }
 pub const premium = Plan { name: "premium", cents: 1800, days: 30, trial_days: 7 }
 pub const yearly = Plan { name: "yearly", cents: 9000, days: 365 }
+pub const monthly = Plan { name: "monthly", cents: 900, months: 1 }
 pub const catalog = Catalog { plans: [basic, premium, yearly] }
 
 pub fn on_day(number: Int) -> Moment { Moment.epoch() + 24h * number }
