@@ -1,6 +1,7 @@
 // One customer's subscription, from the signup to its end. It uses no ports: the time and the
 // payment service's answers are passed in, and what should be announced is added to `notices`.
 import json { Json }
+import time { Day }
 import ./billing { Quote, Term }
 import ./calendar { Period, day }
 import ./cards { Card, Decline, Wallet }
@@ -49,6 +50,7 @@ pub type Account {
   ask_at: Moment = Moment.epoch(),  // when to ask about `unanswered`
   fresh_start: FreshStart? = none,  // since the latest charge was started
   was_rejected: Bool = false,       // whether the service rejected the latest charge
+  chosen_day: Day? = none,          // the billing day that the customer wants
 }
   // Credit, and the term that could still become credit, all came from the customer's own money.
   claim @credit <= @total_paid and @term.cents <= @total_paid - @credit
@@ -202,6 +204,12 @@ pub fn Account.change_plan(edit self, plan: Plan) {
 
   if @is_canceled or @standing is :ended { fail Refusal.not_subscribed }
   @choose(plan)
+}
+
+pub fn Account.set_billing_day(edit self, chosen: Day) {
+  if @is_canceled or @standing is :ended { fail Refusal.not_subscribed }
+  if @plan.months is none { fail Refusal.plan_in_days }
+  @chosen_day = chosen
 }
 
 pub fn Account.cancel(edit self) {
@@ -375,6 +383,7 @@ fn Account.end(edit self, reason: EndReason, edit notices: List<Notice>) {
 
   @standing = :ended
   @debt = none
+  @chosen_day = none
   notices.push(:subscription_ended(Ended { reason }))
 }
 
@@ -402,18 +411,26 @@ fn Account.replaces_from(self, now: Moment) -> Moment {
 }
 
 fn Account.quote(self, now: Moment) -> Quote {
-  billing.quote(@plan, @term, @credit, @replaces_from(now), @following_period())
+  billing.quote(@plan, @term, @credit, @replaces_from(now), @following_period(now))
 }
 
 // Whether a period of this plan would carry on the access that the customer has.
 fn Account.keeps_plan(self, plan: Plan) -> Bool { @has_access() and plan == @term.plan }
 
-// Returns the period in months that would follow on from the current term, if any would.
-fn Account.following_period(self) -> Period? {
+// Returns the period in months that would follow on from the current term, if any would. Only a
+// renewal of a paid period has a billing day to keep or to move.
+fn Account.following_period(self, now: Moment) -> Period? {
   months = try @plan.months
   if not @keeps_plan(@plan) { return none }
-  last = @term.period else return calendar.whole_period(@term.ends, months)
-  calendar.rest_of_period(@term.ends, months, last.billing_day)
+  billing_day = if @standing is :paid { @chosen_day else @term.period?.billing_day } else { none }
+  period = if billing_day is some(wanted) {
+    calendar.rest_of_period(@term.ends, months, wanted)
+  } else {
+    calendar.whole_period(@term.ends, months)
+  }
+
+  // A short period that's over isn't charged for, so the next renewal makes the move.
+  if period.is_short() and now >= @term.ends + day * period.days { none } else { period }
 }
 
 // ## Calls to the payment service
@@ -455,7 +472,10 @@ pub fn Account.start_call(edit self, closed: Set<Card>, now: Moment) -> Call? {
 
   // The card is charged the price, less the credit and the days that it takes off the current term.
   claim if result is some(:charge(charge)) {
-    charge.quote.to_charge == @plan.cents - @credit - @term.unused_credit(charge.replaces_from)
+    charge.quote.to_charge
+        == billing.price(@plan, charge.quote.period)
+          - @credit
+          - @term.unused_credit(charge.replaces_from)
       and charge.replaces_from
         == if @has_access() and @debt is none { min(now, @term.ends) } else { @term.ends }
   }
@@ -515,8 +535,9 @@ pub fn Account.record_outcome(
       and receipt.charged == charge.quote.to_charge
   }
 
-  // The period is a whole one, from where the charge said, and the receipt has its dates. It isn't
-  // over yet, so there's nothing more to pay unless the customer has chosen another plan since.
+  // The period is the charge's or a whole one, from where it said, and the receipt has its dates.
+  // It isn't over yet, so there's nothing more to pay unless the customer has chosen another plan
+  // since.
   claim if old @unanswered is some(charge)
       and outcome is :approved
       and billing.is_before_year_20_000(max(charge.replaces_from, now)) {
@@ -529,7 +550,8 @@ pub fn Account.record_outcome(
       and receipt.ends == @term.ends
       and receipt.ends == receipt.starts + day * @term.days()
       and (@term == Term.paid_from(receipt.starts, charge.quote.plan)
-        or (@term.period == charge.quote.period and receipt.starts == charge.replaces_from))
+        or (@term.period == charge.quote.period
+          and (receipt.starts == charge.replaces_from or @term.period?.is_short() == true)))
   }
 
   claim if outcome is not :approved {

@@ -1,4 +1,5 @@
-import ./samples { basic, on_day, premium, yearly }
+import ./plans { TrialDays }
+import ./samples { basic, monthly, on_day, premium, yearly }
 
 // An account and all that it has announced, on a clock that the test moves.
 type Story { account: Account, notices: List<Notice>, now: Moment, closed: Set<Card> = Set() }
@@ -551,4 +552,101 @@ test "a plan that's chosen again at a new price, while its charge is unanswered,
   expect story.hear(:approved) == :wake(on_day(40))
   story.now = on_day(40)
   expect story.send().quote.to_charge == 1800
+}
+
+// ## Choosing the billing day
+// Day 0 is January 1, so a monthly plan renews on day 31, and February 25 is day 55.
+
+test "a day can only be chosen if the next charge is for a plan in months" {
+  var story = subscribed(basic)
+  expect story.account.set_billing_day(25) fails Refusal.plan_in_days
+  story.account.change_plan(monthly)
+  story.account.set_billing_day(25)
+
+  story = subscribed(monthly)
+  story.account.change_plan(basic)
+  expect story.account.set_billing_day(25) fails Refusal.plan_in_days
+}
+
+test "the first paid period is whole, whatever day was chosen before it" {
+  trial_days: TrialDays = each(0, 7)
+  var story = signed_up(Plan { ..monthly, trial_days })
+  story.account.set_billing_day(25)
+  story.now = on_day(trial_days)
+  expect story.charge(:approved).quote.to_charge == 900
+  story.now = on_day(trial_days + 31)
+  _ = story.charge(:approved)
+  expect story.receipt().ends == on_day(55)
+}
+
+test "a change of plan is whole, even at the very end of a period" {
+  var story = subscribed(monthly)
+  story.account.set_billing_day(25)
+  story.account.change_plan(Plan { ..monthly, name: "other" })
+  story.now = on_day(31)
+  expect story.charge(:approved).quote.to_charge == 900 and story.receipt().ends == on_day(59)
+}
+
+test "a choice leaves a debt's rests, deadlines and priority alone, and changes its amount" {
+  var story = subscribed(monthly)
+  story.now = on_day(31)
+  _ = story.charge(:declined(:insufficient_funds))
+  story.notices.clear()
+  story.account.set_billing_day(25)
+  expect story.at(on_day(32)) == :wake(on_day(33)) and story.news() == ""
+  expect story.at(on_day(33)) == :turn(:debt, "visa")
+  expect story.charge(:declined(:expired)).quote.to_charge == 696
+  expect story.at(on_day(36)) == :wake(on_day(38))
+  expect story.notices.last() == :grace_ending(Overdue { cents: 696, access_ends: on_day(38) })
+}
+
+test "a period after a suspension is whole, even if the short one isn't over" {
+  var story = subscribed(monthly)
+  story.account.set_billing_day(25)
+  story.now = on_day(31)
+  _ = story.charge(:declined(:expired))
+  _ = story.at(on_day(40))
+  story.account.set_cards(["new"])
+  expect story.charge(:approved).quote.to_charge == 900 and story.receipt().ends == on_day(68)
+}
+
+test "credit pays for a short period first, even one that's overdue" {
+  var story = subscribed(Plan { ..monthly, name: "dear", cents: 1000 })
+  story.account.change_plan(monthly)
+  expect story.at(on_day(0)) == :wake(on_day(31)) and story.account.credit == 100
+  story.now = on_day(31)
+  expect story.charge(:declined(:expired)).quote.to_charge == 800
+  story.account.set_billing_day(4)
+  expect story.at(on_day(32)) == :wake(on_day(34))
+  expect story.receipt().credit_used == 87 and story.account.credit == 13
+}
+
+test "a short period's charge keeps its days when another day is chosen" {
+  var story = subscribed(monthly)
+  story.account.set_billing_day(25)
+  story.now = on_day(31)
+  _ = story.send()
+  story.account.set_billing_day(1)
+  expect story.hear(:approved) == :wake(on_day(55)) and story.receipt().charged == 696
+}
+
+test "a whole period that's approved after its end is a whole one from the approval" {
+  var story = subscribed(monthly)
+  story.account.set_billing_day(1)
+  story.now = on_day(31)
+  _ = story.send()
+  story.now = on_day(60)
+  expect story.hear(:approved) == :wake(on_day(91))
+}
+
+test "a choice outlasts a cancellation that's taken back, but not the subscription's end" {
+  var story = subscribed(monthly)
+  story.account.set_billing_day(25)
+  story.account.cancel()
+  has_ended = each(false, true)
+  if has_ended { expect story.at(on_day(31)) == :nothing }
+  story.account.sign_up_again(monthly, ["visa"], story.now)
+  if has_ended { _ = story.charge(:approved) }
+  story.now = story.account.term.ends
+  expect story.charge(:approved).quote.to_charge == if has_ended { 900 } else { 696 }
 }

@@ -1,6 +1,7 @@
 // What customers do, as it arrives: one JSON object on each line.
 import format
 import json { Json }
+import time { Day }
 import ./cards { Card }
 import ./charges { Customer }
 import ./plans { PlanName }
@@ -12,10 +13,16 @@ pub data Action { seq: Sequence, customer: Customer, request: format.Flat<Reques
 
 pub Action is Json
 
-pub type Request = sign_up(SignUp) | change_plan(ChangePlan) | set_cards(SetCards) | cancel
+pub type Request =
+  | sign_up(SignUp)
+  | change_plan(ChangePlan)
+  | set_cards(SetCards)
+  | set_billing_day(SetBillingDay)
+  | cancel
 
 pub Request is Json { tag = :member("type") }
 
 pub data SignUp { plan: PlanName, cards: List<Card> }
 pub data ChangePlan { plan: PlanName }
 pub data SetCards { cards: List<Card> }
+pub data SetBillingDay { day: Day }

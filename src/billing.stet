@@ -58,15 +58,29 @@ pub fn Term.unused_credit(self, now: Moment) -> Cents {
   @cents * @unused_days(now) / @days()
 }
 
-// How a plan's price is met. `credit_left` is carried over to later periods. In months, `period` is
-// what it buys from the current term's end, and there's none if it starts at the payment.
+// A short period costs its days' share of the plan's price, rounded down to a whole cent.
+pub fn price(plan: Plan, period: Period?) -> Cents {
+  claim if period is some(part) and part.is_short() {
+    result * part.whole_days <= plan.cents * part.days < (result + 1) * part.whole_days
+  } else {
+    result == plan.cents
+  }
+
+  claim result <= plan.cents
+
+  part = period else return plan.cents
+  plan.cents * part.days / part.whole_days
+}
+
+// How a period's price is met. `credit_left` is carried over to later periods. In months, `period`
+// is what it buys from the current term's end, and there's none for a whole one from the payment.
 pub data Quote {
   plan: Plan,
   credit_used: Cents,
   to_charge: Cents,
   credit_left: Cents,
   period: Period? = none,
-} where credit_used + to_charge == plan.cents
+} where credit_used + to_charge == price(plan, period)
 
 // Prices a period of `plan` that replaces whatever is left of `current`.
 pub fn quote(
@@ -84,11 +98,12 @@ pub fn quote(
   claim result.to_charge == 0 or result.credit_left == 0
 
   available = credit + current.unused_credit(now)
-  credit_used = min(available, plan.cents)
+  cents = price(plan, period)
+  credit_used = min(available, cents)
   Quote {
     plan,
     credit_used,
-    to_charge: plan.cents - credit_used,
+    to_charge: cents - credit_used,
     credit_left: available - credit_used,
     period,
   }
@@ -97,14 +112,19 @@ pub fn quote(
 // Returns what it buys if it's paid for now. A renewal follows on from the last term. But nobody
 // pays for days without the plan, or for a period that was over before it was collected.
 pub fn Quote.term(self, replaces_from: Moment, keeps_plan: Bool, now: Moment) -> Term {
+  starts = max(replaces_from, now)
   if keeps_plan and days_in(@plan, @period) is some(days) and now < replaces_from + day * days {
-    return Term {
-      plan: @plan,
-      ends: replaces_from + day * days,
-      cents: @plan.cents,
-      period: @period,
-    }
+    return @term_until(replaces_from + day * days)
   }
 
-  Term.paid_from(max(replaces_from, now), @plan)
+  // A short period's price only pays for that many days, however late they start.
+  if @period is some(period) and period.is_short() {
+    return @term_until(starts + day * period.days)
+  }
+
+  Term.paid_from(starts, @plan)
+}
+
+fn Quote.term_until(self, ends: Moment) -> Term {
+  Term { plan: @plan, ends, cents: @credit_used + @to_charge, period: @period }
 }

@@ -228,6 +228,7 @@ fn apply(
     :change_plan(form) =>
       accounts[customer].change_plan(catalog.find(form.plan) else fail Refusal.unknown_plan)
     :set_cards(form) => accounts[customer].set_cards(form.cards)
+    :set_billing_day(form) => accounts[customer].set_billing_day(form.day)
     :cancel => accounts[customer].cancel()
   }
 }

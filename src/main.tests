@@ -356,6 +356,138 @@ test "a plan needs either days or from 1 to 1,200 months" {
   })
 }
 
+// ## Choosing the billing day
+
+fn set_billing_day(seq: Int, customer: Str, day: Int) -> Text {
+  line = json.object().put("seq", seq).put("customer", customer).put("type", "set_billing_day")
+  "{line.put("day", day).finish()}\n"
+}
+
+// Signs Di up on this date, and has her choose a day.
+fn start_and_choose(date: Str, day: Int, plan: Str = "basic") -> Run {
+  run = start_on(date)
+  run.send(action(1, "di", "sign_up", plan, ["visa"]))
+  run.send(set_billing_day(2, "di", day))
+  run
+}
+
+// The next charge is carried out, but there's no answer until the bank is set to `:ok`.
+fn withhold_answers() {
+  Peers.set_status("visa", 500)
+  set_peer_behavior("bank", Behavior { path: "/resolutions", response: :status(500) })
+}
+
+test "a chosen day costs nothing until the next renewal, which is a short one" {
+  with_bank(() => {
+    var run = start_on("2027-02-10")
+    run.send(sign_up(1, "di", ["visa"]))
+    run.go_to("2027-02-20")
+    run.send(set_billing_day(2, "di", 25))
+    expect summary(run.output())[3..] == ["action_accepted"] and Peers.calls.size == 1
+    for date in ["2027-03-10", "2027-03-25"] {
+      if each(false, true) { run.restart() }
+      run.go_to(date)
+    }
+
+    expect run.periods()[1..] == ["482 2027-03-10 2027-03-25", "900 2027-03-25 2027-04-25"]
+  })
+}
+
+test "a short period's credit is a share of what it cost, and the choice outlasts the plan" {
+  with_bank(() => {
+    run = start_and_choose("2027-02-10", 25)
+    for date in ["2027-03-10", "2027-03-15"] { run.go_to(date) }
+    move_clock(12h)
+    run.send(action(3, "di", "change_plan", "premium"))
+    expect run.output().contains(`"credit_used":289`)
+      and run.output().contains(`"ends":"2027-04-15T21:0`)
+    for date in ["2027-04-16", "2027-04-26"] { run.go_to(date) }
+    expect run.periods()[2..]
+      == ["1511 2027-03-15 2027-04-15", "580 2027-04-15 2027-04-25", "1800 2027-04-25 2027-05-25"]
+  })
+}
+
+test "an annual plan moves by the rest of a whole year" {
+  with_bank(() => {
+    run = start_and_choose("2027-03-10", 25, "annual")
+    run.go_to("2028-03-10")
+    expect run.periods()[1..] == ["9521 2028-03-10 2029-02-25"]
+  })
+}
+
+test "a short month's last day counts as the chosen day" {
+  with_bank(() => {
+    run = start_and_choose("2027-01-28", 31)
+    run.go_to("2027-02-28")
+    expect run.periods()[1..] == ["900 2027-02-28 2027-03-31"]
+  })
+}
+
+test "a day that's chosen while a renewal is unanswered waits for the next one" {
+  with_bank(() => {
+    run = start_on("2027-02-10")
+    run.send(sign_up(1, "ivy", ["visa"]))
+    withhold_answers()
+    run.go_to("2027-03-10")
+    run.send(set_billing_day(2, "ivy", 25))
+    expect Peers.payments.size == 2 and run.periods().size == 1
+    set_peer("bank", :ok)
+    for date in ["2027-03-11", "2027-04-10"] { run.go_to(date) }
+    expect run.periods()[1..] == ["900 2027-03-10 2027-04-10", "435 2027-04-10 2027-04-25"]
+  })
+}
+
+test "a short period that's over before it's charged for gives way to a whole one" {
+  with_bank(() => {
+    run = start_and_choose("2027-02-22", 25)
+    Peers.set_shortfalls(2)
+    for date in ["03-22", "03-24", "03-27", "03-28", "04-28"] { run.go_to("2027-{date}") }
+    expect summary(run.output())[4..] == [
+      "declined visa insufficient_funds 96",
+      "payment_overdue",
+      "declined visa insufficient_funds 96",
+      "grace_ending",
+      "receipt 900",
+      "receipt 810",
+    ]
+    expect run.output().lines()[5].contains(`"cents":96,`)
+      and run.output().lines()[7].contains(`"cents":900,`)
+    expect run.periods()[1..] == ["900 2027-03-28 2027-04-28", "810 2027-04-28 2027-05-25"]
+  })
+}
+
+test "a short period that's over before it's approved is as many days from the approval" {
+  with_bank(() => {
+    var run = start_and_choose("2027-02-22", 25)
+    withhold_answers()
+    run.go_to("2027-03-22")
+    if each(false, true) { run.restart() }
+    set_peer("bank", :ok)
+    for date in ["2027-03-26", "2027-03-29"] { run.go_to(date) }
+    expect run.periods()[1..] == ["96 2027-03-26 2027-03-29", "783 2027-03-29 2027-04-25"]
+  })
+}
+
+test "a billing day has to be from 1 to 31" {
+  with_bank(() => {
+    line = each(
+      set_billing_day(1, "di", 0),
+      set_billing_day(1, "di", 32),
+      action(1, "di", "set_billing_day"),
+    )
+    expect summary(run_command("{collector} --once", input: line).stdout) == ["unreadable_line"]
+  })
+}
+
+test "a stranger, or someone who has canceled, can't choose a day" {
+  with_bank(() => {
+    run = start_on("2027-02-10", each(plans_in_months, plans_json))
+    run.send(sign_up(1, "di", ["visa"]))
+    run.send(action(2, "di", "cancel") + set_billing_day(3, each("di", "stranger"), 25))
+    expect run.output().contains(`"seq":3,"reason":"not_subscribed"`)
+  })
+}
+
 // ## A busy or troubled service
 
 fn crowd(size: Int) -> Text {

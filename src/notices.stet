@@ -56,4 +56,4 @@ pub data Refused { seq: Int, reason: Refusal }
 pub data Unreadable { line: Int, problem: Text }
 
 // Why a customer's action changed nothing.
-pub type Refusal = unknown_plan | already_subscribed | not_subscribed
+pub type Refusal = unknown_plan | already_subscribed | not_subscribed | plan_in_days
