@@ -11,6 +11,7 @@ import ./notices { AboutAction, Announcement, Notice, Refusal, Refused, Unreadab
 import ./plans { Catalog }
 
 pub type Book {
+  catalog: Catalog,
   accounts: Map<Customer, Account> = Map(),
   closed_cards: Set<Card> = Set(),
   last_action: Int = 0,
@@ -138,11 +139,11 @@ spec fn Book.unanswered_of(self, customer: Customer) -> Charge? {
   (try @accounts.get(customer)).unanswered
 }
 
-pub fn Book.new() -> Book { Book {} }
+pub fn Book.new(catalog: Catalog) -> Book { Book { catalog } }
 
 // ## Customers' actions
 
-pub fn Book.act(edit self, action: Action, catalog: Catalog, now: Moment) {
+pub fn Book.act(edit self, action: Action, now: Moment) {
   // A cancellation always counts, unless its number has been used.
   claim if action.request.value is :cancel and action.seq > old @last_action {
     not @is_subscribed(action.customer)
@@ -170,7 +171,7 @@ pub fn Book.act(edit self, action: Action, catalog: Catalog, now: Moment) {
   if @accounts.has(customer) { @tend(customer, now) }
 
   var notices: List<Notice> = [:action_accepted(AboutAction { seq })]
-  apply(edit @accounts, customer, request.value, catalog, now, edit notices) catch reason {
+  apply(edit @accounts, customer, request.value, @catalog, now, edit notices) catch reason {
     return @announce(customer, :action_refused(Refused { seq, reason }), now)
   }
 
@@ -559,13 +560,17 @@ CardConflict is Shown {
 
 // Builds a book from the entries that `read_entries` passes on, oldest first. The calls that were
 // under way are lost, so their charges are lined up to be resolved.
-pub fn Book.restore<E>(now: Moment, read_entries: fn(fn(take Entry)) fails E) -> Book {
+pub fn Book.restore<E>(
+  catalog: Catalog,
+  now: Moment,
+  read_entries: fn(fn(take Entry)) fails E,
+) -> Book {
   var saved = Saved {}
   read_entries(entry => saved.replay(entry))
-  Book.from_saved(saved, now)
+  Book.from_saved(saved, catalog, now)
 }
 
-fn Book.from_saved(take saved: Saved, now: Moment) -> Book {
+fn Book.from_saved(take saved: Saved, catalog: Catalog, now: Moment) -> Book {
   Saved { accounts, closed_cards, last_action, last_notice, outbox } = take saved
   var kept = accounts, agenda = Agenda.new(), news = List<(Customer, List<Notice>)>()
   customers = kept.keys()
@@ -602,6 +607,7 @@ fn Book.from_saved(take saved: Saved, now: Moment) -> Book {
 
   touched = Set.of(customers)
   var book = Book {
+    catalog,
     accounts: kept,
     closed_cards,
     last_action,

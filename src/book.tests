@@ -4,7 +4,7 @@ import ./charges { Charge, Outcome }
 import ./samples { catalog, on_day }
 
 fn Book.ask(edit self, customer: Customer, request: Request, now: Moment) {
-  @act(Action { seq: @last_action + 1, customer, request: format.Flat(request) }, catalog, now)
+  @act(Action { seq: @last_action + 1, customer, request: format.Flat(request) }, now)
 }
 
 fn Book.sign_up(edit self, customer: Customer, cards: List<Card>, now: Moment) {
@@ -37,9 +37,9 @@ fn Book.last_news(self) -> Notice {
 }
 
 test "an action is read from JSON, and its answer is written as JSON" {
-  var book = Book.new()
+  var book = Book.new(catalog)
   line = `{"seq":4,"customer":"ann","type":"sign_up","plan":"premium","cards":["visa"]}`
-  book.act(json.decode<Action>(line), catalog, on_day(0))
+  book.act(json.decode<Action>(line), on_day(0))
   expect book.outbox.map(announcement => json.encode(announcement)) == [
     `{"type":"action_accepted","number":1,"at":"1970-01-01T00:00:00.000Z","customer":"ann","seq":4}`,
     `{"type":"access_granted","number":2,"at":"1970-01-01T00:00:00.000Z","customer":"ann","plan":"premium"}`,
@@ -47,19 +47,15 @@ test "an action is read from JSON, and its answer is written as JSON" {
 }
 
 test "an action that's sent again is skipped" {
-  var book = Book.new()
+  var book = Book.new(catalog)
   book.sign_up("ann", ["visa"], on_day(0))
-  book.act(
-    Action { seq: 1, customer: "ann", request: format.Flat(Request.cancel) },
-    catalog,
-    on_day(0),
-  )
+  book.act(Action { seq: 1, customer: "ann", request: format.Flat(Request.cancel) }, on_day(0))
   expect book.last_news() == :action_skipped(AboutAction { seq: 1 })
   expect not book.accounts["ann"].is_canceled
 }
 
 test "an action that can't be done is refused with its reason" {
-  var book = Book.new()
+  var book = Book.new(catalog)
   book.ask("ann", :cancel, on_day(0))
   expect book.last_news() == :action_refused(Refused { seq: 1, reason: :not_subscribed })
   book.sign_up("ann", ["visa"], on_day(0))
@@ -72,7 +68,7 @@ test "an action that can't be done is refused with its reason" {
 }
 
 test "a new signup goes before a renewal, and that before an old debt" {
-  var book = Book.new()
+  var book = Book.new(catalog)
   book.sign_up("debtor", ["a"], on_day(0))
   _ = book.settle(:declined(:insufficient_funds), on_day(0))
   book.sign_up("regular", ["b"], on_day(0))
@@ -86,7 +82,7 @@ test "a new signup goes before a renewal, and that before an old debt" {
 }
 
 test "renewals go in the order that they came due, however late they're noticed" {
-  var book = Book.new()
+  var book = Book.new(catalog)
   for day, customer in ["zed", "ann"] {
     book.sign_up(customer, [customer], on_day(day))
     _ = book.settle(:approved, on_day(day))
@@ -96,14 +92,14 @@ test "renewals go in the order that they came due, however late they're noticed"
 }
 
 test "a signup that comes before its debt's write-off has been noticed is a new one" {
-  var book = Book.new()
+  var book = Book.new(catalog)
   book.sign_up("ann", [], on_day(0))
   book.sign_up("ann", ["visa"], on_day(28))
   expect book.last_news() == :action_accepted(AboutAction { seq: 2 }) and book.waiting() == :signup
 }
 
 test "a signup whose only card closed as it waited doesn't pass its priority to a debt" {
-  var book = Book.new()
+  var book = Book.new(catalog)
   book.sign_up("debtor", ["a"], on_day(0))
   _ = book.settle(:declined(:try_later), on_day(0))
   for customer in ["ann", "bo"] { book.sign_up(customer, ["family"], on_day(1)) }
@@ -113,7 +109,7 @@ test "a signup whose only card closed as it waited doesn't pass its priority to 
 }
 
 test "a closed card isn't tried when it's given again, or by someone else" {
-  var book = Book.new()
+  var book = Book.new(catalog)
   book.sign_up("ann", ["family"], on_day(0))
   book.sign_up("bo", ["family", "own"], on_day(0))
   expect book.next_charge(on_day(0)).customer == "ann"
@@ -130,14 +126,14 @@ test "a closed card isn't tried when it's given again, or by someone else" {
 }
 
 test "a customer who cancels while waiting in line isn't charged" {
-  var book = Book.new()
+  var book = Book.new(catalog)
   book.sign_up("ann", ["visa"], on_day(0))
   book.ask("ann", :cancel, on_day(0))
   expect book.next_call(on_day(0)) is none and book.next_timer() is none
 }
 
 test "a cancellation during a call stops the backup card from being tried" {
-  var book = Book.new()
+  var book = Book.new(catalog)
   book.sign_up("ann", ["visa", "backup"], on_day(0))
   _ = book.next_charge(on_day(0))
   book.ask("ann", :cancel, on_day(0))
@@ -149,13 +145,14 @@ test "a cancellation during a call stops the backup card from being tried" {
 
 fn restored(entries: [Entry], now: Moment) -> Book {
   Book.restore(
+    catalog,
     now,
     replay => for entry in entries { replay(json.decode_saved<Entry>(json.encode(entry))) },
   )
 }
 
 test "a restored book resolves the charge that was under way, and still holds its card" {
-  var book = Book.new()
+  var book = Book.new(catalog)
   for customer in ["ann", "bo"] { book.sign_up(customer, ["family"], on_day(0)) }
   charge = book.next_charge(on_day(0))
 
@@ -164,7 +161,7 @@ test "a restored book resolves the charge that was under way, and still holds it
 }
 
 test "a signup's second try is still a signup after a restart, and so is its backup" {
-  var book = Book.new()
+  var book = Book.new(catalog)
   book.sign_up("ann", [], on_day(0))
   book.ask("ann", :set_cards(SetCards { cards: ["main", "backup"] }), on_day(1))
   for card in ["main", "backup"] {
@@ -178,7 +175,7 @@ test "a signup's second try is still a signup after a restart, and so is its bac
 
 test "a book isn't restored with two unanswered charges on one card" {
   entries = ["ann", "bo"].map(customer => {
-    var book = Book.new()
+    var book = Book.new(catalog)
     book.sign_up(customer, ["family"], on_day(0))
     _ = book.next_charge(on_day(0))
     book.take_changes()
@@ -188,7 +185,7 @@ test "a book isn't restored with two unanswered charges on one card" {
 }
 
 test "what came due while the collector was stopped is announced as it's restored" {
-  var book = Book.new()
+  var book = Book.new(catalog)
   book.sign_up("ann", [], on_day(0))
   again = restored([book.take_changes()], on_day(28))
   expect again.last_news() is :subscription_ended(_) and again.has_changes()
@@ -198,7 +195,7 @@ test "wherever the clock is moved to, an unanswered charge is asked about within
   moved_by_minutes: i16,
   is_restarted: Bool,
 ) {
-  var book = Book.new()
+  var book = Book.new(catalog)
   book.sign_up("ann", ["visa"], on_day(100))
   charge = book.next_charge(on_day(100))
   book.end_call("ann", :silence, on_day(100))
@@ -211,7 +208,7 @@ test "wherever the clock is moved to, an unanswered charge is asked about within
 }
 
 test "notices are kept until they've been announced" {
-  var book = Book.new()
+  var book = Book.new(catalog)
   book.sign_up("ann", ["visa"], on_day(0))
   first = book.take_changes()
   expect not book.has_changes() and restored([first], on_day(0)).outbox == book.outbox
@@ -222,7 +219,7 @@ test "notices are kept until they've been announced" {
 }
 
 test "a snapshot has every account, however many entries that takes" {
-  var book = Book.new(), entries = List<Entry>()
+  var book = Book.new(catalog), entries = List<Entry>()
   for number in 0..each(0, 1000, 1001) { book.sign_up("c{number}", ["card{number}"], on_day(0)) }
   book.take_snapshot(entry => entries.push(entry))
   again = restored(entries, on_day(0))

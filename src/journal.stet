@@ -13,6 +13,7 @@ import crc
 import io
 import json
 import ./book { Book, Entry }
+import ./plans { Catalog }
 
 const header = "renewals journal "
 const checksum_size = 8
@@ -30,8 +31,9 @@ pub type Journal { path: Path, file: io.Appender, salt: u32, snapshot_size: Size
 
 // Restores the book, or starts a new one if there's no file. What was read may never have been
 // synced, so it's saved again before anything acts on it.
-pub fn open(path: Path, now: Moment) -> (Journal, Book) {
-  var restored = Book.restore(now, replay => if io.exists(path) { read_entries(path, replay) })
+pub fn open(path: Path, catalog: Catalog, now: Moment) -> (Journal, Book) {
+  var restored =
+    Book.restore(catalog, now, replay => if io.exists(path) { read_entries(path, replay) })
   (rewrite(path, edit restored), restored)
 }
 

@@ -7,17 +7,17 @@ with Fs, Disk, FileInfo, FileControl = FakeDisk.new(), Log = FakeLog.new()
 
 // Saves this many actions, each in an entry of its own.
 fn write_journal(actions: Int) {
-  var (journal, kept) = open("journal", on_day(0))
+  var (journal, kept) = open("journal", catalog, on_day(0))
   for seq in 1..=actions {
     request = Request.sign_up(SignUp { plan: "basic", cards: ["visa"] })
-    kept.act(Action { seq, customer: "ann", request: format.Flat(request) }, catalog, on_day(0))
+    kept.act(Action { seq, customer: "ann", request: format.Flat(request) }, on_day(0))
     if seq < actions { kept.clear_outbox() }
     journal.save(edit kept)
   }
 }
 
 fn last_saved_action() -> Int {
-  var (_, kept) = open("journal", on_day(0))
+  var (_, kept) = open("journal", catalog, on_day(0))
   kept.take_changes().last_action
 }
 

@@ -19,7 +19,7 @@ data SeenCharge { charge: Charge, at: Moment, outcome: Outcome? = none, was_reje
 type World {
   rng: random.Rng,
   now: Moment = on_day(0),
-  book: Book = Book.new(),
+  book: Book = Book.new(catalog),
   saved: List<Text> = [],
   actions_sent: Int = 0,
   calls: List<Call> = [],  // that are under way
@@ -44,7 +44,7 @@ fn World.act(edit self) {
   }
 
   @actions_sent += 1
-  @book.act(Action { seq: @actions_sent, customer, request: format.Flat(request) }, catalog, @now)
+  @book.act(Action { seq: @actions_sent, customer, request: format.Flat(request) }, @now)
   if @book.outbox.any(news => news.notice.value is :action_accepted(_)) {
     if request is :cancel { @canceled.add(customer) }
     if request is :sign_up(_) { @canceled.swap_remove(customer) }
@@ -101,8 +101,11 @@ fn World.end_unanswered(edit self, call: Call) {
 
 fn World.crash(edit self) {
   @calls.clear()
-  @book =
-    Book.restore(@now, replay => for line in @saved { replay(json.decode_saved<Entry>(line)) })
+  @book = Book.restore(
+    catalog,
+    @now,
+    replay => for line in @saved { replay(json.decode_saved<Entry>(line)) },
+  )
 }
 
 fn World.save_and_announce(edit self) {

@@ -157,7 +157,7 @@ fn next_line(edit input: io.Reader) -> List<u8>? {
 }
 
 fn keep_book(journal_path: Path, settings: Settings) {
-  (opened, restored) = journal.open(journal_path, settings.now())
+  (opened, restored) = journal.open(journal_path, settings.catalog, settings.now())
   var worker = Worker {
     settings,
     book: restored,
@@ -245,7 +245,7 @@ fn Worker.handle(edit self, news: News, now: Moment) {
   }
 
   match news {
-    :action(action) => @book.act(action, @settings.catalog, now)
+    :action(action) => @book.act(action, now)
     :unreadable(line) => @book.report_unreadable(line, now)
     :input_ended => @has_input_ended = true
     :input_failed(e) => fail e
