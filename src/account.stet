@@ -9,7 +9,7 @@ import ./charges { Call, Charge, Customer, Outcome, Priority }
 import ./notices {
   AboutPlan, Declined, EndReason, Ended, Notice, Overdue, Receipt, Refusal, TrialEnding,
 }
-import ./plans { Cents, Plan }
+import ./plans { Catalog, Cents, Plan }
 
 const trial_warning = day * 3
 
@@ -37,7 +37,7 @@ pub type Account {
   pub readonly customer: Customer,
   standing: Standing,
   pub readonly term: Term,
-  plan: Plan,  // what the next charge is for
+  plan: Plan,  // what the next charge is for, as the customer took it
   wallet: Wallet,
   pub readonly is_canceled: Bool = false,
   debt: Debt? = none,
@@ -206,9 +206,9 @@ pub fn Account.change_plan(edit self, plan: Plan) {
   @choose(plan)
 }
 
-pub fn Account.set_billing_day(edit self, chosen: Day) {
+pub fn Account.set_billing_day(edit self, chosen: Day, catalog: Catalog) {
   if @is_canceled or @standing is :ended { fail Refusal.not_subscribed }
-  if @plan.months is none { fail Refusal.plan_in_days }
+  if catalog.next_plan(@plan).months is none { fail Refusal.plan_in_days }
   @chosen_day = chosen
 }
 
@@ -259,6 +259,7 @@ fn Account.return_to_checkout(edit self) {
 // Does all that's due and takes no call to the payment service, and returns what's needed next.
 pub fn Account.advance(
   edit self,
+  catalog: Catalog,
   closed: Set<Card>,
   now: Moment,
   edit notices: List<Notice>,
@@ -280,7 +281,9 @@ pub fn Account.advance(
   }
 
   // Nor does credit buy days that were paid for already, except on another plan.
-  claim @term == old @term or @term.is_from(old @term.ends) or @term.plan != old @term.plan
+  claim @term == old @term
+    or @term.is_from(old @term.ends)
+    or @term.plan.name != old @term.plan.name
 
   // A bill only becomes a debt when no card is left to try.
   claim if (@is_overdue() and not old @is_overdue()) or (@is_in_debt() and not old @is_in_debt()) {
@@ -320,7 +323,7 @@ pub fn Account.advance(
   }
 
   if @is_due(now) {
-    quote = @quote(now)
+    quote = @quote(catalog, now)
     if quote.to_charge == 0 {
       @begin_period(quote, @replaces_from(now), none, now, edit notices)
     } else if @wallet.ready_card(closed, now) is some(card) {
@@ -395,7 +398,7 @@ fn Account.is_covered(self, now: Moment) -> Bool {
 // A change of plan is due at once, except in a trial, which runs to its end.
 fn Account.is_due(self, now: Moment) -> Bool {
   if @is_canceled or @standing is :ended { return false }
-  not @is_covered(now) or (@standing is :paid and @plan != @term.plan)
+  not @is_covered(now) or (@standing is :paid and @plan.name != @term.plan.name)
 }
 
 fn Account.priority(self, now: Moment) -> Priority {
@@ -410,18 +413,20 @@ fn Account.replaces_from(self, now: Moment) -> Moment {
   if @is_covered(now) { now } else { @term.ends }
 }
 
-fn Account.quote(self, now: Moment) -> Quote {
-  billing.quote(@plan, @term, @credit, @replaces_from(now), @following_period(now))
+fn Account.quote(self, catalog: Catalog, now: Moment) -> Quote {
+  plan = catalog.next_plan(@plan)
+  billing.quote(plan, @term, @credit, @replaces_from(now), @following_period(plan, now))
 }
 
-// Whether a period of this plan would carry on the access that the customer has.
-fn Account.keeps_plan(self, plan: Plan) -> Bool { @has_access() and plan == @term.plan }
+// Whether a period of this plan would carry on the access that the customer has. Its name says
+// so, since a move from days to months is no change of plan.
+fn Account.keeps_plan(self, plan: Plan) -> Bool { @has_access() and plan.name == @term.plan.name }
 
 // Returns the period in months that would follow on from the current term, if any would. Only a
 // renewal of a paid period has a billing day to keep or to move.
-fn Account.following_period(self, now: Moment) -> Period? {
-  months = try @plan.months
-  if not @keeps_plan(@plan) { return none }
+fn Account.following_period(self, plan: Plan, now: Moment) -> Period? {
+  months = try plan.months
+  if not @keeps_plan(plan) { return none }
   billing_day = if @standing is :paid { @chosen_day else @term.period?.billing_day } else { none }
   period = if billing_day is some(wanted) {
     calendar.rest_of_period(@term.ends, months, wanted)
@@ -436,7 +441,7 @@ fn Account.following_period(self, now: Moment) -> Period? {
 // ## Calls to the payment service
 
 // Takes the account's turn. A charge counts as unanswered from here on, before it has been sent.
-pub fn Account.start_call(edit self, closed: Set<Card>, now: Moment) -> Call? {
+pub fn Account.start_call(edit self, catalog: Catalog, closed: Set<Card>, now: Moment) -> Call? {
   claim if old @unanswered is some(earlier) { result == :resolve(earlier) }
   claim if result is some(:resolve(_)) { old @unanswered is not none }
   claim if result is some(call) {
@@ -460,14 +465,14 @@ pub fn Account.start_call(edit self, closed: Set<Card>, now: Moment) -> Call? {
       and @has_access()
       and now < @term.ends
       and @debt is none {
-    charge.quote.plan != @term.plan
+    charge.quote.plan.name != @term.plan.name
   }
 
   claim if old (@is_paid_up(now) and @unanswered is none) { result is none }
 
   // A charge is for days after the current term, unless it's for another plan.
   claim if result is some(:charge(charge)) {
-    charge.replaces_from == @term.ends or charge.quote.plan != @term.plan
+    charge.replaces_from == @term.ends or charge.quote.plan.name != @term.plan.name
   }
 
   // The card is charged the price, less the credit and the days that it takes off the current term.
@@ -481,7 +486,7 @@ pub fn Account.start_call(edit self, closed: Set<Card>, now: Moment) -> Call? {
   }
 
   if @unanswered is some(charge) { return :resolve(charge) }
-  quote = @quote(now)
+  quote = @quote(catalog, now)
   if not @is_due(now) or quote.to_charge == 0 { return none }
   card = try @wallet.ready_card(closed, now)
 
@@ -625,7 +630,8 @@ fn Account.begin_period(
   @periods_paid += 1
   @attempts = 0
 
-  // The plan may have been chosen again, at a new price, while its charge was unanswered.
+  // The plan may have moved to months, or been chosen again at a new price while its charge was
+  // unanswered.
   if @plan.name == quote.plan.name { @plan = quote.plan }
 
   if not keeps_plan {

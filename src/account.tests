@@ -1,8 +1,14 @@
 import ./plans { TrialDays }
-import ./samples { basic, monthly, on_day, premium, yearly }
+import ./samples { basic, catalog, monthly, on_day, premium, yearly }
 
 // An account and all that it has announced, on a clock that the test moves.
-type Story { account: Account, notices: List<Notice>, now: Moment, closed: Set<Card> = Set() }
+type Story {
+  account: Account,
+  notices: List<Notice>,
+  now: Moment,
+  closed: Set<Card> = Set(),
+  catalog: Catalog = catalog,
+}
 
 fn signed_up(plan: Plan, cards: [Card] = ["visa"]) -> Story {
   var notices = List<Notice>()
@@ -20,12 +26,13 @@ fn subscribed(plan: Plan, cards: [Card] = ["visa"]) -> Story {
 
 fn Story.at(edit self, now: Moment) -> Need {
   @now = now
-  @account.advance(@closed, now, edit @notices)
+  @account.advance(@catalog, @closed, now, edit @notices)
 }
 
 fn Story.send(edit self) -> Charge {
   expect @at(@now) is :turn(_, _)
-  some(:charge(charge)) = @account.start_call(@closed, @now) else panic("expected a charge")
+  some(:charge(charge)) =
+    @account.start_call(@catalog, @closed, @now) else panic("expected a charge")
   charge
 }
 
@@ -77,7 +84,7 @@ test "a trial gets one reminder, and is charged when it ends" {
   expect story.at(on_day(0)) == :wake(on_day(4)) and story.news() == "access_granted"
   expect story.at(on_day(4)) == :wake(on_day(7)) and story.news() == "trial_ending"
   expect story.at(on_day(5)) == :wake(on_day(7)) and story.news() == ""
-  expect story.account.start_call(story.closed, on_day(5)) is none
+  expect story.account.start_call(story.catalog, story.closed, on_day(5)) is none
   expect story.at(on_day(7)) == :turn(:renewal, "visa")
   expect story.charge(:approved).quote.to_charge == 1800 and story.news() == "receipt"
 }
@@ -123,7 +130,7 @@ test "an unanswered charge is asked about ever more slowly, even after a new car
     story.account.record_silence(story.now)
     expect story.at(story.now) == :wake(story.now + wait)
     expect story.at(story.now + wait) == :turn(:signup, "visa")
-    expect story.account.start_call(story.closed, story.now) == :resolve(charge)
+    expect story.account.start_call(story.catalog, story.closed, story.now) == :resolve(charge)
   }
 
   expect story.hear(:voided) == :turn(:signup, "new") and story.news() == ""
@@ -303,7 +310,7 @@ test "a change during an unanswered renewal is credited with that renewal" {
   story.now = on_day(30)
   renewal = story.send()
   story.account.change_plan(premium)
-  expect story.account.start_call(story.closed, story.now) == :resolve(renewal)
+  expect story.account.start_call(story.catalog, story.closed, story.now) == :resolve(renewal)
   expect story.hear(:approved) == :turn(:plan_change, "visa")
   expect story.send().quote.to_charge == 900
 }
@@ -422,7 +429,7 @@ test "a customer with no access yet is a new signup from each try of theirs unti
         if is_giving_cards or story.account.plan.name != was.plan.name { is_trying = true }
         if choice is :sign_up and was.standing is :ended { is_signing_up = true }
       }
-      :send => _ = story.account.start_call(story.closed, story.now)
+      :send => _ = story.account.start_call(story.catalog, story.closed, story.now)
       :hear(outcome) => if was.unanswered is some(charge) {
         if outcome is :declined(:closed) { story.closed.add(charge.card) }
         story.account.record_outcome(outcome, story.now, edit story.notices)
@@ -557,21 +564,23 @@ test "a plan that's chosen again at a new price, while its charge is unanswered,
 // ## Choosing the billing day
 // Day 0 is January 1, so a monthly plan renews on day 31, and February 25 is day 55.
 
+fn Story.choose_day(edit self, chosen: Day) { @account.set_billing_day(chosen, @catalog) }
+
 test "a day can only be chosen if the next charge is for a plan in months" {
   var story = subscribed(basic)
-  expect story.account.set_billing_day(25) fails Refusal.plan_in_days
+  expect story.choose_day(25) fails Refusal.plan_in_days
   story.account.change_plan(monthly)
-  story.account.set_billing_day(25)
+  story.choose_day(25)
 
   story = subscribed(monthly)
   story.account.change_plan(basic)
-  expect story.account.set_billing_day(25) fails Refusal.plan_in_days
+  expect story.choose_day(25) fails Refusal.plan_in_days
 }
 
 test "the first paid period is whole, whatever day was chosen before it" {
   trial_days: TrialDays = each(0, 7)
   var story = signed_up(Plan { ..monthly, trial_days })
-  story.account.set_billing_day(25)
+  story.choose_day(25)
   story.now = on_day(trial_days)
   expect story.charge(:approved).quote.to_charge == 900
   story.now = on_day(trial_days + 31)
@@ -581,7 +590,7 @@ test "the first paid period is whole, whatever day was chosen before it" {
 
 test "a change of plan is whole, even at the very end of a period" {
   var story = subscribed(monthly)
-  story.account.set_billing_day(25)
+  story.choose_day(25)
   story.account.change_plan(Plan { ..monthly, name: "other" })
   story.now = on_day(31)
   expect story.charge(:approved).quote.to_charge == 900 and story.receipt().ends == on_day(59)
@@ -592,7 +601,7 @@ test "a choice leaves a debt's rests, deadlines and priority alone, and changes 
   story.now = on_day(31)
   _ = story.charge(:declined(:insufficient_funds))
   story.notices.clear()
-  story.account.set_billing_day(25)
+  story.choose_day(25)
   expect story.at(on_day(32)) == :wake(on_day(33)) and story.news() == ""
   expect story.at(on_day(33)) == :turn(:debt, "visa")
   expect story.charge(:declined(:expired)).quote.to_charge == 696
@@ -602,7 +611,7 @@ test "a choice leaves a debt's rests, deadlines and priority alone, and changes 
 
 test "a period after a suspension is whole, even if the short one isn't over" {
   var story = subscribed(monthly)
-  story.account.set_billing_day(25)
+  story.choose_day(25)
   story.now = on_day(31)
   _ = story.charge(:declined(:expired))
   _ = story.at(on_day(40))
@@ -616,23 +625,23 @@ test "credit pays for a short period first, even one that's overdue" {
   expect story.at(on_day(0)) == :wake(on_day(31)) and story.account.credit == 100
   story.now = on_day(31)
   expect story.charge(:declined(:expired)).quote.to_charge == 800
-  story.account.set_billing_day(4)
+  story.choose_day(4)
   expect story.at(on_day(32)) == :wake(on_day(34))
   expect story.receipt().credit_used == 87 and story.account.credit == 13
 }
 
 test "a short period's charge keeps its days when another day is chosen" {
   var story = subscribed(monthly)
-  story.account.set_billing_day(25)
+  story.choose_day(25)
   story.now = on_day(31)
   _ = story.send()
-  story.account.set_billing_day(1)
+  story.choose_day(1)
   expect story.hear(:approved) == :wake(on_day(55)) and story.receipt().charged == 696
 }
 
 test "a whole period that's approved after its end is a whole one from the approval" {
   var story = subscribed(monthly)
-  story.account.set_billing_day(1)
+  story.choose_day(1)
   story.now = on_day(31)
   _ = story.send()
   story.now = on_day(60)
@@ -641,7 +650,7 @@ test "a whole period that's approved after its end is a whole one from the appro
 
 test "a choice outlasts a cancellation that's taken back, but not the subscription's end" {
   var story = subscribed(monthly)
-  story.account.set_billing_day(25)
+  story.choose_day(25)
   story.account.cancel()
   has_ended = each(false, true)
   if has_ended { expect story.at(on_day(31)) == :nothing }
@@ -649,4 +658,68 @@ test "a choice outlasts a cancellation that's taken back, but not the subscripti
   if has_ended { _ = story.charge(:approved) }
   story.now = story.account.term.ends
   expect story.charge(:approved).quote.to_charge == if has_ended { 900 } else { 696 }
+}
+
+// ## From days to months
+
+const in_months = Catalog {
+  plans: [
+    Plan { name: "basic", cents: 1100, months: 1 },
+    Plan { name: "premium", cents: 2000, months: 1 },
+    Plan { name: "yearly", cents: 9900, months: 12 },
+  ],
+}
+
+test "a move to months goes straight to a chosen day, and is for good" {
+  var story = subscribed(basic)
+  story.catalog = in_months
+  story.choose_day(25)
+  story.now = on_day(30)
+  expect story.charge(:approved).quote.to_charge == 725 and story.receipt().ends == on_day(55)
+  story.catalog = catalog
+  story.now = on_day(55)
+  expect story.charge(:approved).quote.to_charge == 900 and story.receipt().ends == on_day(83)
+  expect story.news() == "receipt receipt"
+}
+
+test "a move to months that hasn't happened yet is undone with the plans file" {
+  var story = subscribed(basic)
+  story.catalog = in_months
+  story.choose_day(25)
+  _ = story.at(on_day(10))
+  story.catalog = catalog
+  story.now = on_day(30)
+  expect story.charge(:approved).quote.to_charge == 900 and story.receipt().ends == on_day(60)
+}
+
+test "a charge that's under way buys what it would have, however the plans file changes" {
+  var story = subscribed(basic)
+  was_in_months = each(false, true)
+  if was_in_months { story.catalog = in_months }
+  story.now = on_day(30)
+  _ = story.send()
+  story.catalog = if was_in_months { catalog } else { in_months }
+  expect story.hear(:approved) == :wake(on_day(if was_in_months { 58 } else { 60 }))
+  story.now = story.account.term.ends
+  expect story.charge(:approved).quote.plan == Plan { name: "basic", cents: 900, months: 1 }
+  expect story.news() == "receipt receipt"
+}
+
+test "a trial that was taken in days is followed by months, at its own price" {
+  var story = signed_up(premium)
+  story.catalog = in_months
+  story.notices.clear()
+  story.now = on_day(8)
+  expect story.charge(:approved).quote.to_charge == 1800 and story.receipt().ends == on_day(38)
+  expect story.news() == "receipt"
+}
+
+test "the last period in days is credited by its days, and a failed change still ends in months" {
+  var story = subscribed(basic)
+  story.catalog = in_months
+  story.account.change_plan(in_months.plans[1])
+  story.now = on_day(10)
+  expect story.charge(:declined(:try_later)).quote.credit_used == 600
+  story.now = on_day(30)
+  expect story.charge(:approved).quote.to_charge == 900 and story.receipt().ends == on_day(58)
 }

@@ -182,7 +182,7 @@ pub fn Book.act(edit self, action: Action, now: Moment) {
 
   @touched.add(customer)
   if not @on_a_call.has(customer) {
-    schedule(edit @accounts[customer], edit @agenda, @closed_cards, now, edit notices)
+    schedule(edit @accounts[customer], edit @agenda, @catalog, @closed_cards, now, edit notices)
   }
 
   @announce_all(customer, notices, now)
@@ -229,7 +229,7 @@ fn apply(
     :change_plan(form) =>
       accounts[customer].change_plan(catalog.find(form.plan) else fail Refusal.unknown_plan)
     :set_cards(form) => accounts[customer].set_cards(form.cards)
-    :set_billing_day(form) => accounts[customer].set_billing_day(form.day)
+    :set_billing_day(form) => accounts[customer].set_billing_day(form.day, catalog)
     :cancel => accounts[customer].cancel()
   }
 }
@@ -266,7 +266,7 @@ fn Book.tend(edit self, customer: Customer, now: Moment) {
   if @on_a_call.has(customer) { return }  // It's tended when the call ends.
 
   var notices = List<Notice>()
-  schedule(edit @accounts[customer], edit @agenda, @closed_cards, now, edit notices)
+  schedule(edit @accounts[customer], edit @agenda, @catalog, @closed_cards, now, edit notices)
   @announce_all(customer, notices, now)
 }
 
@@ -274,6 +274,7 @@ fn Book.tend(edit self, customer: Customer, now: Moment) {
 fn schedule(
   edit account: Account,
   edit agenda: Agenda,
+  catalog: Catalog,
   closed: Set<Card>,
   now: Moment,
   edit notices: List<Notice>,
@@ -294,7 +295,7 @@ fn schedule(
     and agenda.only_moved(account.customer, old agenda)
   claim if agenda.card_of(account.customer) is some(card) { account.next_card(closed, now) == card }
 
-  match account.advance(closed, now, edit notices) {
+  match account.advance(catalog, closed, now, edit notices) {
     :turn(priority, card) => agenda.line_up(account.customer, priority, account.term.ends, card)
     :wake(time) => agenda.wake_at(account.customer, time)
     :nothing => agenda.remove(account.customer)
@@ -392,7 +393,7 @@ fn Book.take_turn(edit self, customer: Customer, now: Moment) -> Call {
 
   @touched.add(customer)
   edit account = @accounts[customer]
-  call = account.start_call(@closed_cards, now) else panic("it has just asked for a turn")
+  call = account.start_call(@catalog, @closed_cards, now) else panic("it has just asked for a turn")
   @agenda.hold(call.about().card, customer)
   @on_a_call.add(customer)
   call
@@ -441,7 +442,7 @@ pub fn Book.end_call(edit self, customer: Customer, ending: CallEnd, now: Moment
     :silence => account.record_silence(now)
   }
 
-  schedule(edit account, edit @agenda, @closed_cards, now, edit notices)
+  schedule(edit account, edit @agenda, @catalog, @closed_cards, now, edit notices)
   @announce_all(customer, notices, now)
 }
 
@@ -601,7 +602,7 @@ fn Book.from_saved(take saved: Saved, catalog: Catalog, now: Moment) -> Book {
     }
 
     var notices = List<Notice>()
-    schedule(edit account, edit agenda, closed_cards, now, edit notices)
+    schedule(edit account, edit agenda, catalog, closed_cards, now, edit notices)
     if not notices.is_empty() { news.push((customer, notices)) }
   }
 

@@ -59,6 +59,7 @@ Bank is Peers {
 }
 
 fn Bank.set_status(edit self, card: Str, status: Int) { @statuses[card] = status }
+fn Bank.approve(edit self, key: Str) { @answers[key] = `{"status":"approved"}` }
 fn Bank.set_shortfalls(edit self, count: Int) { @shortfalls = count }
 
 fn Bank.charge(edit self, request: PeerRequest) -> Text {
@@ -485,6 +486,53 @@ test "a stranger, or someone who has canceled, can't choose a day" {
     run.send(sign_up(1, "di", ["visa"]))
     run.send(action(2, "di", "cancel") + set_billing_day(3, each("di", "stranger"), 25))
     expect run.output().contains(`"seq":3,"reason":"not_subscribed"`)
+  })
+}
+
+// ## From days to months
+
+fn basic_in_months(months: Int) -> Text {
+  "\{\"plans\":[\{\"name\":\"basic\",\"cents\":1100,\"months\":{months}}]}"
+}
+
+test "a customer on 30 days moves to a month at their own price, but not to a year" {
+  with_bank(() => {
+    var run = start_on("2027-03-01", plans_json)
+    run.send(sign_up(1, "hal", ["visa"]))
+    run.send(set_billing_day(2, "hal", 25))
+    expect run.output().contains(`"seq":2,"reason":"plan_in_days"`)
+
+    (months, last_end) = each((1, "2027-05-31"), (12, "2027-05-30"))
+    run.go_to("2027-03-15")
+    run.restart(basic_in_months(months))
+    wait(2m)
+    expect run.process.stdout() == "" and Peers.calls.size == 1
+    for date in ["2027-03-31", "2027-04-30"] { run.go_to(date) }
+    expect run.periods()[1..] == ["900 2027-03-31 2027-04-30", "900 2027-04-30 {last_end}"]
+    expect summary(run.process.stdout()) == ["receipt 900", "receipt 900"]
+  })
+}
+
+// The last version without months wrote this. Its snapshot has Hal's signup of March 1, and its
+// last line has his unanswered renewal of March 31.
+const journal_in_days: [u8] = embed "journal_in_days.txt"
+
+test "an account that was saved before there were months moves to them too" {
+  with_bank(() => {
+    is_renewing = each(false, true)
+    lines =
+      journal_in_days.utf8_lossy().lines().first_items(if is_renewing { 4 } else { 3 }).join("\n")
+    write_file("data/journal", "{lines}\n")
+    if is_renewing { Peers.approve("hal:2:1") }
+
+    run = start_on(if is_renewing { "2027-04-01" } else { "2027-03-15" }, basic_in_months(1))
+    wait(1s)
+    for date in ["2027-04-02", "2027-05-01"] { run.go_to(date) }
+    expect summary(run.output()) == ["receipt 900", "receipt 900"]
+
+    // A charge that was under way buys 30 days, so it's April 30 that sets the billing day.
+    last_end = if is_renewing { "2027-05-30" } else { "2027-05-31" }
+    expect run.periods() == ["900 2027-03-31 2027-04-30", "900 2027-04-30 {last_end}"]
   })
 }
 

@@ -30,3 +30,23 @@ fn has_distinct_names(plans: [Plan]) -> Bool {
 pub fn Catalog.find(self, name: Str) -> Plan? {
   copy try @plans.first_where(plan => plan.name == name)
 }
+
+// Returns the plan for a customer's next period, given the one that they took. That's the same,
+// unless it was for 30 days and is now offered for a month, or for 365 days and now for 12 months.
+pub fn Catalog.next_plan(self, taken: Plan) -> Plan {
+  claim result.name == taken.name and result.cents == taken.cents
+  claim if (taken.days == 30 and @find(taken.name)?.months == 1)
+      or (taken.days == 365 and @find(taken.name)?.months == 12) {
+    result.months == @find(taken.name)?.months
+  } else {
+    result == taken
+  }
+
+  months: PeriodMonths = match taken.days {
+    some(30) => 1
+    some(365) => 12
+    else => return taken
+  }
+
+  if @find(taken.name)?.months == months { Plan { ..taken, days: none, months } } else { taken }
+}

@@ -13,3 +13,19 @@ test "a plan that makes no sense is refused" {
   )
   expect json.try_decode<Catalog>("\{\"plans\":[{plans}]\}") is none
 }
+
+fn next_months(taken: Plan, offered: Plan) -> PeriodMonths? {
+  Catalog { plans: [offered] }.next_plan(taken).months
+}
+
+fn in_days(days: PeriodDays) -> Plan { Plan { name: "basic", cents: 900, days } }
+fn in_months(months: PeriodMonths) -> Plan { Plan { name: "basic", cents: 1100, months } }
+
+test "only 30 days become a month, and only 365 become a year" {
+  expect next_months(in_days(30), in_months(1)) == 1
+  expect next_months(in_days(365), in_months(12)) == 12
+  expect next_months(in_days(each(28, 31, 365)), in_months(1)) is none
+  expect next_months(in_days(each(30, 360, 366)), in_months(12)) is none
+  expect next_months(in_days(30), Plan { ..in_months(1), name: "other" }) is none
+  expect next_months(in_months(1), each(in_days(30), in_months(12))) == 1
+}
