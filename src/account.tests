@@ -660,6 +660,19 @@ test "a choice outlasts a cancellation that's taken back, but not the subscripti
   expect story.charge(:approved).quote.to_charge == if has_ended { 900 } else { 696 }
 }
 
+test "whenever it's taken, a monthly plan that's renewed on time bills 12 times a year" (
+  first_day: u16,
+) {
+  var story = signed_up(monthly)
+  story.now = on_day(first_day)
+  first = time.date(story.now)
+  for months in 1..=48 {
+    expect story.charge(:approved).quote.to_charge == 900 and story.receipt().starts == story.now
+    story.now = story.receipt().ends
+    expect time.date(story.now) == first.plus_months(months)
+  }
+}
+
 // ## From days to months
 
 const in_months = Catalog {

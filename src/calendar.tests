@@ -1,4 +1,4 @@
-import ./samples { on }
+import ./samples { on, walk_period }
 
 test "a whole period has its months' real days, and a short month uses its last day" {
   expect whole_period(on("2027-01-31"), 1) == Period { billing_day: 31, days: 28, whole_days: 28 }
@@ -25,11 +25,6 @@ test "a period may run past either end of a cycle, or past the year 9999" {
   expect rest_of_period(on(each("1970-01-01", "2370-01-01")), 1, 2).days == 1
 }
 
-fn is_billing_day(moment: Moment, billing_day: Day) -> Bool {
-  date = time.date(moment)
-  date.day == billing_day or (date.day < billing_day and time.date(moment + day).day == 1)
-}
-
 type TestedDay = Int where -700_000 <= it <= 2_890_000
 type MicroOfDay = Int where 0 <= it < 86_400_000_000
 
@@ -40,14 +35,7 @@ test "a period is what you get by walking the calendar a day at a time" (
   billing_day: Day,
 ) {
   start = Moment.epoch() + day * start_day + 1us * micro
-  var began = start
-  while not is_billing_day(began, billing_day) { began -= day }
-  var ends = began
-  for _ in 0..months {
-    ends += day
-    while not is_billing_day(ends, billing_day) { ends += day }
-  }
-
+  (began, ends) = walk_period(start, months, billing_day)
   expect rest_of_period(start, months, billing_day)
     == Period { billing_day, days: (ends - start) / day, whole_days: (ends - began) / day }
 }

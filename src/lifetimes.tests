@@ -3,22 +3,53 @@
 import format
 import json
 import random
-import ./actions { Action, ChangePlan, Request, SetCards, SignUp }
+import time { Day }
+import ./actions { Action, ChangePlan, Request, SetBillingDay, SetCards, SignUp }
 import ./book { Book, Entry }
 import ./cards { Card, Decline }
 import ./charges { Call, Charge, Customer, Outcome }
-import ./notices { Announcement, Receipt }
-import ./plans { Plan }
-import ./samples { catalog, on_day }
+import ./notices { Receipt }
+import ./plans { Catalog, Plan }
+import ./samples { catalog, on_day, walk_period }
 
 const customers: List<Customer> = ["ann", "bo", "cy"]
 const pauses = [1s, 1m, 5h, 24h, 72h, 240h, 720h]
 
-data SeenCharge { charge: Charge, at: Moment, outcome: Outcome? = none, was_rejected: Bool = false }
+// The same plans at the same prices, as the plans file may come to give them, and one more.
+const in_months = Catalog {
+  plans: [
+    Plan { name: "basic", cents: 900, months: 1 },
+    Plan { name: "premium", cents: 1800, months: 1, trial_days: 7 },
+    Plan { name: "yearly", cents: 9000, months: 12 },
+    Plan { name: "quarterly", cents: 2500, months: 3 },
+  ],
+}
+
+// What stood when a period was billed, by a charge or by credit.
+data Billing { at: Moment, catalog: Catalog, chosen_day: Day? }
+
+data SeenCharge {
+  charge: Charge,
+  billing: Billing,
+  outcome: Outcome? = none,
+  was_rejected: Bool = false,
+}
+
+// What a customer has been told of their subscription.
+data Subscription {
+  plan: Text? = none,          // the one that they have access to
+  granted_at: Moment? = none,  // when they got it, until their first receipt for it
+  billing_day: Day? = none,
+  chosen_day: Day? = none,
+}
+
+// What a receipt should be for.
+data Sale { starts: Moment, ends: Moment, cents: Int, billing_day: Day? }
 
 type World {
   rng: random.Rng,
   now: Moment = on_day(0),
+  catalog: Catalog = catalog,
   book: Book = Book.new(catalog),
   saved: List<Text> = [],
   actions_sent: Int = 0,
@@ -28,18 +59,20 @@ type World {
   notices_seen: Int = 0,
   receipts: Map<Customer, List<Receipt>> = Map(),
   canceled: Set<Customer> = Set(),
+  subscriptions: Map<Customer, Subscription> = Map.of(customers, name => (name, Subscription {})),
 }
 
 fn World.pick<T: Copy + Owned>(edit self, choices: [T]) -> T { choices[@rng.below(choices.size)] }
 
 fn World.act(edit self) {
   customer = @pick(customers)
-  plan = @pick(catalog.plans).name
+  plan = @pick(@catalog.plans).name
   cards = List<Card>.filled_by(@rng.below(4), _ => "card{@rng.below(12)}")
-  request: Request = match @rng.below(8) {
+  request: Request = match @rng.below(10) {
     0..=2 => :sign_up(SignUp { plan, cards })
     3..=4 => :change_plan(ChangePlan { plan })
     5..=6 => :set_cards(SetCards { cards })
+    7..=8 => :set_billing_day(SetBillingDay { day: 1 + @rng.below(31) })
     else => :cancel
   }
 
@@ -48,6 +81,7 @@ fn World.act(edit self) {
   if @book.outbox.any(news => news.notice.value is :action_accepted(_)) {
     if request is :cancel { @canceled.add(customer) }
     if request is :sign_up(_) { @canceled.swap_remove(customer) }
+    if request is :set_billing_day(form) { @subscriptions[customer].chosen_day = form.day }
   }
 }
 
@@ -68,8 +102,12 @@ fn World.start_calls(edit self) {
       }
     }
 
-    @charges[charge.key()] = SeenCharge { charge, at: @now }
+    @charges[charge.key()] = SeenCharge { charge, billing: @billing(charge.customer) }
   }
+}
+
+fn World.billing(self, customer: Customer) -> Billing {
+  Billing { at: @now, catalog: @catalog, chosen_day: @subscriptions[customer].chosen_day }
 }
 
 // Ends one call. Its request may be lost, or its reply. A charge may be rejected, whether or not it
@@ -102,7 +140,7 @@ fn World.end_unanswered(edit self, call: Call) {
 fn World.crash(edit self) {
   @calls.clear()
   @book = Book.restore(
-    catalog,
+    @catalog,
     @now,
     replay => for line in @saved { replay(json.decode_saved<Entry>(line)) },
   )
@@ -112,7 +150,18 @@ fn World.save_and_announce(edit self) {
   for news in copy @book.outbox {
     @notices_seen += 1
     expect news.number == @notices_seen
-    if news.notice.value is :receipt(receipt) { @check_receipt(news, receipt) }
+    customer = news.customer else panic("each of these notices has a customer")
+    match news.notice.value {
+      :receipt(receipt) => @check_receipt(customer, receipt)
+      :access_granted(about) => {
+        edit subscription = @subscriptions[customer]
+        expect subscription.plan != about.plan
+        subscription = Subscription { ..subscription, plan: about.plan, granted_at: @now }
+      }
+      :access_suspended => @subscriptions[customer].plan = none
+      :subscription_ended(_) => @subscriptions[customer] = Subscription {}
+      else => {}
+    }
   }
 
   @book.clear_outbox()
@@ -121,35 +170,87 @@ fn World.save_and_announce(edit self) {
   @book.take_snapshot(entry => @saved.push(json.encode(entry)))
 }
 
-fn days_of(plan: Plan) -> Int { plan.days else panic("these plans are in days") }
+fn whole_sale(plan: Plan, starts: Moment) -> Sale {
+  if plan.days is some(days) {
+    return Sale { starts, ends: starts + 24h * days, cents: plan.cents, billing_day: none }
+  }
 
-fn World.check_receipt(edit self, news: Announcement, receipt: Receipt) {
-  plan = catalog.find(receipt.plan) else panic("a receipt names a plan")
-  expect receipt.charged + receipt.credit_used == plan.cents
-  expect receipt.ends - receipt.starts == 24h * days_of(plan) and receipt.ends > news.at
+  sale_to(time.date(starts).day, plan, starts)
+}
 
-  edit earlier = @receipts.get_or_insert(news.customer else panic("a receipt has a customer"), [])
+fn sale_to(billing_day: Day, plan: Plan, starts: Moment) -> Sale {
+  (began, ends) = walk_period(starts, plan.months else panic("it's in months"), billing_day)
+  cents = plan.cents * ((ends - starts) / 24h) / ((ends - began) / 24h)
+  Sale { starts, ends, cents, billing_day }
+}
+
+// Works out what a payment that comes now should buy.
+fn World.expected_sale(self, customer: Customer, plan: Plan, billing: Billing) -> Sale {
+  subscription = @subscriptions[customer]
+  from_payment = whole_sale(plan, @now)
+  if subscription.granted_at == @now { return from_payment }
+  if subscription.granted_at is some(trial_began) {
+    after_trial = whole_sale(plan, trial_began + 24h * plan.trial_days)
+    return if @now < after_trial.ends { after_trial } else { from_payment }
+  }
+
+  last_end = (@receipts[customer].last() else panic("a renewal follows a receipt")).ends
+  billing_day = billing.chosen_day else subscription.billing_day
+  renewal = if plan.months is not none and billing_day is some(wanted) {
+    sale_to(wanted, plan, last_end)
+  } else {
+    whole_sale(plan, last_end)
+  }
+
+  if @now < renewal.ends { return renewal }
+  if renewal.cents == plan.cents or billing.at >= renewal.ends { return from_payment }
+  Sale { ..renewal, starts: @now, ends: @now + (renewal.ends - renewal.starts) }
+}
+
+fn World.check_receipt(edit self, customer: Customer, receipt: Receipt) {
+  billing = if receipt.key is some(key) { @charges[key].billing } else { @billing(customer) }
+  plan = billing.catalog.find(receipt.plan) else panic("a receipt names a plan")
+  sale = @expected_sale(customer, plan, billing)
+  expect receipt.charged + receipt.credit_used == sale.cents
+  expect receipt.starts == sale.starts and receipt.ends == sale.ends and receipt.ends > @now
+
+  edit subscription = @subscriptions[customer]
+  expect subscription.plan == receipt.plan
+  subscription = Subscription { ..subscription, granted_at: none, billing_day: sale.billing_day }
+
+  edit earlier = @receipts.get_or_insert(customer, [])
   expect receipt.period == earlier.size + 1
   var credit = 0
   if earlier.last() is some(last) {
-    billed_at = if receipt.key is some(key) { @charges[key].at } else { news.at }
-    last_plan = catalog.find(last.plan) else panic("a receipt names a plan")
     var unused_days = 0
-    while billed_at + 24h * (unused_days + 1) <= last.ends { unused_days += 1 }
-    credit = last.credit_left + last_plan.cents * unused_days / days_of(last_plan)
+    while billing.at + 24h * (unused_days + 1) <= last.ends { unused_days += 1 }
+    last_cost = last.charged + last.credit_used
+    credit = last.credit_left + last_cost * unused_days / ((last.ends - last.starts) / 24h)
 
     // Periods overlap only for a change of plan, and then only on days that earn credit.
     expect receipt.starts >= last.ends
-      or (receipt.plan != last.plan and receipt.starts >= billed_at)
+      or (receipt.plan != last.plan and receipt.starts >= billing.at)
   }
 
   expect receipt.credit_used + receipt.credit_left == credit
   earlier.push(receipt)
 }
 
-test "the rules hold through whole lifetimes" (seed: u32) {
+test "the rules hold through whole lifetimes" (seed: u32) { live(seed, months_from_step: none) }
+
+test "the rules hold through lifetimes in which the plans move to months" (seed: u32, step: u8) {
+  live(seed, months_from_step: Int(step))
+}
+
+fn live(seed: u32, months_from_step: Int?) {
   var world = World { rng: random.new(seed) }
-  for _ in 0..400 {
+  for step in 0..400 {
+    if step == months_from_step {
+      world.catalog = in_months
+      world.crash()
+      world.save_and_announce()
+    }
+
     match world.rng.below(20) {
       0..=3 => world.act()
       4..=8 => world.start_calls()

@@ -1,4 +1,4 @@
-// Plans and times that the tests share.
+// Plans, times and a slow calendar that the tests share.
 import time
 import ./plans { Catalog, Plan }
 
@@ -12,3 +12,21 @@ pub fn on_day(number: Int) -> Moment { Moment.epoch() + 24h * number }
 
 // Returns 09:00 on a date such as "2027-03-01".
 pub fn on(date: Str) -> Moment { time.parse("{date}T09:00:00Z") else panic("that's no date") }
+
+fn is_billing_day(moment: Moment, billing_day: Int) -> Bool {
+  date = time.date(moment)
+  date.day == billing_day or (date.day < billing_day and time.date(moment + 24h).day == 1)
+}
+
+// Returns when the whole period that began on the latest billing day begins and ends.
+pub fn walk_period(start: Moment, months: Int, billing_day: Int) -> (Moment, Moment) {
+  var began = start
+  while not is_billing_day(began, billing_day) { began -= 24h }
+  var ends = began
+  for _ in 0..months {
+    ends += 24h
+    while not is_billing_day(ends, billing_day) { ends += 24h }
+  }
+
+  (began, ends)
+}
