@@ -114,6 +114,11 @@ pub type Account {
   // A rejection is remembered until the next charge, and nothing else passes for one.
   claim every method except [start_call, record_rejection] { @was_rejected == old @was_rejected }
 
+  // A chosen day stands until the customer chooses again or the subscription ends.
+  claim every method except [set_billing_day] {
+    @chosen_day == if @has_ended() and not old @has_ended() { none } else { old @chosen_day }
+  }
+
   // Only the customer can take back a cancellation.
   claim every method except [sign_up_again] { @is_canceled or not old @is_canceled }
   claim every method except [sign_up_again] { @has_ended() or not old @has_ended() }
@@ -207,6 +212,11 @@ pub fn Account.change_plan(edit self, plan: Plan) {
 }
 
 pub fn Account.set_billing_day(edit self, chosen: Day, catalog: Catalog) {
+  claim succeeds == old (@is_subscribed() and catalog.next_plan(@plan).months is not none)
+
+  // It changes nothing else, such as the term, the cards' rests or a debt.
+  claim self == if succeeds { Account { ..old self, chosen_day: chosen } } else { old self }
+
   if @is_canceled or @standing is :ended { fail Refusal.not_subscribed }
   if catalog.next_plan(@plan).months is none { fail Refusal.plan_in_days }
   @chosen_day = chosen
@@ -280,7 +290,10 @@ pub fn Account.advance(
       and result == :wake(@term.ends)
   }
 
-  // Nor does credit buy days that were paid for already, except on another plan.
+  // A period that credit pays for is the one that a charge would have bought.
+  claim @term == old @term or (old self).buys(@term, catalog, now, now)
+
+  // Credit never buys days that were paid for already, except on another plan.
   claim @term == old @term
     or @term.is_from(old @term.ends)
     or @term.plan.name != old @term.plan.name
@@ -382,7 +395,7 @@ fn Account.chase_debt(edit self, cents: Cents, now: Moment, edit notices: List<N
 }
 
 fn Account.end(edit self, reason: EndReason, edit notices: List<Notice>) {
-  proved require @unanswered is none
+  proved require @unanswered is none and not @has_ended()
 
   @standing = :ended
   @debt = none
@@ -414,6 +427,17 @@ fn Account.replaces_from(self, now: Moment) -> Moment {
 }
 
 fn Account.quote(self, catalog: Catalog, now: Moment) -> Quote {
+  claim result.plan == catalog.next_plan(@plan)
+  claim result.period == @following_period(result.plan, now)
+
+  // Only a renewal in months that follows a paid period can be short, and only until it's over.
+  claim if result.period is some(period) and period.is_short() {
+    result.plan.months is not none
+      and @standing is :paid
+      and @plan.name == @term.plan.name
+      and now < @term.ends + day * period.days
+  }
+
   plan = catalog.next_plan(@plan)
   billing.quote(plan, @term, @credit, @replaces_from(now), @following_period(plan, now))
 }
@@ -485,6 +509,8 @@ pub fn Account.start_call(edit self, catalog: Catalog, closed: Set<Card>, now: M
         == if @has_access() and @debt is none { min(now, @term.ends) } else { @term.ends }
   }
 
+  claim if result is some(:charge(charge)) { charge.quote == (old self).quote(catalog, now) }
+
   if @unanswered is some(charge) { return :resolve(charge) }
   quote = @quote(catalog, now)
   if not @is_due(now) or quote.to_charge == 0 { return none }
@@ -535,14 +561,14 @@ pub fn Account.record_outcome(
       and @total_paid == old @total_paid + charge.quote.to_charge
       and @has_access()
       and @term.plan == charge.quote.plan
+      and @term == charge.quote.term(charge.replaces_from, old @keeps_plan(charge.quote.plan), now)
       and notices.last() is some(:receipt(receipt))
       and receipt.period == charge.period
       and receipt.charged == charge.quote.to_charge
   }
 
-  // The period is the charge's or a whole one, from where it said, and the receipt has its dates.
-  // It isn't over yet, so there's nothing more to pay unless the customer has chosen another plan
-  // since.
+  // The period is from where the charge said, and the receipt has its dates. It isn't over yet, so
+  // there's nothing more to pay unless the customer has chosen another plan since.
   claim if old @unanswered is some(charge)
       and outcome is :approved
       and billing.is_before_year_20_000(max(charge.replaces_from, now)) {
@@ -554,9 +580,7 @@ pub fn Account.record_outcome(
       and charge.replaces_from <= receipt.starts <= max(charge.replaces_from, now)
       and receipt.ends == @term.ends
       and receipt.ends == receipt.starts + day * @term.days()
-      and (@term == Term.paid_from(receipt.starts, charge.quote.plan)
-        or (@term.period == charge.quote.period
-          and (receipt.starts == charge.replaces_from or @term.period?.is_short() == true)))
+      and (charge.quote.plan.days is none or @term.days() == charge.quote.plan.days)
   }
 
   claim if outcome is not :approved {
@@ -649,4 +673,142 @@ fn Account.begin_period(
     card: charge?.card,
     key: charge.map(paid => paid.key()),
   }))
+}
+
+// ## From one period to the next
+
+// Whether `next` is what the next charge buys, if it starts and is approved at these times.
+spec fn Account.buys(
+  self,
+  next: Term,
+  catalog: Catalog,
+  charged_at: Moment,
+  paid_at: Moment,
+) -> Bool {
+  if not (@quote(catalog, charged_at) returns _) { return false }
+  quote = @quote(catalog, charged_at)
+  (from, keeps_plan) = (@replaces_from(charged_at), @keeps_plan(quote.plan))
+  quote.term(from, keeps_plan, paid_at) returns _ and quote.term(from, keeps_plan, paid_at) == next
+}
+
+// Whether a paid period has ended, and the same plan is due again.
+spec fn Account.is_renewing(self, now: Moment) -> Bool {
+  @standing is :paid and @plan.name == @term.plan.name and now >= @term.ends
+}
+
+// Each whole period in months ends on its billing day, which is what the next rule starts from.
+pub proof fn whole_periods_end_on_their_day(
+  account: Account,
+  next: Term,
+  catalog: Catalog,
+  charged_at: Moment,
+  paid_at: Moment,
+) {
+  require account.is_due(charged_at)
+  require account.buys(next, catalog, charged_at, paid_at)
+
+  claim if next.plan.months is not none and next.has_dates() and calendar.has_date(paid_at) {
+    next.period is some(period) and (period.is_short() or next.is_on_its_day())
+  }
+
+  quote = account.quote(catalog, charged_at)
+  from = account.replaces_from(charged_at)
+  prove next == quote.term(from, account.keeps_plan(quote.plan), paid_at)
+  months = quote.plan.months else return
+  if not next.has_dates() or not calendar.has_date(paid_at) { return }
+  prove if quote.period is not none { from == account.term.ends }
+  prove if quote.period is some(period)
+      and calendar.has_date(from)
+      and calendar.has_date(from + day * period.days) {
+    period.fits(from, months)
+  }
+
+  prove next.starts() >= from
+  prove calendar.has_date(max(from, paid_at))
+}
+
+// A renewal that's paid within four weeks starts where the last period ended, and ends on the same
+// billing day, the plan's months later. It costs the whole price.
+pub proof fn the_billing_day_never_drifts(
+  account: Account,
+  next: Term,
+  catalog: Catalog,
+  charged_at: Moment,
+  paid_at: Moment,
+) {
+  spec last = account.term
+
+  require account.is_renewing(charged_at) and paid_at < last.ends + day * 28
+  require last.is_on_its_day() and calendar.has_date(last.ends)
+  require account.chosen_day is none or account.chosen_day == last.period?.billing_day
+  require account.buys(next, catalog, charged_at, paid_at)
+
+  claim if account.plan.months is some(months) and next.has_dates() {
+    next.starts() == last.ends
+      and next.period?.billing_day == last.period?.billing_day
+      and next.is_on_its_day()
+      and calendar.month_number(next.ends) == calendar.month_number(last.ends) + months
+      and next.cents == account.plan.cents
+  }
+
+  months = account.plan.months else return
+  kept = last.period else return
+  period = calendar.rest_of_period(last.ends, months, kept.billing_day)
+  quote = account.quote(catalog, charged_at)
+  prove quote.plan == account.plan
+  prove account.replaces_from(charged_at) == last.ends and account.keeps_plan(quote.plan)
+  prove next == quote.term(last.ends, true, paid_at)
+  prove not period.is_short()
+  prove quote.period == period
+  prove next.starts() == last.ends and next.period == period
+  prove next.ends == last.ends + day * period.days
+  prove next.cents == account.plan.cents
+  if not next.has_dates() { return }
+  prove period.fits(last.ends, months)
+}
+
+// However late it's charged or approved, a renewal in months has none of the last period's days.
+// It's either a whole period from the payment, or costs no more than its days' share of the whole
+// period from the latest chosen day. If it's paid before that day comes round, it makes the move.
+pub proof fn moving_the_day_never_overcharges(
+  account: Account,
+  next: Term,
+  catalog: Catalog,
+  charged_at: Moment,
+  paid_at: Moment,
+) {
+  spec last = account.term
+
+  require account.is_renewing(charged_at) and charged_at <= paid_at
+  require calendar.has_date(last.ends) and calendar.has_date(paid_at)
+  require account.buys(next, catalog, charged_at, paid_at)
+
+  claim if account.chosen_day is some(chosen) and next.plan.months is some(months) {
+    rest = calendar.rest_of_period(last.ends, months, chosen)
+    is_its_share =
+      next.days() == rest.days and next.cents * rest.whole_days <= account.plan.cents * rest.days
+    next.starts() >= last.ends
+      and if paid_at < last.ends + day * rest.days {
+        is_its_share and next.starts() == last.ends and next.period == rest
+      } else {
+        is_its_share
+          or (next == Term.paid_from(paid_at, next.plan) and next.cents == account.plan.cents)
+      }
+  }
+
+  quote = account.quote(catalog, charged_at)
+  prove account.replaces_from(charged_at) == last.ends and account.keeps_plan(quote.plan)
+  prove next == quote.term(last.ends, true, paid_at)
+  prove next.plan == quote.plan and quote.plan.cents == account.plan.cents
+  months = quote.plan.months else return
+  wanted = account.chosen_day else return
+  period = calendar.rest_of_period(last.ends, months, wanted)
+  prove quote.period == period
+    or (quote.period is none and paid_at >= last.ends + day * period.days)
+  prove next.cents == billing.price(quote.plan, quote.period)
+  prove if quote.period == period {
+    next.cents * period.whole_days <= account.plan.cents * period.days
+  }
+
+  prove next.starts() >= last.ends
 }

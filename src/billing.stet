@@ -1,4 +1,5 @@
 // Works out what a charge comes to, with credit for the unused days of the period that it replaces.
+import time
 import ./calendar { Days, Period, day }
 import ./plans { Cents, Plan }
 
@@ -21,12 +22,31 @@ pub fn Term.starts(self) -> Moment { @ends - day * @days() }
 // Whether all the days that it was paid for come at or after `time`.
 pub spec fn Term.is_from(self, time: Moment) -> Bool { time + day * @days() <= @ends }
 
+// Whether it was paid for in months, and ends on its billing day.
+pub spec fn Term.is_on_its_day(self) -> Bool {
+  @period is some(period) and calendar.falls_on(@ends, period.billing_day)
+}
+
+// Whether the calendar has dates for it, so that claims can speak of its months.
+pub spec fn Term.has_dates(self) -> Bool {
+  calendar.has_date(@starts()) and calendar.has_date(@ends)
+}
+
 // A Moment stops at the year 20,237, so a period that begins close to that is cut short.
 pub spec fn is_before_year_20_000(time: Moment) -> Bool { time < Moment.epoch() + day * 6_585_322 }
 
 // Returns a whole period. In months, its start sets the billing day.
 pub fn Term.paid_from(start: Moment, plan: Plan) -> Term {
   claim result.plan == plan and result.cents == plan.cents
+  claim if plan.days is some(days) { result.ends == start + day * days }
+  claim if plan.months is some(months) and calendar.has_date(start) and result.has_dates() {
+    result.period is some(period)
+      and result.starts() == start
+      and period.billing_day == time.date(start).day
+      and period.fits(start, months)
+      and not period.is_short()
+      and result.is_on_its_day()
+  }
 
   period = plan.months.map(months => calendar.whole_period(start, months))
   days = days_in(plan, period) else panic("a plan has days or months")
@@ -80,7 +100,7 @@ pub data Quote {
   to_charge: Cents,
   credit_left: Cents,
   period: Period? = none,
-} where credit_used + to_charge == price(plan, period)
+} where credit_used + to_charge == price(plan, period) and (period is none or plan.days is none)
 
 // Prices a period of `plan` that replaces whatever is left of `current`.
 pub fn quote(
@@ -112,6 +132,19 @@ pub fn quote(
 // Returns what it buys if it's paid for now. A renewal follows on from the last term. But nobody
 // pays for days without the plan, or for a period that was over before it was collected.
 pub fn Quote.term(self, replaces_from: Moment, keeps_plan: Bool, now: Moment) -> Term {
+  claim result.plan == @plan and result.cents == @credit_used + @to_charge
+
+  // It's the period that was quoted, or else a whole one from the payment, at the whole price.
+  claim if is_before_year_20_000(max(replaces_from, now)) {
+    if keeps_plan and days_in(@plan, @period) is some(days) and now < replaces_from + day * days {
+      result.starts() == replaces_from and result.period == @period
+    } else if @period is some(period) and period.is_short() {
+      result.starts() == max(replaces_from, now) and result.period == period
+    } else {
+      result == Term.paid_from(max(replaces_from, now), @plan)
+    }
+  }
+
   starts = max(replaces_from, now)
   if keeps_plan and days_in(@plan, @period) is some(days) and now < replaces_from + day * days {
     return @term_until(replaces_from + day * days)

@@ -442,6 +442,7 @@ pub fn Book.end_call(edit self, customer: Customer, ending: CallEnd, now: Moment
     :silence => account.record_silence(now)
   }
 
+  prove every card, holder in @agenda.holders { @unanswered_of(holder)?.card == card }
   schedule(edit account, edit @agenda, @catalog, @closed_cards, now, edit notices)
   @announce_all(customer, notices, now)
 }

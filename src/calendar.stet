@@ -56,7 +56,8 @@ pub fn whole_period(start: Moment, months: PeriodMonths) -> Period {
 
 // Returns what's left at `start` of the period that began on the latest billing day.
 pub fn rest_of_period(start: Moment, months: PeriodMonths, billing_day: Day) -> Period {
-  claim result.billing_day == billing_day
+  claim result.billing_day == billing_day and result.whole_days >= 28
+  claim if has_date(start) { result.is_short() != falls_on(start, billing_day) }
   claim if has_date(start) and has_date(start + day * result.days) { result.fits(start, months) }
 
   today = date_in_cycle(start)

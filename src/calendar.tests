@@ -25,6 +25,15 @@ test "a period may run past either end of a cycle, or past the year 9999" {
   expect rest_of_period(on(each("1970-01-01", "2370-01-01")), 1, 2).days == 1
 }
 
+test "the longest period fits, wherever in the cycle it starts" {
+  for days in 0..days_per_cycle {
+    for billing_day in [Day(1), 29, 31] {
+      period = rest_of_period(Moment.epoch() + day * days, 1200, billing_day)
+      expect period.whole_days >= 36_524
+    }
+  }
+}
+
 type TestedDay = Int where -700_000 <= it <= 2_890_000
 type MicroOfDay = Int where 0 <= it < 86_400_000_000
 
