@@ -712,19 +712,7 @@ pub proof fn whole_periods_end_on_their_day(
   }
 
   quote = account.quote(catalog, charged_at)
-  from = account.replaces_from(charged_at)
-  prove next == quote.term(from, account.keeps_plan(quote.plan), paid_at)
-  months = quote.plan.months else return
-  if not next.has_dates() or not calendar.has_date(paid_at) { return }
-  prove if quote.period is not none { from == account.term.ends }
-  prove if quote.period is some(period)
-      and calendar.has_date(from)
-      and calendar.has_date(from + day * period.days) {
-    period.fits(from, months)
-  }
-
-  prove next.starts() >= from
-  prove calendar.has_date(max(from, paid_at))
+  prove if quote.period is not none { account.replaces_from(charged_at) == account.term.ends }
 }
 
 // A renewal that's paid within four weeks starts where the last period ended, and ends on the same
@@ -755,16 +743,8 @@ pub proof fn the_billing_day_never_drifts(
   kept = last.period else return
   period = calendar.rest_of_period(last.ends, months, kept.billing_day)
   quote = account.quote(catalog, charged_at)
-  prove quote.plan == account.plan
-  prove account.replaces_from(charged_at) == last.ends and account.keeps_plan(quote.plan)
-  prove next == quote.term(last.ends, true, paid_at)
   prove not period.is_short()
   prove quote.period == period
-  prove next.starts() == last.ends and next.period == period
-  prove next.ends == last.ends + day * period.days
-  prove next.cents == account.plan.cents
-  if not next.has_dates() { return }
-  prove period.fits(last.ends, months)
 }
 
 // However late it's charged or approved, a renewal in months has none of the last period's days.
@@ -805,10 +785,6 @@ pub proof fn moving_the_day_never_overcharges(
   period = calendar.rest_of_period(last.ends, months, wanted)
   prove quote.period == period
     or (quote.period is none and paid_at >= last.ends + day * period.days)
-  prove next.cents == billing.price(quote.plan, quote.period)
-  prove if quote.period == period {
-    next.cents * period.whole_days <= account.plan.cents * period.days
-  }
 
   prove next.starts() >= last.ends
 }

@@ -91,7 +91,6 @@ fn billing_date(from: Date, months_later: Int, billing_day: Day) -> Date {
 fn date_in_cycle(moment: Moment) -> Date {
   claim time.epoch_day(result) + days_per_cycle * cycles_before(moment) == day_number(moment)
 
-  proof time.date_round_trip_from_day(day_number(moment).floor_mod(days_per_cycle))
   Date.from_day_number(moment.micros().floor_div(day.micros()).floor_mod(days_per_cycle))
 }
 
@@ -118,6 +117,4 @@ proof fn calendar_repeats(moment: Moment, date: Date, cycles: Int) {
   same = Date { year, month: date.month, day: date.day }
   time.day_number_matches_epoch_day(same)
   prove time.epoch_day(same) == day_number(moment)
-  time.epoch_day_round_trip(same)
-  prove time.date(moment) == time.date_of_epoch_day(day_number(moment))
 }
