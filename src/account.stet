@@ -430,12 +430,14 @@ fn Account.quote(self, catalog: Catalog, now: Moment) -> Quote {
   claim result.plan == catalog.next_plan(@plan)
   claim result.period == @following_period(result.plan, now)
 
-  // Only a renewal in months that follows a paid period can be short, and only until it's over.
+  // Only a renewal in months that follows a paid period can be short, and only until it's over. A
+  // move from days is whole unless a day has been chosen.
   claim if result.period is some(period) and period.is_short() {
     result.plan.months is not none
       and @standing is :paid
       and @plan.name == @term.plan.name
       and now < @term.ends + day * period.days
+      and (@chosen_day is not none or @term.period is not none)
   }
 
   plan = catalog.next_plan(@plan)
