@@ -1,5 +1,6 @@
 #!/usr/bin/env python3
-"""Signs up a crowd with the built program and renews it, and kills the program as it works.
+"""Signs up a crowd with the built program, renews it and moves it to months, and kills the
+program as it works.
 
 The crowd's size may be given as an argument.
 """
@@ -32,7 +33,7 @@ def cards_of(number):
 
 
 def start(date):
-    """Every run is sent all the signups, as by a sender that has lost its place."""
+    """Every run is sent all the actions, as by a sender that has lost its place."""
     options = f"--plans plans.json --data data --rate 100000 --once --now {date}T00:00:00Z"
     with open("actions") as actions, open("notices", "a") as notices, open("log", "a") as log:
         print(file=notices, flush=True)  # A kill may have left part of a line.
@@ -63,8 +64,20 @@ with open("actions", "w") as actions:
 collect("2027-03-01")
 collect("2027-04-01")
 
+with open("plans.json", "w") as plans:
+    json.dump({"plans": [{"name": "basic", "cents": 1100, "months": 1}]}, plans)
+
+# Every other customer moves to the 25th, and so buys 25 of the 30 days up to May 25.
+with open("actions", "a") as actions:
+    for number in range(0, size, 2):
+        action = {"seq": size + number + 1, "customer": f"c{number}", "type": "set_billing_day"}
+        print(json.dumps({**action, "day": 25}), file=actions)
+
+collect("2027-05-01")
+
 paid = [charge for charge in service.charges if charge["status"] == "approved"]
 expected = [(f"c{number}", period, 900) for number in range(size) for period in (1, 2)]
+expected += [(f"c{number}", 3, 900 if number % 2 else 750) for number in range(size)]
 assert sorted((c["customer"], c["period"], c["cents"]) for c in paid) == sorted(expected)
 
 closed = [charge["card"] for charge in service.charges if charge.get("reason") == "closed"]
