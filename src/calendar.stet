@@ -8,7 +8,7 @@ pub const day = 24h
 const days_per_cycle = 146_097
 
 // The longest period is 1,200 months.
-pub type Days = Int where 1 <= it <= 36_525
+pub type Days = u16 where 1 <= it <= 36_525
 
 // The last `days` of a whole period, which has `whole_days` from one billing day to another. It's
 // short if it doesn't start on a billing day.
@@ -75,8 +75,8 @@ pub fn rest_of_period(start: Moment, months: PeriodMonths, billing_day: Day) -> 
   proof calendar_repeats(end - day * time.days_between(began, ends), began, cycles)
   Period {
     billing_day,
-    days: time.days_between(today, ends),
-    whole_days: time.days_between(began, ends),
+    days: Days(time.days_between(today, ends)),
+    whole_days: Days(time.days_between(began, ends)),
   }
 }
 

@@ -45,6 +45,9 @@ test "a period is what you get by walking the calendar a day at a time" (
 ) {
   start = Moment.epoch() + day * start_day + 1us * micro
   (began, ends) = walk_period(start, months, billing_day)
-  expect rest_of_period(start, months, billing_day)
-    == Period { billing_day, days: (ends - start) / day, whole_days: (ends - began) / day }
+  expect rest_of_period(start, months, billing_day) == Period {
+    billing_day,
+    days: Days((ends - start) / day),
+    whole_days: Days((ends - began) / day),
+  }
 }

@@ -4,9 +4,9 @@ import json { Json }
 pub const max_cents = 100_000_000_000
 
 pub type Cents = Int where 0 <= it <= max_cents
-pub type PeriodDays = Int where 1 <= it <= 36_500
-pub type PeriodMonths = Int where 1 <= it <= 1200
-pub type TrialDays = Int where 0 <= it <= 36_500
+pub type PeriodDays = u16 where 1 <= it <= 36_500
+pub type PeriodMonths = u16 where 1 <= it <= 1200
+pub type TrialDays = u16 where 0 <= it <= 36_500
 pub type PlanName = Text where not it.is_empty(), "can't be blank"
 
 // `cents` is the price of one whole billing period, which lasts for `days` or `months`.
