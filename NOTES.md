@@ -32,15 +32,13 @@
     price.
 
 ## Other rules
-- A period in months ends on the billing day, in UTC, at the time of day when it started. A month
-  that's too short uses its last day, and the billing day is remembered. Trials are in days.
+- A period in months ends at the time of day when it started. A month that's too short doesn't change
+  the billing day.
 - A renewal that starts at a paid period's end keeps the billing day, even if it's paid late. Any
   other period is whole, and its start sets the billing day.
 - Credit is the whole unused days' share of what the period cost, by its real number of days.
-- A customer keeps their plan's length, unless they took it at 30 days and the plans file now gives
-  it 1 month, or at 365 days and now 12 months. Then their next period and all after it are in
-  months, at their own price, and its start sets their billing day unless they've chosen one. That's
-  no change of plan.
+- A move from days to months is for good, at the customer's own price, and is no change of plan. The
+  first such period's start sets their billing day, unless they've chosen one.
 - Choosing a billing day charges nothing, and leaves alone the running period, the cards' rests, and
   a debt's deadlines and priority. The choice stands until the next one or the subscription's end.
 - A renewal in months that starts at a paid period's end moves to the chosen day. It buys what's left
