@@ -1,10 +1,10 @@
 # Notes
 
 ## Open questions
-- **Does a move to months stand if the plans file goes back to days before it has happened?** It's
-  built so that it doesn't: the file is read for each charge, and a customer has only moved once a
-  period in months has been paid for. So a mistake in the file can be undone for those who haven't
-  renewed yet. A billing day that one of them chose meanwhile is kept, but does nothing in days.
+- **Should free days outlast a change of plan?** It's built so that they don't. A change of plan
+  starts a new period once it's paid for, as it always has, and rule 4 allows no credit for days that
+  cost nothing. So whatever is left of a gift is lost, even if the change was already waiting for its
+  charge when the days were given. In a trial nothing is lost, since a change waits for its end.
 
 ## Rules that must always hold
 1. Nobody pays twice for one billing period, whatever is lost, delayed or restarted.
@@ -27,18 +27,22 @@
    But one that answers charges with 400, 402 or 422 can't be told from bad cards, so those charges
    are declines once they're voided, and can cost access as any decline can.
 10. While I renew on time and change nothing, each period starts where the last ended and my billing
-    day never drifts, so a monthly plan bills me 12 times a year.
+    day never drifts, so a monthly plan bills me 12 times a year, less any month that I'm given free.
 11. Moving my billing day never makes me pay for a day twice, or more than those days' share of my
     price.
+12. Being given days never charges me anything, and never shortens my access.
+13. A gift that was accepted survives any restart, and counts once, however often its line is sent.
 
 ## Other rules
 - A period in months ends at the time of day when it started. A month that's too short doesn't change
   the billing day.
 - A renewal that starts at a paid period's end keeps the billing day, even if it's paid late. Any
   other period is whole, and its start sets the billing day.
-- Credit is the whole unused days' share of what the period cost, by its real number of days.
-- A move from days to months is for good, at the customer's own price, and is no change of plan. The
-  first such period's start sets their billing day, unless they've chosen one.
+- Credit is the whole unused days' share of what the period cost, by its real number of days. Free
+  days come after the paid ones, and neither earn credit nor change it.
+- A move from days to months is at the customer's own price, and is no change of plan. The first such
+  period's start sets their billing day, unless they've chosen one. Once that period is paid for, the
+  move is for good. Until then the plans file can undo it, and a chosen day does nothing in days.
 - Choosing a billing day charges nothing, and leaves alone the running period, the cards' rests, and
   a debt's deadlines and priority. The choice stands until the next one or the subscription's end.
 - A renewal in months that starts at a paid period's end moves to the chosen day. It buys what's left
@@ -49,6 +53,12 @@
   days from the approval.
 - A choice of day applies to a renewal that's overdue, too. If credit covers the short period, that
   settles the debt at once.
+- Free days move the end of the running period or trial, and with it the next charge, a
+  cancellation's effect and the trial's reminder. That's sent again, unless the customer has canceled.
+- Free days keep the billing day of a period that was paid for in months. If they end on another day,
+  the renewal moves back to it as it would to a chosen day, which comes first. But if a whole period
+  replaces that short one, it sets the billing day, unless one was chosen.
+- A grace period is no running period, so nobody whose bill is overdue can be given days.
 - A charge that's under way keeps its amount and buys what it would have, whatever day is chosen or
   however the plans file changes. So `plan_in_days` goes by the plan that the next new charge is for.
 - A reminder gives the amount that's due when it's sent, and a decline gives its own charge's.
