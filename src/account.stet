@@ -2,12 +2,12 @@
 // payment service's answers are passed in, and what should be announced is added to `notices`.
 import json { Json }
 import time { Day }
-import ./billing { Quote, Term }
+import ./billing { FreeDays, Quote, Term }
 import ./calendar { Period, day }
 import ./cards { Card, Decline, Wallet }
 import ./charges { Call, Charge, Customer, Outcome, Priority }
 import ./notices {
-  AboutPlan, Declined, EndReason, Ended, Notice, Overdue, Receipt, Refusal, TrialEnding,
+  AboutPlan, DaysGiven, Declined, EndReason, Ended, Notice, Overdue, Receipt, Refusal, TrialEnding,
 }
 import ./plans { Catalog, Cents, Plan }
 
@@ -77,7 +77,7 @@ pub type Account {
   }
 
   // What a customer does leaves their term alone, until it has ended and they sign up again.
-  claim every method except [advance, record_outcome, begin_period] {
+  claim every method except [advance, record_outcome, begin_period, give_days] {
     @term == old @term or (old @has_ended() and @term.ends >= old @term.ends)
   }
 
@@ -240,7 +240,7 @@ pub fn Account.sign_up_again(edit self, plan: Plan, cards: [Card], now: Moment) 
 
   if @standing is :ended {
     @standing = :joining
-    @term = Term { plan, ends: max(@term.ends, now), cents: 0, period: none }
+    @term = Term { plan, ends: max(@term.ends, now), cents: 0, period: none, free_from: none }
     @plan = plan
   } else if not @is_canceled {
     fail Refusal.already_subscribed
@@ -262,6 +262,16 @@ fn Account.choose(edit self, plan: Plan) {
 
 fn Account.return_to_checkout(edit self) {
   if @standing is :joining and edit @debt is some(debt) { debt.is_at_checkout = true }
+}
+
+// ## What support can do
+
+// An unanswered charge has been priced and dated from the term's end, so that can't move meanwhile.
+pub fn Account.give_days(edit self, days: FreeDays, now: Moment, edit notices: List<Notice>) {
+  if @standing is :ended { fail Refusal.not_subscribed }
+  if not @is_covered(now) or @unanswered is not none { fail Refusal.payment_due }
+  @term = @term.with_free_days(days)
+  notices.push(:days_given(DaysGiven { days, ends: @term.ends }))
 }
 
 // ## As time passes

@@ -736,3 +736,53 @@ test "the last period in days is credited by its days, and a failed change still
   story.now = on_day(30)
   expect story.charge(:approved).quote.to_charge == 900 and story.receipt().ends == on_day(58)
 }
+
+// ## Free days
+
+fn Story.give(edit self, days: FreeDays) { @account.give_days(days, @now, edit @notices) }
+
+test "days can be given until the very end of a period" {
+  var story = subscribed(basic)
+  story.now = on_day(30)
+  expect story.give(3) fails Refusal.payment_due
+  story.now = on_day(30) - 1ms
+  story.give(3)
+  expect story.at(on_day(30)) == :wake(on_day(33)) and story.news() == "days_given"
+}
+
+test "an overdue bill stops a gift, even on a clock that was set back" {
+  var story = overdue_since_day_30()
+  story.now = on_day(29)
+  expect story.give(3) fails Refusal.payment_due
+}
+
+test "an unanswered change of plan stops a gift, though the old period is running" {
+  var story = subscribed(basic)
+  story.account.change_plan(premium)
+  story.now = on_day(10)
+  _ = story.send()
+  expect story.give(3) fails Refusal.payment_due
+  _ = story.hear(:approved)
+  story.give(3)
+  expect story.at(on_day(10)) == :wake(on_day(43))
+}
+
+test "a change of plan is credited with the paid days alone, and starts a new period" {
+  var story = subscribed(basic)
+  story.give(20)
+  story.account.change_plan(premium)
+  (changed_on, credit) = each((10, 600), (30, 0), (40, 0))
+  story.now = on_day(changed_on)
+  expect story.charge(:approved).quote.to_charge == 1800 - credit
+  expect story.receipt().starts == story.now and story.receipt().ends == story.now + day * 30
+}
+
+test "a change of plan that's declined in the free days leaves them, and is no debt" {
+  var story = subscribed(basic)
+  story.account.change_plan(premium)
+  story.give(20)
+  story.now = on_day(40)
+  _ = story.send()
+  expect story.hear(:declined(:insufficient_funds)) == :wake(on_day(50))
+  expect story.news() == "days_given declined plan_change_failed"
+}

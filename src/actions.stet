@@ -1,7 +1,8 @@
-// What customers do, as it arrives: one JSON object on each line.
+// What customers and support do, as it arrives: one JSON object on each line.
 import format
 import json { Json }
 import time { Day }
+import ./billing { FreeDays }
 import ./cards { Card }
 import ./charges { Customer }
 import ./plans { PlanName }
@@ -18,6 +19,7 @@ pub type Request =
   | change_plan(ChangePlan)
   | set_cards(SetCards)
   | set_billing_day(SetBillingDay)
+  | give_days(GiveDays)
   | cancel
 
 pub Request is Json { tag = :member("type") }
@@ -26,3 +28,4 @@ pub data SignUp { plan: PlanName, cards: List<Card> }
 pub data ChangePlan { plan: PlanName }
 pub data SetCards { cards: List<Card> }
 pub data SetBillingDay { day: Day }
+pub data GiveDays { days: FreeDays }

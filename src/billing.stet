@@ -5,9 +5,18 @@ import ./plans { Cents, Plan }
 
 const seconds_per_day = 86_400
 
+// How many days can be given at once.
+pub type FreeDays = Int where 1 <= it <= 90
+
 // A stretch of access to a plan. `cents` is what was paid for it, in money or in credit, and is 0
 // for a trial. It has a `period` if it was paid for in months.
-pub data Term { plan: Plan, ends: Moment, cents: Cents, period: Period? = none }
+pub data Term {
+  plan: Plan,
+  ends: Moment,
+  cents: Cents,
+  period: Period? = none,
+  free_from: Moment? = none,  // where it would end if no days had been given
+} where (free_from else ends) <= ends
 
 // A plan in months has no number of days until it has a period.
 fn days_in(plan: Plan, period: Period?) -> Days? {
@@ -17,10 +26,13 @@ fn days_in(plan: Plan, period: Period?) -> Days? {
 // The days that its cents paid for. A trial of a plan in months has none.
 pub fn Term.days(self) -> Int { days_in(@plan, @period) else 0 }
 
-pub fn Term.starts(self) -> Moment { @ends - day * @days() }
+// Where those days end. Any that were given come after them.
+fn Term.paid_until(self) -> Moment { @free_from else @ends }
+
+pub fn Term.starts(self) -> Moment { @paid_until() - day * @days() }
 
 // Whether all the days that it was paid for come at or after `time`.
-pub spec fn Term.is_from(self, time: Moment) -> Bool { time + day * @days() <= @ends }
+pub spec fn Term.is_from(self, time: Moment) -> Bool { time + day * @days() <= @paid_until() }
 
 // Whether it was paid for in months, and ends on its billing day.
 pub spec fn Term.is_on_its_day(self) -> Bool {
@@ -53,15 +65,19 @@ pub fn Term.paid_from(start: Moment, plan: Plan) -> Term {
   Term { plan, ends: start + day * days, cents: plan.cents, period }
 }
 
-// Counts whole days, so a day that has begun is used. A clock that has been set back can't make it
-// more than the term ever had.
+pub fn Term.with_free_days(self, days: FreeDays) -> Term {
+  Term { ..self, ends: @ends + day * days, free_from: @paid_until() }
+}
+
+// Counts whole days that were paid for, so a day that has begun is used. A clock that has been set
+// back can't make it more than the term ever had.
 fn Term.unused_days(self, now: Moment) -> Int {
   claim 0 <= result <= @days()
-  claim if now >= @ends { result == 0 } else { day * result <= @ends - now }
-  claim result == @days() or day * (result + 1) > @ends - now
+  claim if now >= @paid_until() { result == 0 } else { day * result <= @paid_until() - now }
+  claim result == @days() or day * (result + 1) > @paid_until() - now
 
-  if now >= @ends { return 0 }
-  min((@ends - now).seconds() / seconds_per_day, @days())
+  if now >= @paid_until() { return 0 }
+  min((@paid_until() - now).seconds() / seconds_per_day, @days())
 }
 
 pub fn Term.unused_credit(self, now: Moment) -> Cents {

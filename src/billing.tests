@@ -28,6 +28,15 @@ test "a trial earns no credit" {
     == 0
 }
 
+test "free days neither earn credit nor change it" {
+  term = Term.paid_from(on_day(0), basic).with_free_days(90).with_free_days(5)
+  expect term.starts() == on_day(0) and term.ends == on_day(125)
+  expect term.unused_credit(on_day(0)) == 900
+  expect term.unused_credit(on_day(10)) == 600
+  expect term.unused_credit(on_day(29) + 1ms) == 0
+  expect term.unused_credit(on_day(40)) == 0
+}
+
 test "an upgrade is charged less the credit" {
   expect quote(premium, Term.paid_from(on_day(0), basic), 50, on_day(10))
     == Quote { plan: premium, credit_used: 650, to_charge: 1150, credit_left: 0 }

@@ -230,6 +230,7 @@ fn apply(
       accounts[customer].change_plan(catalog.find(form.plan) else fail Refusal.unknown_plan)
     :set_cards(form) => accounts[customer].set_cards(form.cards)
     :set_billing_day(form) => accounts[customer].set_billing_day(form.day, catalog)
+    :give_days(form) => accounts[customer].give_days(form.days, now, edit notices)
     :cancel => accounts[customer].cancel()
   }
 }

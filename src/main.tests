@@ -226,7 +226,8 @@ const plans_in_months = """
   \{"plans": [
     \{"name": "basic", "cents": 900, "months": 1},
     \{"name": "premium", "cents": 1800, "months": 1, "trial_days": 7},
-    \{"name": "annual", "cents": 9900, "months": 12}
+    \{"name": "annual", "cents": 9900, "months": 12},
+    \{"name": "weekly", "cents": 300, "days": 7}
   ]}
   """
 
@@ -533,6 +534,118 @@ test "an account that was saved before there were months moves to them too" {
     // A charge that was under way buys 30 days, so it's April 30 that sets the billing day.
     last_end = if is_renewing { "2027-05-30" } else { "2027-05-31" }
     expect run.periods() == ["900 2027-03-31 2027-04-30", "900 2027-04-30 {last_end}"]
+  })
+}
+
+// ## Free days
+
+fn give_days(seq: Int, customer: Str, days: Int) -> Text {
+  line = json.object().put("seq", seq).put("customer", customer).put("type", "give_days")
+  "{line.put("days", days).finish()}\n"
+}
+
+// Signs a customer up on this date, with a good card.
+fn start_with(customer: Str, plan: Str, date: Str) -> Run {
+  run = start_on(date)
+  run.send(action(1, customer, "sign_up", plan, ["visa"]))
+  run
+}
+
+// Sends a line, and returns the notices that it brings, each with any `days`, `ends` or `reason`.
+fn Run.answers_to(self, line: Str) -> List<Text> {
+  seen = @output().size
+  @send(line)
+  @output()[seen..].lines().map(printed => {
+    notice = json.parse(printed)
+    match notice.at("type").text() {
+      "days_given" => "days_given {notice.at("days").int()} {notice.at("ends").text()[..16]}"
+      "action_refused" => "action_refused {notice.at("reason").text()}"
+      kind => copy kind
+    }
+  })
+}
+
+test "free days put off the next renewal, and add up" {
+  with_bank(() => {
+    run = start_with("ann", "weekly", "2027-03-01")
+    run.go_to("2027-03-05")
+    expect run.answers_to(give_days(2, "ann", 3))
+      == ["action_accepted", "days_given 3 2027-03-11T09:00"]
+    for date in ["2027-03-08", "2027-03-10"] { run.go_to(date) }
+    expect summary(run.output()).last() == "days_given" and Peers.calls.size == 1
+
+    is_given_more = each(false, true)
+    if is_given_more {
+      expect run.answers_to(give_days(3, "ann", 2))
+        == ["action_accepted", "days_given 2 2027-03-13T09:00"]
+    }
+
+    run.go_to("2027-03-11")
+    expect Peers.payments.size == if is_given_more { 1 } else { 2 }
+    run.go_to("2027-03-13")
+    expect run.periods()[1..]
+      == [if is_given_more { "300 2027-03-13 2027-03-20" } else { "300 2027-03-11 2027-03-18" }]
+    expect Peers.payments[1..] == [Payment { customer: "ann", period: 2, cents: 300 }]
+  })
+}
+
+test "a customer who has canceled gets their free days, and stays canceled" {
+  with_bank(() => {
+    run = start_with("ed", "basic", "2027-03-01")
+    run.go_to("2027-03-10")
+    run.send(action(2, "ed", "cancel"))
+    run.go_to("2027-03-20")
+    run.send(give_days(3, "ed", 4))
+    for date in ["04-01", "04-04", "04-05", "04-06"] { run.go_to("2027-{date}") }
+    expect run.answers_to(give_days(4, "ed", 4)) == ["action_refused not_subscribed"]
+    run.go_to("2027-06-01")
+    expect diary(run.output(), "ed")[2..] == ["19 days_given", "35 subscription_ended"]
+    expect Peers.calls.size == 1
+  })
+}
+
+test "no days are given in a grace period, which runs on" {
+  with_bank(() => {
+    run = start_with("fay", "basic", "2027-03-01")
+    Peers.set_shortfalls(9)
+    for date in ["04-01", "04-02"] { run.go_to("2027-{date}") }
+    expect run.answers_to(give_days(2, "fay", 5)) == ["action_refused payment_due"]
+    for date in ["04-03", "04-06", "04-07", "04-08", "04-09"] { run.go_to("2027-{date}") }
+    expect diary(run.output(), "fay").last() == "38 access_suspended"
+    expect run.answers_to(give_days(3, "fay", 5)) == ["action_refused payment_due"]
+  })
+}
+
+test "no days are given while a renewal is unanswered" {
+  with_bank(() => {
+    run = start_with("fay", "basic", "2027-03-01")
+    withhold_answers()
+    run.go_to("2027-04-01")
+    expect run.answers_to(give_days(2, "fay", 5)) == ["action_refused payment_due"]
+    set_peer("bank", :ok)
+    run.go_to("2027-04-02")
+    expect run.periods()[1..] == ["900 2027-04-01 2027-05-01"]
+  })
+}
+
+test "no days are given to a stranger, or to a signup that hasn't paid" {
+  with_bank(() => {
+    Peers.set_shortfalls(1)
+    run = start_with("fay", "basic", "2027-03-01")
+    expect run.answers_to(give_days(2, "fay", 5)) == ["action_refused payment_due"]
+    expect run.answers_to(give_days(3, "stranger", 5)) == ["action_refused not_subscribed"]
+  })
+}
+
+test "a gift has to be from 1 to 90 days" {
+  with_bank(() => {
+    run = start_with("ann", "weekly", "2027-03-01")
+    for line in [give_days(2, "ann", 0), give_days(2, "ann", 91), action(2, "ann", "give_days")] {
+      expect run.answers_to(line) == ["unreadable_line"]
+    }
+
+    expect run.answers_to(give_days(2, "ann", 1))[1] == "days_given 1 2027-03-09T09:00"
+    expect run.answers_to(give_days(3, "ann", 90))[1] == "days_given 90 2027-06-07T09:00"
   })
 }
 

@@ -1,6 +1,7 @@
 // What the collector tells the rest of the business: receipts, reminders and changes of access.
 import format
 import json { Json }
+import ./billing { FreeDays }
 import ./cards { Card, Decline }
 import ./charges { Customer }
 import ./plans { Cents, PlanName }
@@ -19,6 +20,7 @@ pub type Notice =
   | grace_ending(Overdue)
   | plan_change_failed(AboutPlan)
   | access_granted(AboutPlan)
+  | days_given(DaysGiven)
   | access_suspended
   | subscription_ended(Ended)
   | action_accepted(AboutAction)
@@ -44,6 +46,7 @@ pub data Receipt {
 pub data Declined { card: Card, reason: Decline, cents: Cents }
 pub data TrialEnding { ends: Moment, plan: PlanName, cents: Cents }
 pub data AboutPlan { plan: PlanName }
+pub data DaysGiven { days: FreeDays, ends: Moment }
 
 // There's no `access_ends` for a signup that never had access.
 pub data Overdue { cents: Cents, access_ends: Moment? }
@@ -56,4 +59,4 @@ pub data Refused { seq: Int, reason: Refusal }
 pub data Unreadable { line: Int, problem: Text }
 
 // Why a customer's action changed nothing.
-pub type Refusal = unknown_plan | already_subscribed | not_subscribed | plan_in_days
+pub type Refusal = unknown_plan | already_subscribed | not_subscribed | plan_in_days | payment_due
