@@ -271,6 +271,7 @@ pub fn Account.give_days(edit self, days: FreeDays, now: Moment, edit notices: L
   if @standing is :ended { fail Refusal.not_subscribed }
   if not @is_covered(now) or @unanswered is not none { fail Refusal.payment_due }
   @term = @term.with_free_days(days)
+  if @standing is :trial(_) { @standing = :trial(was_reminded: false) }
   notices.push(:days_given(DaysGiven { days, ends: @term.ends }))
 }
 

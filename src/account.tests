@@ -786,3 +786,30 @@ test "a change of plan that's declined in the free days leaves them, and is no d
   expect story.hear(:declined(:insufficient_funds)) == :wake(on_day(50))
   expect story.news() == "days_given declined plan_change_failed"
 }
+
+test "a trial that's made longer before its reminder gets just the later one" {
+  var story = signed_up(premium)
+  story.give(2)
+  expect story.at(on_day(4)) == :wake(on_day(6)) and story.news() == "access_granted days_given"
+  expect story.at(on_day(6)) == :wake(on_day(9)) and story.news() == "trial_ending"
+}
+
+test "a canceled trial that's made longer is only reminded if the cancellation is taken back" {
+  var story = signed_up(premium)
+  _ = story.at(on_day(5))
+  story.notices.clear()
+  story.account.cancel()
+  story.give(2)
+  expect story.at(on_day(8)) == :wake(on_day(9)) and story.news() == "days_given"
+  story.account.sign_up_again(premium, ["visa"], story.now)
+  expect story.at(on_day(8)) == :wake(on_day(9)) and story.news() == "trial_ending"
+}
+
+test "a change of plan in a trial waits for its free days too" {
+  var story = signed_up(premium)
+  story.account.change_plan(basic)
+  story.give(5)
+  expect story.at(on_day(11)) == :wake(on_day(12))
+  story.now = on_day(12)
+  expect story.charge(:approved).quote.to_charge == 900 and story.receipt().starts == on_day(12)
+}

@@ -559,6 +559,7 @@ fn Run.answers_to(self, line: Str) -> List<Text> {
     notice = json.parse(printed)
     match notice.at("type").text() {
       "days_given" => "days_given {notice.at("days").int()} {notice.at("ends").text()[..16]}"
+      "trial_ending" => "trial_ending {notice.at("ends").text()[..16]}"
       "action_refused" => "action_refused {notice.at("reason").text()}"
       kind => copy kind
     }
@@ -586,6 +587,34 @@ test "free days put off the next renewal, and add up" {
     expect run.periods()[1..]
       == [if is_given_more { "300 2027-03-13 2027-03-20" } else { "300 2027-03-11 2027-03-18" }]
     expect Peers.payments[1..] == [Payment { customer: "ann", period: 2, cents: 300 }]
+  })
+}
+
+// Di's trial would end on March 8, and she has been reminded. It's 21:00 on March 6.
+fn start_late_in_trial() -> Run {
+  run = start_with("di", "premium", "2027-03-01")
+  for date in ["2027-03-05", "2027-03-06"] { run.go_to(date) }
+  move_clock(12h)
+  expect diary(run.output(), "di") == ["0 access_granted", "4 trial_ending"]
+  run
+}
+
+test "a longer trial gets another reminder, and its new end sets the billing day" {
+  with_bank(() => {
+    run = start_late_in_trial()
+    expect run.answers_to(give_days(2, "di", 10))
+      == ["action_accepted", "days_given 10 2027-03-18T09:00"]
+    for date in ["03-08", "03-14", "03-15", "03-17", "03-18"] { run.go_to("2027-{date}") }
+    expect diary(run.output(), "di")[2..] == ["5 days_given", "14 trial_ending", "17 receipt"]
+    expect run.output().lines()[5].contains(`"ends":"2027-03-18T09:00`)
+    expect run.periods() == ["1800 2027-03-18 2027-04-18"]
+  })
+}
+
+test "a trial that still ends within three days gets its reminder at once" {
+  with_bank(() => {
+    expect start_late_in_trial().answers_to(give_days(2, "di", 1))
+      == ["action_accepted", "days_given 1 2027-03-09T09:00", "trial_ending 2027-03-09T09:00"]
   })
 }
 
