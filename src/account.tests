@@ -813,3 +813,27 @@ test "a change of plan in a trial waits for its free days too" {
   story.now = on_day(12)
   expect story.charge(:approved).quote.to_charge == 900 and story.receipt().starts == on_day(12)
 }
+
+test "a whole period in place of the short one sets the billing day, unless one was chosen" {
+  var story = subscribed(monthly)
+  has_chosen = each(false, true)
+  if has_chosen { story.choose_day(1) }
+
+  // The free days end on February 27, and the short period would end on March 1.
+  story.give(26)
+  story.now = on_day(57)
+  expect story.charge(:declined(:insufficient_funds)).quote.to_charge == 64
+  story.now = on_day(61)
+  expect story.charge(:approved).quote.to_charge == 900 and story.receipt().ends == on_day(92)
+  story.now = on_day(92)
+  expect story.charge(:approved).quote.to_charge == if has_chosen { 840 } else { 900 }
+  expect story.receipt().ends == on_day(if has_chosen { 120 } else { 122 })
+}
+
+test "free days after a period in days leave no billing day to get back to" {
+  var story = subscribed(basic)
+  story.catalog = in_months
+  story.give(5)
+  story.now = on_day(35)
+  expect story.charge(:approved).quote.to_charge == 900 and story.receipt().ends == on_day(63)
+}

@@ -590,6 +590,33 @@ test "free days put off the next renewal, and add up" {
   })
 }
 
+test "after free days, a short period gets back to the billing day, or to a chosen one" {
+  with_bank(() => {
+    run = start_with("bo", "basic", "2027-02-10")
+    (days, chosen, renewals) = each<(Int, Int?, List<Text>)>(
+      (5, none, ["754 2027-03-15 2027-04-10", "900 2027-04-10 2027-05-10"]),
+      (31, none, ["900 2027-04-10 2027-05-10"]),
+      (5, 25, ["321 2027-03-15 2027-03-25", "900 2027-03-25 2027-04-25"]),
+    )
+
+    if chosen is some(day) { run.send(set_billing_day(2, "bo", day)) }
+    run.go_to("2027-03-01")
+    run.send(give_days(3, "bo", days))
+    for date in ["03-10", "03-15", "03-25", "04-10"] { run.go_to("2027-{date}") }
+    expect run.periods()[1..] == renewals
+  })
+}
+
+test "a free day at the end of a short month keeps the 31st" {
+  with_bank(() => {
+    run = start_with("cy", "basic", "2027-01-31")
+    run.go_to("2027-02-20")
+    expect run.answers_to(give_days(2, "cy", 1))[1] == "days_given 1 2027-03-01T09:00"
+    for date in ["02-28", "03-01", "03-31"] { run.go_to("2027-{date}") }
+    expect run.periods()[1..] == ["870 2027-03-01 2027-03-31", "900 2027-03-31 2027-04-30"]
+  })
+}
+
 // Di's trial would end on March 8, and she has been reminded. It's 21:00 on March 6.
 fn start_late_in_trial() -> Run {
   run = start_with("di", "premium", "2027-03-01")
