@@ -837,3 +837,12 @@ test "free days after a period in days leave no billing day to get back to" {
   story.now = on_day(35)
   expect story.charge(:approved).quote.to_charge == 900 and story.receipt().ends == on_day(63)
 }
+
+test "gifts that add up past the last time that there is are saved, and leave the credit alone" {
+  var story = subscribed(basic)
+  for _ in 0..each(40_000, 80_000) { story.give(90) }
+  expect json.decode<Account>(json.encode(story.account)) == story.account
+  story.account.change_plan(premium)
+  story.now = on_day(10)
+  expect story.charge(:approved).quote.credit_used == 600
+}

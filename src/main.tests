@@ -705,6 +705,29 @@ test "a gift has to be from 1 to 90 days" {
   })
 }
 
+// The last version without free days wrote this. It has Ann's signup for `weekly` of March 1.
+const journal_before_gifts: [u8] = embed "journal_before_gifts.txt"
+
+test "a gift survives a kill, and counts once when its line is sent again" {
+  with_bank(() => {
+    is_old_account = each(false, true)
+    if is_old_account { write_file("data/journal", journal_before_gifts) }
+    first = start_on("2027-03-01")
+    if not is_old_account { first.send(action(1, "ann", "sign_up", "weekly", ["visa"])) }
+    first.go_to("2027-03-05")
+    gift = give_days(2, "ann", 3)
+    expect first.answers_to(gift) == ["action_accepted", "days_given 3 2027-03-11T09:00"]
+    first.process.signal(:kill)
+    wait(1s)
+
+    second = start_on("2027-03-06")
+    wait(1s)
+    expect second.answers_to(gift) == ["action_skipped"]
+    for date in ["2027-03-08", "2027-03-11"] { second.go_to(date) }
+    expect second.periods() == ["300 2027-03-11 2027-03-18"]
+  })
+}
+
 // ## A busy or troubled service
 
 fn crowd(size: Int) -> Text {
@@ -1238,6 +1261,18 @@ test "whatever fails, a renewal and an upgrade are each paid for once" {
 
     output = run_despite_faults("{collector} --once", action(3, "bo", "change_plan", "premium"))
     expect Peers.payments.size == 4 and receipts(output).size == 2
+  })
+}
+
+test "whatever fails, each gift counts once" {
+  with_bank(() => {
+    expect run_command("{collector} --once", input: sign_up(1, "ann", ["visa"])).exit_code == 0
+    output =
+      run_despite_faults("{collector} --once", give_days(2, "ann", 3) + give_days(3, "ann", 2))
+    expect Set.of(output.lines().filter(line => line.contains("days_given"))).size == 2
+
+    april = run_command("{collector} --once --now 2027-04-06T00:00:00Z")
+    expect april.stdout.contains(`"starts":"2027-04-05T09:00`) and Peers.payments.size == 2
   })
 }
 
