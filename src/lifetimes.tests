@@ -4,11 +4,11 @@ import format
 import json
 import random
 import time { Day }
-import ./actions { Action, ChangePlan, Request, SetBillingDay, SetCards, SignUp }
+import ./actions { Action, ChangePlan, GiveDays, Request, SetBillingDay, SetCards, SignUp }
 import ./book { Book, Entry }
 import ./cards { Card, Decline }
 import ./charges { Call, Charge, Customer, Outcome }
-import ./notices { Receipt }
+import ./notices { DaysGiven, Receipt, Refusal }
 import ./plans { Catalog, Plan }
 import ./samples { catalog, on_day, walk_period }
 
@@ -39,6 +39,7 @@ data SeenCharge {
 data Subscription {
   plan: Text? = none,          // the one that they have access to
   granted_at: Moment? = none,  // when they got it, until their first receipt for it
+  ends: Moment? = none,        // of their latest trial or period, with any days that were given
   billing_day: Day? = none,
   chosen_day: Day? = none,
 }
@@ -55,9 +56,12 @@ type World {
   actions_sent: Int = 0,
   calls: List<Call> = [],  // that are under way
   charges: Map<Text, SeenCharge> = Map(),
+  unanswered: Set<Customer> = Set(),
+  gift: GiveDays? = none,  // that has been sent, until it's given or refused
   // By what has been announced:
   notices_seen: Int = 0,
   receipts: Map<Customer, List<Receipt>> = Map(),
+  signed_up: Set<Customer> = Set(),  // until their subscription ends
   canceled: Set<Customer> = Set(),
   subscriptions: Map<Customer, Subscription> = Map.of(customers, name => (name, Subscription {})),
 }
@@ -68,19 +72,22 @@ fn World.act(edit self) {
   customer = @pick(customers)
   plan = @pick(@catalog.plans).name
   cards = List<Card>.filled_by(@rng.below(4), _ => "card{@rng.below(12)}")
-  request: Request = match @rng.below(10) {
+  request: Request = match @rng.below(13) {
     0..=2 => :sign_up(SignUp { plan, cards })
     3..=4 => :change_plan(ChangePlan { plan })
     5..=6 => :set_cards(SetCards { cards })
     7..=8 => :set_billing_day(SetBillingDay { day: 1 + @rng.below(31) })
+    9..=11 => :give_days(GiveDays { days: 1 + @rng.below(@pick([3, 30, 90])) })
     else => :cancel
   }
 
+  if request is :give_days(form) { @gift = form }
   @actions_sent += 1
   @book.act(Action { seq: @actions_sent, customer, request: format.Flat(request) }, @now)
   if @book.outbox.any(news => news.notice.value is :action_accepted(_)) {
     if request is :cancel { @canceled.add(customer) }
     if request is :sign_up(_) { @canceled.swap_remove(customer) }
+    if request is :sign_up(_) { @signed_up.add(customer) }
     if request is :set_billing_day(form) { @subscriptions[customer].chosen_day = form.day }
   }
 }
@@ -91,6 +98,8 @@ fn World.start_calls(edit self) {
     @calls.push(call)
     :charge(charge) = call else continue
     expect not @charges.has(charge.key()) and not @canceled.has(charge.customer)
+    expect not @is_running(charge.customer)
+      or charge.quote.plan.name != @subscriptions[charge.customer].plan
     for _, earlier in @charges {
       if earlier.charge.customer == charge.customer {
         expect earlier.outcome is not none
@@ -103,7 +112,13 @@ fn World.start_calls(edit self) {
     }
 
     @charges[charge.key()] = SeenCharge { charge, billing: @billing(charge.customer) }
+    @unanswered.add(charge.customer)
   }
+}
+
+// Whether a trial or a paid period is running.
+fn World.is_running(self, customer: Customer) -> Bool {
+  @subscriptions[customer].ends is some(ends) and @now < ends
 }
 
 fn World.billing(self, customer: Customer) -> Billing {
@@ -128,6 +143,7 @@ fn World.end_call(edit self, loses_one_in: Int) {
   is_declined = outcome is :declined(_) or (outcome is :voided and seen.was_rejected)
   if @rng.below(loses_one_in) == 0 { return @end_unanswered(call) }
   @book.end_call(customer, :outcome(outcome), @now)
+  @unanswered.swap_remove(customer)
   expect @book.outbox.any(news => news.notice.value is :declined(_)) == is_declined
 }
 
@@ -157,17 +173,49 @@ fn World.save_and_announce(edit self) {
         edit subscription = @subscriptions[customer]
         expect subscription.plan != about.plan
         subscription = Subscription { ..subscription, plan: about.plan, granted_at: @now }
+
+        // If it's no trial, a receipt follows with the real end.
+        plan = @catalog.find(about.plan) else panic("access is to a plan")
+        subscription.ends = @now + 24h * plan.trial_days
       }
-      :access_suspended => @subscriptions[customer].plan = none
-      :subscription_ended(_) => @subscriptions[customer] = Subscription {}
+      :access_suspended => {
+        expect not @is_running(customer)
+        @subscriptions[customer].plan = none
+      }
+      :subscription_ended(_) => {
+        expect not @is_running(customer)
+        @subscriptions[customer] = Subscription {}
+        @signed_up.swap_remove(customer)
+      }
+      :trial_ending(reminder) => {
+        expect reminder.ends == @subscriptions[customer].ends and @now >= reminder.ends - 72h
+      }
+      :days_given(given) => @check_gift(customer, given)
+      :action_refused(refused) => if @gift.take() is not none {
+        expect refused.reason == @reason_against_gift(customer)
+      }
       else => {}
     }
   }
 
+  expect @gift is none
   @book.clear_outbox()
   if @saved.size < 20 { return @saved.push(json.encode(@book.take_changes())) }
   @saved.clear()
   @book.take_snapshot(entry => @saved.push(json.encode(entry)))
+}
+
+fn World.reason_against_gift(self, customer: Customer) -> Refusal? {
+  if not @signed_up.has(customer) { return :not_subscribed }
+  if not @is_running(customer) or @unanswered.has(customer) { :payment_due } else { none }
+}
+
+fn World.check_gift(edit self, customer: Customer, given: DaysGiven) {
+  sent = @gift.take() else panic("each gift is given once")
+  expect @reason_against_gift(customer) is none and given.days == sent.days
+  edit subscription = @subscriptions[customer]
+  subscription.ends = subscription.ends.map(ends => ends + 24h * sent.days)
+  expect given.ends == subscription.ends
 }
 
 fn whole_sale(plan: Plan, starts: Moment) -> Sale {
@@ -189,12 +237,12 @@ fn World.expected_sale(self, customer: Customer, plan: Plan, billing: Billing) -
   subscription = @subscriptions[customer]
   from_payment = whole_sale(plan, @now)
   if subscription.granted_at == @now { return from_payment }
-  if subscription.granted_at is some(trial_began) {
-    after_trial = whole_sale(plan, trial_began + 24h * plan.trial_days)
+  last_end = subscription.ends else panic("it follows a trial or a period")
+  if subscription.granted_at is not none {
+    after_trial = whole_sale(plan, last_end)
     return if @now < after_trial.ends { after_trial } else { from_payment }
   }
 
-  last_end = (@receipts[customer].last() else panic("a renewal follows a receipt")).ends
   billing_day = billing.chosen_day else subscription.billing_day
   renewal = if plan.months is not none and billing_day is some(wanted) {
     sale_to(wanted, plan, last_end)
@@ -216,7 +264,12 @@ fn World.check_receipt(edit self, customer: Customer, receipt: Receipt) {
 
   edit subscription = @subscriptions[customer]
   expect subscription.plan == receipt.plan
-  subscription = Subscription { ..subscription, granted_at: none, billing_day: sale.billing_day }
+  subscription = Subscription {
+    ..subscription,
+    granted_at: none,
+    ends: sale.ends,
+    billing_day: sale.billing_day,
+  }
 
   edit earlier = @receipts.get_or_insert(customer, [])
   expect receipt.period == earlier.size + 1
