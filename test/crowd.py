@@ -1,6 +1,6 @@
 #!/usr/bin/env python3
-"""Signs up a crowd with the built program, renews it and moves it to months, and kills the
-program as it works.
+"""Signs up a crowd with the built program, renews it, moves it to months and gives it free days,
+and kills the program as it works.
 
 The crowd's size may be given as an argument.
 """
@@ -75,9 +75,19 @@ with open("actions", "a") as actions:
 
 collect("2027-05-01")
 
+# Everyone is given 10 days from May 25 or 30, and then buys 21 of the 31 up to their billing day.
+with open("actions", "a") as actions:
+    for number in range(size):
+        action = {"seq": 2 * size + number + 1, "customer": f"c{number}", "type": "give_days"}
+        print(json.dumps({**action, "days": 10}), file=actions)
+
+assert start("2027-05-02").wait() == 0, open("log").read()
+collect("2027-06-11")
+
 paid = [charge for charge in service.charges if charge["status"] == "approved"]
 expected = [(f"c{number}", period, 900) for number in range(size) for period in (1, 2)]
 expected += [(f"c{number}", 3, 900 if number % 2 else 750) for number in range(size)]
+expected += [(f"c{number}", 4, 609) for number in range(size)]
 assert sorted((c["customer"], c["period"], c["cents"]) for c in paid) == sorted(expected)
 
 closed = [charge["card"] for charge in service.charges if charge.get("reason") == "closed"]
