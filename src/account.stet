@@ -268,6 +268,29 @@ fn Account.return_to_checkout(edit self) {
 
 // An unanswered charge has been priced and dated from the term's end, so that can't move meanwhile.
 pub fn Account.give_days(edit self, days: FreeDays, now: Moment, edit notices: List<Notice>) {
+  claim if old @has_ended() {
+    fails Refusal.not_subscribed
+  } else if old (@has_access() and now < @term.ends and not @is_overdue() and @unanswered is none) {
+    succeeds
+  } else {
+    fails Refusal.payment_due
+  }
+
+  // It moves the end, makes a trial's reminder due again and says so. Nothing else changes.
+  claim if succeeds {
+    self == Account { ..old self, term: (old @term).with_free_days(days), standing: @standing }
+      and @standing == (if old @standing is :paid { :paid } else { :trial(was_reminded: false) })
+      and notices == old notices + [:days_given(DaysGiven { days, ends: @term.ends })]
+  } else {
+    self == old self and notices == old notices
+  }
+
+  // It never shortens access, and never makes a charge due at a time when none would have been.
+  claim @has_access() == old @has_access() and @term.ends >= old @term.ends
+  claim every time: Moment {
+    if @is_due(time) { (old self).is_due(time) }
+  }
+
   if @standing is :ended { fail Refusal.not_subscribed }
   if not @is_covered(now) or @unanswered is not none { fail Refusal.payment_due }
   @term = @term.with_free_days(days)
@@ -762,7 +785,8 @@ pub proof fn the_billing_day_never_drifts(
 
 // However late it's charged or approved, a renewal in months has none of the last period's days.
 // It's either a whole period from the payment, or costs no more than its days' share of the whole
-// period from the latest chosen day. If it's paid before that day comes round, it makes the move.
+// period from the latest billing day. If it's paid before that day comes round, it makes the move.
+// The day is the chosen one, or else the last period's, which free days may have run past.
 pub proof fn moving_the_day_never_overcharges(
   account: Account,
   next: Term,
@@ -771,13 +795,14 @@ pub proof fn moving_the_day_never_overcharges(
   paid_at: Moment,
 ) {
   spec last = account.term
+  spec billing_day = account.chosen_day else last.period?.billing_day
 
   require account.is_renewing(charged_at) and charged_at <= paid_at
   require calendar.has_date(last.ends) and calendar.has_date(paid_at)
   require account.buys(next, catalog, charged_at, paid_at)
 
-  claim if account.chosen_day is some(chosen) and next.plan.months is some(months) {
-    rest = calendar.rest_of_period(last.ends, months, chosen)
+  claim if billing_day is some(wanted) and next.plan.months is some(months) {
+    rest = calendar.rest_of_period(last.ends, months, wanted)
     is_its_share =
       next.days() == rest.days and next.cents * rest.whole_days <= account.plan.cents * rest.days
     next.starts() >= last.ends
@@ -794,7 +819,7 @@ pub proof fn moving_the_day_never_overcharges(
   prove next == quote.term(last.ends, true, paid_at)
   prove next.plan == quote.plan and quote.plan.cents == account.plan.cents
   months = quote.plan.months else return
-  wanted = account.chosen_day else return
+  wanted = billing_day else return
   period = calendar.rest_of_period(last.ends, months, wanted)
   prove quote.period == period
     or (quote.period is none and paid_at >= last.ends + day * period.days)

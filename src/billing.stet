@@ -49,7 +49,7 @@ pub spec fn is_before_year_20_000(time: Moment) -> Bool { time < Moment.epoch() 
 
 // Returns a whole period. In months, its start sets the billing day.
 pub fn Term.paid_from(start: Moment, plan: Plan) -> Term {
-  claim result.plan == plan and result.cents == plan.cents
+  claim result.plan == plan and result.cents == plan.cents and result.free_from is none
   claim if plan.days is some(days) { result.ends == start + day * days }
   claim if plan.months is some(months) and calendar.has_date(start) and result.has_dates() {
     result.period is some(period)
@@ -66,6 +66,13 @@ pub fn Term.paid_from(start: Moment, plan: Plan) -> Term {
 }
 
 pub fn Term.with_free_days(self, days: FreeDays) -> Term {
+  claim result.ends == @ends + day * days and result.ends >= @ends
+  claim result.plan == @plan and result.cents == @cents and result.period == @period
+
+  // The days that were paid for stay where they were, so the credit for them is the same.
+  claim result.starts() == @starts()
+  claim every time: Moment { result.unused_credit(time) == @unused_credit(time) }
+
   Term { ..self, ends: @ends + day * days, free_from: @paid_until() }
 }
 
@@ -149,6 +156,7 @@ pub fn quote(
 // pays for days without the plan, or for a period that was over before it was collected.
 pub fn Quote.term(self, replaces_from: Moment, keeps_plan: Bool, now: Moment) -> Term {
   claim result.plan == @plan and result.cents == @credit_used + @to_charge
+  claim result.free_from is none
 
   // It's the period that was quoted, or else a whole one from the payment, at the whole price.
   claim if is_before_year_20_000(max(replaces_from, now)) {

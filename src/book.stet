@@ -151,6 +151,9 @@ pub fn Book.act(edit self, action: Action, now: Moment) {
 
   claim @last_action == max(old @last_action, action.seq)
 
+  // An action that's sent again changes no account, so a gift counts once.
+  claim if action.seq <= old @last_action { identical(@accounts, old @accounts) }
+
   // Only the customer's own signup takes it back, and not an old one that's sent again.
   claim if @is_subscribed(action.customer) and not (old self).is_subscribed(action.customer) {
     action.request.value is :sign_up(_) and action.seq > old @last_action
