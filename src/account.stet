@@ -774,13 +774,6 @@ pub proof fn the_billing_day_never_drifts(
       and calendar.month_number(next.ends) == calendar.month_number(last.ends) + months
       and next.cents == account.plan.cents
   }
-
-  months = account.plan.months else return
-  kept = last.period else return
-  period = calendar.rest_of_period(last.ends, months, kept.billing_day)
-  quote = account.quote(catalog, charged_at)
-  prove not period.is_short()
-  prove quote.period == period
 }
 
 // However late it's charged or approved, a renewal in months has none of the last period's days.
@@ -815,11 +808,11 @@ pub proof fn moving_the_day_never_overcharges(
   }
 
   quote = account.quote(catalog, charged_at)
-  prove account.replaces_from(charged_at) == last.ends and account.keeps_plan(quote.plan)
-  prove next == quote.term(last.ends, true, paid_at)
   prove next.plan == quote.plan and quote.plan.cents == account.plan.cents
   months = quote.plan.months else return
   wanted = billing_day else return
+
+  // The charge is for the rest of the period, unless that's over by the time that it's paid.
   period = calendar.rest_of_period(last.ends, months, wanted)
   prove quote.period == period
     or (quote.period is none and paid_at >= last.ends + day * period.days)
