@@ -111,4 +111,4 @@
 - A journal from an older version opens. But once a newer version has saved fields of its own there,
   the older one refuses it and exits with 1.
 - A price is at most a billion dollars, a period at most 36,500 days or 1,200 months, and a trial at
-  most 36,500 days.
+  most 36,500 days. Gifts add up without a limit, but time stops in the year 20,237.
