@@ -69,3 +69,71 @@ In a scratch copy with these five slips together, all 205 claims were still prov
 dropped, a paid period sends no `access_granted`, a cancellation ends a paid period at once, a renewal
 takes today's price, and a silence is recorded as a rejection. README.md now calls those jobs only
 tested.
+
+## 2027-01-09, second review, at 8f36d78
+The code hasn't changed since the review above, so its bug and its list still stand.
+
+### What was tried
+Everything here was run on the built program, with a pretend payment service.
+- Retries, backups, reminders and changes of access, in six random runs of 100 customers over 500
+  starts, with a plans file that went to months and back. All 61,349 notices passed a separate model.
+- Journals from five older builds, each with an unanswered charge, and going back to those builds.
+- 185 kills and stops while busy, with shared cards, late charges, lost answers and false rejections.
+  The 2,192 receipts for charges matched the money taken, and no period or closed card was charged again.
+- Redirects, a reset connection, an answer that trickles in, a 100 MB answer, a date in Retry-After,
+  and a `PAYMENTS_URL` with a path.
+- A cancellation that arrives while the output is blocked or the process is frozen, a named pipe as
+  input, and a `seq` up to 2^63 - 1.
+- `--in-flight 1000`, a signup with 3,000 cards, signups among debts at the smallest limits, and
+  150,000 calls in one run, over which memory, open files and the journal stayed level.
+- Outages and new cards during a grace period, which found both bugs.
+
+### Bug 1: giving a rejected card again and again keeps access going unpaid
+**Input.** `premium` is 1800 cents a month with a 7-day trial. The service answers each charge on
+`junk` with 400 and each resolution with `voided`, both at once.
+1. Bo signs up for `premium` with only `junk` at 09:00 on 1 March 2027. Run on 8, 9, 13 and 14 March.
+   His `payment_overdue` and `grace_ending` say that access ends at 09:00:03 on 15 March.
+2. Run from 08:59:55 on 15 March, and send `set_cards` for him with `["junk"]` once a second.
+
+**Right answer:** he's suspended within seconds of that time, when the charge then under way has been
+declined. Rule 8 in NOTES.md says that a card that the service keeps rejecting never keeps access
+going unpaid, and README.md that it counts as a `do_not_honor` decline in every way. With a card that's
+declined as `do_not_honor`, the same input did suspend him on time. NOTES.md does let a grace period
+wait for a charge, but gives no such exception to rule 8.
+
+**What it did:** he got 150 `declined` notices, and kept his access for the whole five minutes that the
+lines were sent. `access_suspended` only came at 09:04:56, after they stopped. The same lines from just
+before the trial's end held off `payment_overdue`, so the 7 days didn't even start. It takes a
+customer who means to do it, but not many actions: one `set_cards` with 150 different rejected cards
+also bought five minutes, at 2 s a card.
+
+### Bug 2: an outage in a grace period loses `grace_ending`, and the suspension still comes
+**Input.** Fay and Gil sign up for `basic` at 09:00 on 1 March 2027, and pay.
+1. On 1 April her renewal is declined as `insufficient_funds`, and his as `expired`. Both get
+   `payment_overdue`, with access ending on 8 April.
+2. From her retry on 3 April, the service answers every call with 500. Run across 09:00 on each day
+   from 3 to 8 April.
+3. Run at 10:00 on 8 April, when the service has recovered. It voids her charge and declines the next.
+
+**Right answer:** she gets `grace_ending` before she loses access. README.md says that it comes 2 days
+before, and neither it nor NOTES.md gives an exception. The collector was running when it was due.
+
+**What it did:** Gil got his `grace_ending` on 6 April, and Fay never got one. After 1 April, her next
+notices were `declined` and `access_suspended`, together. The test "access outlasts the grace period
+while a charge is unanswered" expects that same pair, so if this is wanted, the documents should say so.
+
+### For the owner to decide
+No document rules these out, but they could hurt someone. Each was seen.
+1. **A named pipe is never read again once its writer has closed it.** A second writer, such as a
+   sender that has restarted, wrote a cancellation with no error. It got no answer, and the customer
+   was charged 3 s later. The log doesn't say that the input has ended.
+2. **A grace period can be had for free.** A weekly customer removed his cards, and a minute before his
+   suspension he canceled and signed up with a good one. He had three weeks' access for two weeks' price.
+3. **A downgrade and a cancellation strand what was paid.** A day after paying 9,000 for a year, a
+   customer moved to `weekly` and canceled. His access ended after a week, with 8,675 left in credit.
+4. **A cancellation can't be taken back on a plan that has left the plans file.** The `sign_up` for
+   the customer's own plan was refused as `unknown_plan`, and the subscription ended.
+5. **A stop over a trial's last 3 days loses `trial_ending`.** The customer was charged with no reminder.
+6. **The journal has every card's token, and anyone can read it if its folder was made beforehand.**
+   The file is 0644 under the usual umask. A folder that the collector makes is 0700, but one that was
+   0755 stays so.
