@@ -27,6 +27,10 @@ shared type Bank {
   unresolved: Map<Text, Text> = Map(),  // the customer of each such charge, by its key
 
   shortfalls: Int = 0,  // how many of the next charges find too little money on a good card
+
+  // What a charge gets, without being carried out, on the crowd's cards: "card0", "card1" and so
+  // on.
+  crowd_response: FakeResponse? = none,
 }
 
 Bank is Peers {
@@ -38,6 +42,7 @@ Bank is Peers {
       ["POST", "charges"] => {
         card = request.text_at("card")
         @calls.push("charge {key} {card}")
+        if card.starts_with("card") and @crowd_response is some(response) { return response }
         if not @answers.has(key) {
           @answers[key] = @charge(request)
           if @statuses.get(card) is some(status) {
@@ -61,6 +66,7 @@ Bank is Peers {
 fn Bank.set_status(edit self, card: Str, status: Int) { @statuses[card] = status }
 fn Bank.approve(edit self, key: Str) { @answers[key] = `{"status":"approved"}` }
 fn Bank.set_shortfalls(edit self, count: Int) { @shortfalls = count }
+fn Bank.fail_crowd(edit self, response: FakeResponse) { @crowd_response = response }
 
 fn Bank.charge(edit self, request: PeerRequest) -> Text {
   (customer, card) = (request.text_at("customer"), request.text_at("card"))
@@ -835,6 +841,38 @@ test "a service that can't be reached is left alone for a second" {
     expect Peers.payments.is_empty()
     wait(700ms)
     expect Peers.payments.size == 2
+  })
+}
+
+// ## Cards that never get an answer
+// These crowds are just large enough to use up a limit of one.
+
+// One long wait would move the clock in jumps, with no calls between them.
+fn wait_minutes(minutes: Int) {
+  for _ in 0..minutes { wait(1m) }
+}
+
+test "a renewal is charged, though earlier ones never get an answer" {
+  with_bank(() => {
+    input = crowd(160) + sign_up(161, "gus", ["visa"])
+    expect run_command("{collector} --once", input: input).exit_code == 0
+    Peers.fail_crowd(FakeResponse { status: 403 })
+    process = start_command("{collector} --rate 1 --now 2027-04-01T00:00:00Z")
+    wait_minutes(20)
+    expect summary(process.stdout()) == ["receipt 900"]
+    expect diary(process.stdout(), "gus") == ["31 receipt"]
+  })
+}
+
+test "a signup is charged, though earlier ones' charges hang" {
+  with_bank(() => {
+    Peers.fail_crowd(FakeResponse { delay_ms: 11_000 })
+    process = start_command("{collector} --in-flight 1")
+    process.type_text(crowd(36))
+    wait(30s)
+    process.type_text(sign_up(37, "ann", ["visa"]))
+    wait_minutes(15)
+    expect diary(process.stdout(), "ann") == ["0 access_granted", "0 receipt"]
   })
 }
 
