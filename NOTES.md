@@ -5,6 +5,9 @@
   starts a new period once it's paid for, as it always has, and rule 4 allows no credit for days that
   cost nothing. So whatever is left of a gift is lost, even if the change was already waiting for its
   charge when the days were given. In a trial nothing is lost, since a change waits for its end.
+- **Do the same cards, given again, end a stall?** It's built so that they do, as they end a rest. So
+  hundreds of signups whose charges hang, and who all keep giving cards, hold up everyone else for as
+  long as they keep it up, as an endless stream of new signups would.
 
 ## Rules that must always hold
 1. Nobody pays twice for one billing period, whatever is lost, delayed or restarted.
@@ -20,7 +23,8 @@
    - for any call to end (10 s at most), or for the next second, if the free call has gone to another
      signup or to its own last try, or if `--in-flight` or `--rate` is 1, which leaves none to keep;
    - for as long as a debt's charge on the same card is unanswered, even if it has a backup;
-   - as any call does, for its own unanswered charge, a pause or the reading of waiting actions.
+   - as any call does, for its own unanswered charge, a pause or the reading of waiting actions;
+   - behind a debt, or anyone else, while it's stalled.
 8. A card that the service keeps rejecting never stops my backups from being tried, and never keeps
    my access going unpaid.
 9. A rejected charge is resolved before another is tried, and an outage costs nobody their access.
@@ -32,6 +36,8 @@
     price.
 12. Being given days never charges me anything, and never shortens my access.
 13. A gift that was accepted survives any restart, and counts once, however often its line is sent.
+14. Other people's unanswered cards can delay my charge, but never stop it. That's unless the
+    unanswered charge is on my own card, which rule 3 has me wait for.
 
 ## Other rules
 - A period in months ends at the time of day when it started. A month that's too short doesn't change
@@ -87,8 +93,14 @@
 - Giving cards or changing plan ends the cards' rests, so a debt is tried again at once. That goes
   for a charge that's under way too, if it's then declined. Changing plan doesn't revive an expired
   card, and nothing revives a closed one.
-- A card has one unanswered charge at a time, and whoever else wants it waits.
-- Debts get no share of a saturated service while newer work waits.
+- A card has one unanswered charge at a time, and whoever else wants it waits. If it's wanted next
+  by both a stalled customer and another, the other has it first.
+- Debts that aren't stalled get no share of a saturated service while newer work waits.
+- Stalled customers are called in the order that they became ready, even across a restart. A charge
+  and a resolution are a turn each, and each keeps its priority for the call that's kept for signups.
+  While a turn waits for room, only a signup that isn't stalled goes past it.
+- New cards end a stall, and it takes two more unanswered calls to start another. They don't shorten
+  the waits between asks. A call that a crash cut off doesn't count toward a stall.
 - Actions carry no time of their own. So a write-off, or a renewal that credit pays for, that came
   due while the collector was stopped goes ahead of an action that was waiting to be read.
 - A notice counts as delivered once it's written. One that's lost in a pipe or a power cut after

@@ -22,6 +22,8 @@ const write_off = day * 28
 const waits_after_silence = [2s, 5s, 15s, 1m, longest_wait]
 const longest_wait = 5m
 
+const silences_to_stall = 2
+
 // `joining` is a signup that has no access until its first payment.
 type Standing = joining | trial(was_reminded: Bool) | paid | suspended | ended
 
@@ -46,11 +48,12 @@ pub type Account {
   pub readonly periods_paid: Int = 0,
   attempts: Int = 0,  // at paying for the next period
   pub readonly unanswered: Charge? = none,
-  silences: Size = 0,               // since the last approval or decline
-  ask_at: Moment = Moment.epoch(),  // when to ask about `unanswered`
+  silences: Size = 0,  // since the last approval or decline
+  silences_on_old_cards: Size = 0,  // those of them that came before the latest cards were given
+  pub readonly ask_at: Moment = Moment.epoch(),  // when to ask about `unanswered`, or charge again
   fresh_start: FreshStart? = none,  // since the latest charge was started
-  was_rejected: Bool = false,       // whether the service rejected the latest charge
-  chosen_day: Day? = none,          // the billing day that the customer wants
+  was_rejected: Bool = false,  // whether the service rejected the latest charge
+  chosen_day: Day? = none,  // the billing day that the customer wants
 }
   // Credit, and the term that could still become credit, all came from the customer's own money.
   claim @credit <= @total_paid and @term.cents <= @total_paid - @credit
@@ -178,6 +181,9 @@ pub spec fn Account.is_new_signup(self) -> Bool {
   @is_signing_up() and (@debt?.is_at_checkout else true)
 }
 
+// Whether it has had two unanswered calls since its last approval, decline or new cards.
+pub fn Account.is_stalled(self) -> Bool { @silences - @silences_on_old_cards >= silences_to_stall }
+
 // The card that a call would be about.
 pub spec fn Account.next_card(self, closed: Set<Card>, now: Moment) -> Card? {
   if @unanswered is some(charge) { some(charge.card) } else { @wallet.ready_card(closed, now) }
@@ -196,6 +202,7 @@ pub fn Account.set_cards(edit self, cards: [Card]) {
 
   @wallet = Wallet.of(cards)
   @fresh_start = :new_cards
+  @silences_on_old_cards = @silences
   @return_to_checkout()
 }
 
@@ -358,8 +365,8 @@ pub fn Account.advance(
   }
 
   if @standing is :ended { return :nothing }
+  if @ask_at > now + longest_wait { @ask_at = now }  // The clock has been set back.
   if @unanswered is some(charge) {
-    if @ask_at > now + longest_wait { @ask_at = now }  // The clock has been set back.
     return if now >= @ask_at { :turn(@priority(now), charge.card) } else { :wake(@ask_at) }
   }
 
@@ -650,10 +657,15 @@ pub fn Account.record_outcome(
     :approved => @begin_period(charge.quote, charge.replaces_from, charge, now, edit notices)
     :declined(reason) => @note_decline(charge, reason, now, edit notices)
     :voided if @was_rejected => @note_decline(charge, :do_not_honor, now, edit notices)
-    :voided => return  // That isn't the card's fault, and the service may still be in trouble.
+    :voided => {
+      // That isn't the card's fault, and the service may still be in trouble.
+      @ask_at = now
+      return
+    }
   }
 
   @silences = 0
+  @silences_on_old_cards = 0
 }
 
 // The decline counts as having come before whatever the customer has done since the charge.

@@ -146,6 +146,24 @@ test "an answer makes the next silence a short one again" {
   expect story.at(story.now) == :wake(story.now + 2s)
 }
 
+test "a customer is stalled from a second silence until an approval, a decline or new cards" {
+  var story = signed_up(basic, ["main", "backup"])
+  for is_stalled in [false, true] {
+    _ = story.send()
+    story.account.record_silence(story.now)
+    _ = story.hear(:voided)
+    story.account.change_plan(if is_stalled { yearly } else { premium })
+    expect story.account.is_stalled() == is_stalled
+  }
+
+  outcome = each<Outcome?>(:approved, :declined(:try_later), none)
+  if outcome is some(answer) { _ = story.charge(answer) } else { story.account.set_cards(["new"]) }
+  for is_stalled in [false, false, true] {
+    expect story.account.is_stalled() == is_stalled
+    story.account.record_silence(story.now)
+  }
+}
+
 test "a voided charge is tried again on the same card, under a new key" {
   var story = signed_up(basic, ["main", "backup"])
   _ = story.charge(:voided)

@@ -104,6 +104,7 @@ spec fn has_its_place(account: Account, agenda: Agenda) -> Bool {
   if agenda.card_of(customer) is some(card) {
     return agenda.is_in_line(customer, :signup) == account.is_new_signup()
       and agenda.is_in_line(customer, :debt) == account.is_in_debt()
+      and agenda.is_stalled(customer) == account.is_stalled()
       and (account.unanswered is none or account.unanswered?.card == card)
   }
 
@@ -119,7 +120,9 @@ spec fn Book.is_held_up(self, account: Account) -> Bool {
 }
 
 spec fn Book.has_signup_ready(self) -> Bool {
-  any _, account in @accounts { account.is_new_signup() and not @is_held_up(account) }
+  any _, account in @accounts {
+    account.is_new_signup() and not account.is_stalled() and not @is_held_up(account)
+  }
 }
 
 // Whether someone with no debt is in line for this card. For a signup's priority, it's a signup.
@@ -245,9 +248,9 @@ pub fn Book.report_unreadable(edit self, line: Unreadable, now: Moment) {
 // ## As time passes
 
 pub fn Book.run_timers(edit self, now: Moment) {
-  // Setting the clock back mustn't put off asking about the unanswered charges.
+  // Setting the clock back mustn't put off an unanswered charge's question, or a stalled turn.
   if @timers_ran_at is some(last) and now < last {
-    for holder in @agenda.holders.values() { @tend(holder, now) }
+    for customer in @agenda.holders.values() + @agenda.stalled_in_line() { @tend(customer, now) }
   }
 
   @timers_ran_at = now
@@ -300,7 +303,11 @@ fn schedule(
   claim if agenda.card_of(account.customer) is some(card) { account.next_card(closed, now) == card }
 
   match account.advance(catalog, closed, now, edit notices) {
-    :turn(priority, card) => agenda.line_up(account.customer, priority, account.term.ends, card)
+    :turn(priority, card) => {
+      is_stalled = account.is_stalled()
+      due = if is_stalled { account.ask_at } else { account.term.ends }
+      agenda.line_up(account.customer, priority, due, card, is_stalled)
+    }
     :wake(time) => agenda.wake_at(account.customer, time)
     :nothing => agenda.remove(account.customer)
   }
@@ -308,17 +315,18 @@ fn schedule(
 
 // ## Calls to the payment service
 
-// The priority of the most urgent call that's waiting.
+// The priority of the call that's next. No other may start while there's no room for it, or calls
+// that may have the last place would take each one that came free.
 pub fn Book.waiting(self) -> Priority? {
-  claim if @has_signup_ready() { result == :signup }
+  claim if @has_signup_ready() { result == :signup and not @agenda.is_next_stalled() }
 
   @agenda.first_priority()
 }
 
 pub fn Book.has_unanswered(self) -> Bool { @agenda.holds_any_card() }
 
-// Returns the most urgent call. There's none if it's no longer needed at this priority, and then
-// another may be waiting. How the call ends has to be passed to `end_call`.
+// Returns the next call. There's none if it's no longer needed at this priority, and then another
+// may be waiting. How the call ends has to be passed to `end_call`.
 pub fn Book.start_call(edit self, priority: Priority, now: Moment) -> Call? {
   proved require @waiting() == priority
 
@@ -348,6 +356,7 @@ pub fn Book.start_call(edit self, priority: Priority, now: Moment) -> Call? {
   if @agenda.first_in_line() != customer or @waiting() != priority { return none }
 
   proof debts_only_borrow_turns(self, customer, priority)
+  @agenda.count_turn()
   @take_turn(customer, now)
 }
 

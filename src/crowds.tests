@@ -27,6 +27,7 @@ type Collector {
   actions_sent: Int = 0,
   under_way: List<CallUnderWay> = [],
   troubles: Map<Customer, Trouble> = Map(),
+  is_down: Bool = false,  // whether every call gets a 500
 
   // Since the latest `go_to`:
   calls: Map<Customer, List<MonotonicTime>> = Map(),
@@ -81,6 +82,7 @@ fn Collector.restart(edit self) {
 
 // Returns how a call ends, and how long that takes.
 fn Collector.answer(self, call: Call) -> (CallEnd, Duration) {
+  if @is_down { return (:silence, answer_time) }
   match (call, @troubles.get(call.about().customer)) {
     (_, some(:lost)) | (:charge(_), some(:hanging)) => (:silence, 10s)
     (:charge(_), some(:refused)) => (:silence, answer_time)
@@ -144,6 +146,105 @@ fn Collector.longest_gap(self, customer: Customer, since: MonotonicTime) -> Dura
   List<Duration>.filled_by(times.size - 1, at => times[at + 1] - times[at]).max() else 0s
 }
 
+fn names(count: Int) -> List<Customer> { List<Customer>.filled_by(count, at => "c{at}") }
+
+// ## At the default limits
+
+test "4,000 renewals that get 403 leave room for good ones, and all keep getting calls" {
+  var collector = Collector.new(on("2027-02-01"))
+  for customer in names(4000) {
+    collector.enroll(customer, customer)
+    collector.troubles[customer] = :refused
+  }
+
+  for (customer, delay) in [("gus", 2m), ("hal", 1h)] {
+    collector.go_to(on("2027-02-01") + delay)
+    collector.enroll(customer, customer)
+  }
+
+  collector.go_to(on("2027-03-01") + 3m)
+  collector.run_for(20m)
+  expect collector.has_receipt("gus")
+
+  since = collector.instant
+  collector.run_for(37m + 5s)
+  expect collector.has_receipt("hal") and collector.news.size == 2
+  for customer in names(4000) { expect collector.longest_gap(customer, since) < 15m }
+}
+
+test "600 signups that hang leave room for a good one, a renewal and a debt" {
+  var collector = Collector.new(on("2027-01-15"))
+  collector.enroll("di", "old")
+  collector.ask("di", :set_cards(SetCards { cards: [] }))
+  collector.go_to(on("2027-02-01") + 1m)
+  collector.enroll("gus", "gus")
+  collector.go_to(on("2027-02-15"))
+  collector.go_to(on("2027-03-01"))
+  for customer in names(600) {
+    collector.sign_up(customer, [customer])
+    collector.troubles[customer] = :hanging
+  }
+
+  collector.run_for(30s)
+  collector.sign_up("ann", ["ann"])
+  collector.run_for(14m + 30s)
+  expect collector.has_receipt("ann") and collector.has_receipt("gus")
+
+  collector.run_for(15m)
+  collector.sign_up("cy", ["cy"])
+  collector.give_card("di", "new")
+  collector.run_for(11s)
+  expect collector.has_receipt("cy")
+  collector.run_for(49s)
+  expect collector.news["di"] == ["access_granted", "receipt"]
+}
+
+test "a signup that an outage has stalled doesn't wait for 20,000 renewals" {
+  var collector = Collector.new(on("2027-02-01"))
+  for customer in names(20_000) { collector.enroll(customer, customer) }
+  collector.go_to(on("2027-03-01"))
+  collector.sign_up("ann", ["ann"])
+  collector.is_down = true
+  collector.run_for(30s)
+  collector.is_down = false
+  collector.run_for(150s)
+  expect collector.news["ann"] == ["access_granted", "receipt"] and collector.news.size < 5000
+}
+
+// ## Sharing the calls
+
+test "the stalled get half the calls and take turns, however many signups go first" {
+  var collector = Collector.new(on("2027-02-01"), rate: 2)
+  for customer in names(300) {
+    collector.enroll(customer, customer)
+    collector.troubles[customer] = :refused
+  }
+
+  collector.go_to(on("2027-02-02"))
+  for at in 0..300 { collector.enroll("good{at}", "good{at}") }
+  collector.go_to(on("2027-03-01"))
+  collector.run_for(30m)
+  collector.go_to(on("2027-03-02"))
+  for at in 0..200 {
+    collector.sign_up("new{at}", ["new{at}"])
+    collector.run_for(1s)
+  }
+
+  calls_to = ["c", "good"].map(kind => collector.calls.count((name, _) => name.starts_with(kind)))
+  expect calls_to.all(count => 99 <= count <= 101)
+  expect collector.calls.all((_, times) => times.size == 1)
+}
+
+test "a stalled customer doesn't take a shared card back from someone who's waiting for it" {
+  var collector = Collector.new(on("2027-02-01"))
+  collector.enroll("bo", "family")
+  collector.go_to(on("2027-03-01") - 10m)
+  collector.sign_up("ann", ["family"])
+  collector.troubles["ann"] = :refused
+  collector.run_for(15m)
+  expect collector.has_receipt("bo")
+}
+
 // ## Any crowd
 
 type Bill = signup | renewal | debt
@@ -175,7 +276,7 @@ test "whoever never gets an answer, the others are charged, and everyone goes on
   upset: Upset?,
 ) {
   // The crowd's names come before the good customers', so it's ahead of them in line.
-  crowd = List<Customer>.filled_by(90, at => "c{at}")
+  crowd = names(90)
   var bills = List<(Customer, Card, Bill)>()
   for at, customer in crowd { bills.push((customer, "card{at}", kinds[at % 3].0)) }
   for at, bill in Bill.all {
