@@ -1162,6 +1162,32 @@ test "a signup's second card goes ahead of 500 debts, and an overdue renewal's d
   })
 }
 
+// ## A mistaken `seq`
+
+test "a seq that's far too high is refused, and the next cancellation counts" {
+  with_bank(() => {
+    var run = start_with("ann", "basic", "2027-03-01")
+    expect run.answers_to(action(1_803_891_600_000, each("stranger", "ann"), "cancel"))
+      == ["action_refused seq_too_high"]
+    run.restart()
+    expect run.answers_to(action(2, "ann", "cancel")) == ["action_accepted"]
+    expect run.answers_to(action(1_000_005, "ann", "set_cards")) == ["action_refused seq_too_high"]
+    expect run.answers_to(action(1_000_004, "ann", "set_cards")) == ["action_accepted"]
+    run.go_to("2027-04-01")
+    expect diary(run.output(), "ann").last() == "31 subscription_ended" and Peers.calls.size == 1
+  })
+}
+
+test "a new data folder's first seq can be as high as it likes" {
+  with_bank(() => {
+    (first, second) =
+      each((1_803_891_600_000, 1_803_978_000_000), (Int.max_value() - 1, Int.max_value()))
+    run = start_on("2027-03-01")
+    expect run.answers_to(sign_up(first, "ann", ["visa"]))[0] == "action_accepted"
+    expect run.answers_to(action(second, "ann", "cancel")) == ["action_accepted"]
+  })
+}
+
 // ## Actions that are waiting to be read
 
 test "a cancellation that's waiting when the collector starts is read before the renewal" {
