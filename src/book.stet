@@ -152,6 +152,11 @@ pub fn Book.act(edit self, action: Action, now: Moment) {
     not @is_subscribed(action.customer)
   }
 
+  // A number that's over the limit changes nothing, so it can't use up the ones below it.
+  claim if old @last_action > 0 and action.seq > 2 * old @last_action + 1_000_000 {
+    @last_action == old @last_action and identical(@accounts, old @accounts)
+  }
+
   claim @last_action == max(old @last_action, action.seq)
 
   // An action that's sent again changes no account, so a gift counts once.
