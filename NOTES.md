@@ -38,6 +38,7 @@
 13. A gift that was accepted survives any restart, and counts once, however often its line is sent.
 14. Other people's unanswered cards can delay my charge, but never stop it. That's unless the
     unanswered charge is on my own card, which rule 3 has me wait for.
+15. One `seq` that's over the limit never keeps my cancellation from counting.
 
 ## Other rules
 - A period in months ends at the time of day when it started. A month that's too short doesn't change
@@ -103,6 +104,8 @@
   the waits between asks. A call that a crash cut off doesn't count toward a stall.
 - Actions carry no time of their own. So a write-off, or a renewal that credit pays for, that came
   due while the collector was stopped goes ahead of an action that was waiting to be read.
+- A `seq` that's too high still shuts out the ones below it if it's a data folder's first, is within
+  the limit or was taken by an older version. One that was refused is judged afresh if it's sent again.
 - A notice counts as delivered once it's written. One that's lost in a pipe or a power cut after
   that shows as a gap in the numbers, and isn't repeated.
 - A signup's second try lasts just as its first does. So if one card's rest is over before the others

@@ -146,18 +146,23 @@ pub fn Book.new(catalog: Catalog) -> Book { Book { catalog } }
 
 // ## Customers' actions
 
+// After the first action, a `seq` may be this much more than twice the last one.
+const seq_leeway = 1_000_000
+
 pub fn Book.act(edit self, action: Action, now: Moment) {
-  // A cancellation always counts, unless its number has been used.
-  claim if action.request.value is :cancel and action.seq > old @last_action {
+  spec is_over_limit = (old @last_action) > 0 and action.seq > 2 * (old @last_action) + 1_000_000
+
+  // A cancellation always counts, unless its number has been used or is over the limit.
+  claim if action.request.value is :cancel and action.seq > old @last_action and not is_over_limit {
     not @is_subscribed(action.customer)
   }
 
   // A number that's over the limit changes nothing, so it can't use up the ones below it.
-  claim if old @last_action > 0 and action.seq > 2 * old @last_action + 1_000_000 {
+  claim if is_over_limit {
     @last_action == old @last_action and identical(@accounts, old @accounts)
+  } else {
+    @last_action == max(old @last_action, action.seq)
   }
-
-  claim @last_action == max(old @last_action, action.seq)
 
   // An action that's sent again changes no account, so a gift counts once.
   claim if action.seq <= old @last_action { identical(@accounts, old @accounts) }
@@ -174,6 +179,10 @@ pub fn Book.act(edit self, action: Action, now: Moment) {
   Action { seq, customer, request } = action
   if seq <= @last_action {
     return @announce(customer, :action_skipped(AboutAction { seq }), now)
+  }
+
+  if @last_action > 0 and seq - @last_action - seq_leeway > @last_action {
+    return @announce(customer, :action_refused(Refused { seq, reason: :seq_too_high }), now)
   }
 
   @last_action = seq

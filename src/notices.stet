@@ -59,4 +59,10 @@ pub data Refused { seq: Int, reason: Refusal }
 pub data Unreadable { line: Int, problem: Text }
 
 // Why a customer's action changed nothing.
-pub type Refusal = unknown_plan | already_subscribed | not_subscribed | plan_in_days | payment_due
+pub type Refusal =
+  | unknown_plan
+  | already_subscribed
+  | not_subscribed
+  | plan_in_days
+  | payment_due
+  | seq_too_high
