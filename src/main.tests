@@ -13,8 +13,9 @@ with scenarios
 
 data Payment { customer: Text, period: Int, cents: Int }
 
-// It declines a card whose name is a reason, such as "closed", voids the cards "voided" and "junk",
-// and approves any other. It fails the test at any charge that breaks a rule that it can see.
+// It declines a card whose name is a reason, such as "closed", voids "voided" and any that begins
+// with "junk", and approves any other. It fails the test at any charge that breaks a rule that it
+// can see.
 shared type Bank {
   answers: Map<Text, Text> = Map(),
   closed_cards: Set<Text> = Set(),
@@ -71,7 +72,7 @@ fn Bank.fail_crowd(edit self, response: FakeResponse) { @crowd_response = respon
 fn Bank.charge(edit self, request: PeerRequest) -> Text {
   (customer, card) = (request.text_at("customer"), request.text_at("card"))
   expect not @closed_cards.has(card) and not @unresolved.values().has(customer)
-  if card is "voided" | "junk" { return `{"status":"voided"}` }
+  if card == "voided" or card.starts_with("junk") { return `{"status":"voided"}` }
   if card == "closed" { @closed_cards.add(card) }
   if card is "closed" | "expired" | "insufficient_funds" | "do_not_honor" {
     return "\{\"status\":\"declined\",\"reason\":\"{card}\"}"
@@ -1031,6 +1032,75 @@ test "whatever a customer does, a rejected card serves them just as a declined o
       // The extra hour keeps a deadline from falling in the seconds that a resolution takes.
       move_clock(24h * visit.days_away + 1h)
     }
+  })
+}
+
+// ## Cards that don't run out
+
+fn junk_cards(count: Int) -> List<Str> { junk_names.first_items(count).map(name => name[..]) }
+
+const junk_names = List<Text>.filled_by(150, at => "junk{at}")
+
+// Has Bo's trial end at 09:00 on March 8, with only these cards.
+fn start_trial_with(cards: [Str]) -> Run {
+  for card in junk_names { Peers.set_status(card, 400) }
+  run = start_on("2027-03-01")
+  run.send(action(1, "bo", "sign_up", "premium", cards))
+  run.go_to("2027-03-05")
+  run
+}
+
+// Returns a time from the first notice of this type.
+fn Run.time_in(self, kind: Str, field: Str) -> Moment? {
+  output = @output()
+  line = try output.lines().first_where(line => line.contains("\"type\":\"{kind}\""))
+  time.parse(json.parse(line).at(field).text())
+}
+
+// From five seconds before a deadline, Bo gives one or two cards each second, or 150 just once.
+fn Run.keep_giving_cards(self, deadline: Moment) {
+  (cards, times) = each((1, 40), (2, 40), (150, 1))
+  move_clock(deadline - 5s - @now())
+  for at in 0..times {
+    @send(action(2 + at, "bo", "set_cards", cards: junk_cards(cards)))
+  }
+
+  wait(1m)
+}
+
+test "rejected cards that keep coming don't put off a suspension" {
+  with_bank(() => {
+    run = start_trial_with(junk_cards(1))
+    for date in ["03-08", "03-09", "03-13", "03-14"] { run.go_to("2027-{date}") }
+    promised = run.time_in("payment_overdue", "access_ends") else panic("he's overdue")
+    run.keep_giving_cards(promised)
+    expect run.time_in("access_suspended", "at") is some(at) and promised <= at < promised + 30s
+  })
+}
+
+test "rejected cards that keep coming don't put off the start of a grace period" {
+  with_bank(() => {
+    run = start_trial_with(junk_cards(1))
+    ends = run.time_in("trial_ending", "ends") else panic("he has been reminded")
+    run.keep_giving_cards(ends)
+    expect run.time_in("payment_overdue", "at") is some(at) and ends <= at < ends + 30s
+  })
+}
+
+test "a bill is overdue at its tenth decline, and the remaining cards are still tried" {
+  with_bank(() => {
+    bad_cards = each(9, 10, 12)
+    var run = start_trial_with(junk_cards(bad_cards) + ["good"])
+    move_clock(on("2027-03-08") - run.now())
+    run.send(action(2, "stranger", "cancel"))
+    wait(10s)
+    if each(false, true) { run.restart() }
+    wait(1m)
+
+    var expected = List<Text>.filled(bad_cards, "7 declined")
+    if bad_cards >= 10 { expected.insert(10, "7 payment_overdue") }
+    expect diary(run.output(), "bo")[2..] == expected + ["7 receipt"]
+    expect run.periods() == ["1800 2027-03-08 2027-04-08"]
   })
 }
 
