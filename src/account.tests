@@ -477,6 +477,77 @@ test "a customer with no access yet is a new signup from each try of theirs unti
   }
 }
 
+// ## Access that isn't paid for
+
+type Failure = declined(Decline) | rejected | voided | silence
+type Hours = Int where 0 <= it <= 12
+type CardCount = Int where 0 <= it <= 40
+
+// One call, with what the customer does while it's under way, and how it fails.
+data Round { choices: List<Choice>, failure: Failure, hours: Hours, is_restarted: Bool }
+
+fn Story.fail_call(edit self, round: Round) {
+  _ = @account.start_call(@catalog, @closed, @now)
+  for choice in round.choices { @choose(choice) }
+  @now += 1h * round.hours
+  if round.is_restarted { @account = json.decode<Account>(json.encode(@account)) }
+  match round.failure {
+    :declined(reason) => @account.record_outcome(:declined(reason), @now, edit @notices)
+    :rejected => {
+      @account.record_rejection(@now)
+      @account.record_outcome(:voided, @now, edit @notices)
+    }
+    :voided => @account.record_outcome(:voided, @now, edit @notices)
+    :silence => @account.record_silence(@now)
+  }
+}
+
+test "whatever a customer does, ten declines make a bill overdue, and ten late ones end access" (
+  has_trial: Bool,
+  card_count: CardCount,
+  first: Round,
+  others: List<Round>,
+) {
+  cards = List<Card>.filled_by(1 + card_count, at => "card{at}")
+  var story = if has_trial { signed_up(premium, cards) } else { subscribed(basic, cards) }
+  story.now = story.account.term.ends
+  rounds = [first] + others
+
+  // These go by the notices, and count the declines toward the next deadline.
+  var access_ends: Moment? = none, declines = 0
+  for at in 0..200 {
+    need = story.at(story.now)
+    for notice in replace(edit story.notices, []) {
+      match notice {
+        :declined(_) => if story.now >= (access_ends else story.now) { declines += 1 }
+        :payment_overdue(overdue) => {
+          expect access_ends is none and (declines == 10 or need is not :turn(_, _))
+          expect overdue.access_ends == story.now + day * 7
+          access_ends = overdue.access_ends
+          declines = 0
+        }
+        :access_suspended => {
+          expect access_ends is some(promised) and story.now >= promised
+          expect declines == 10 or need is not :turn(_, _)
+          return
+        }
+        :subscription_ended(_) => return
+        else => {}
+      }
+    }
+
+    expect declines < 10
+    match need {
+      :turn(_, _) => story.fail_call(rounds[at % rounds.size])
+      :wake(time) if story.account.unanswered is not none => story.now = time
+      else => {
+        story.now += 24h
+        story.account.set_cards(cards)
+      }
+    }
+  }
+}
+
 // ## Cancellations
 
 test "a canceled subscription runs to the end of its period" {
