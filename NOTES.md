@@ -5,6 +5,9 @@
   starts a new period once it's paid for, as it always has, and rule 4 allows no credit for days that
   cost nothing. So whatever is left of a gift is lost, even if the change was already waiting for its
   charge when the days were given. In a trial nothing is lost, since a change waits for its end.
+- **Should a card that never gets an answer keep access going?** It's built so that it does, as rule 9
+  has it, since such a card can't be told from an outage. So a customer who finds one that always gets
+  403 has unpaid access for as long as that lasts, which is rule 16's one exception.
 - **Do the same cards, given again, end a stall?** It's built so that they do, as they end a rest. So
   hundreds of signups whose charges hang, and who all keep giving cards, hold up everyone else for as
   long as they keep it up, as an endless stream of new signups would.
@@ -39,6 +42,8 @@
 14. Other people's unanswered cards can delay my charge, but never stop it. That's unless the
     unanswered charge is on my own card, which rule 3 has me wait for.
 15. One `seq` that's over the limit never keeps my cancellation from counting.
+16. Nothing that I do with my cards or my plan keeps my access going unpaid, so long as my charges
+    get answers.
 
 ## Other rules
 - A period in months ends at the time of day when it started. A month that's too short doesn't change
@@ -89,8 +94,12 @@
 - A cancellation takes effect at the end of the period or trial, and signing up before then takes it
   back. If payment is due, it takes effect at once and the debt is forgiven.
 - A charge that was under way at a cancellation still counts, and buys its period.
-- A grace period starts when no card is left to try, and doesn't end while a charge is waiting or
-  unanswered. So an outage costs nobody their access.
+- Short of ten declines, a grace period doesn't start or end while a charge is waiting. It never does
+  while one is unanswered, so an outage costs nobody their access.
+- A decline counts toward ten if access is unpaid when it's heard. So a signup's don't count, nor do
+  a change of plan's while the old period runs. Only paying starts the count again, and declines that
+  an older version saw aren't in it.
+- A subscription isn't written off while a card is left to try, even after a suspension.
 - Giving cards or changing plan ends the cards' rests, so a debt is tried again at once. That goes
   for a charge that's under way too, if it's then declined. Changing plan doesn't revive an expired
   card, and nothing revives a closed one.

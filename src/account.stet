@@ -13,10 +13,13 @@ import ./plans { Catalog, Cents, Plan }
 
 const trial_warning = day * 3
 
-// These count from when a bill first had no card to try, so an outage uses up nobody's grace.
+// These count from when a bill became overdue, which no outage makes it.
 const grace_warning = day * 5
 const grace = day * 7
 const write_off = day * 28
+
+// Cards that are left to try put off a grace period's start, and its end, for this many declines.
+const max_declines = 10
 
 // How long to wait before asking about a charge, after each silence in a row. The last one repeats.
 const waits_after_silence = [2s, 5s, 15s, 1m, longest_wait]
@@ -29,7 +32,12 @@ type Standing = joining | trial(was_reminded: Bool) | paid | suspended | ended
 
 // A signup is back at the checkout from when it gives cards or changes plan until no card is left
 // to try. Its bill is still overdue, but its calls go ahead of debts.
-data Debt { since: Moment, was_warned: Bool = false, is_at_checkout: Bool = false }
+data Debt {
+  since: Moment,
+  was_warned: Bool = false,
+  is_at_checkout: Bool = false,
+  late_declines: Size = 0,  // since its grace period ran out
+}
 
 // What a customer has done to give their cards another try. Giving cards does more than a change of
 // plan, since it revives an expired one too.
@@ -46,7 +54,8 @@ pub type Account {
   pub readonly credit: Cents = 0,
   pub readonly total_paid: Int = 0,
   pub readonly periods_paid: Int = 0,
-  attempts: Int = 0,  // at paying for the next period
+  attempts: Int = 0,   // at paying for the next period
+  declines: Size = 0,  // of those, while it had access that wasn't paid for
   pub readonly unanswered: Charge? = none,
   silences: Size = 0,  // since the last approval or decline
   silences_on_old_cards: Size = 0,  // those of them that came before the latest cards were given
@@ -93,7 +102,7 @@ pub type Account {
   claim every method except [record_outcome, begin_period] { @total_paid == old @total_paid }
 
   // A debt only arises as time passes, and never from what a customer does.
-  claim every method except [advance, chase_debt] {
+  claim every method except [advance, chase_debt, limit_declines] {
     (old @is_overdue() or not @is_overdue()) and (old @is_in_debt() or not @is_in_debt())
   }
 
@@ -111,6 +120,13 @@ pub type Account {
   claim every method {
     if old @debt is some(debt) and not @has_ended() and @periods_paid == old @periods_paid {
       @debt?.since == debt.since
+    }
+  }
+
+  // Nothing that a customer does takes back a decline, short of paying.
+  claim every method {
+    if @periods_paid == old @periods_paid {
+      @declines >= old @declines and (@has_ended() or @late_declines() >= old @late_declines())
     }
   }
 
@@ -169,6 +185,8 @@ pub spec fn Account.has_ended(self) -> Bool { @standing is :ended }
 pub spec fn Account.is_subscribed(self) -> Bool { not @is_canceled and not @has_ended() }
 
 spec fn Account.is_overdue(self) -> Bool { @debt is not none }
+
+spec fn Account.late_declines(self) -> Int { @debt?.late_declines else 0 }
 
 // Whether its calls have a debt's priority.
 pub spec fn Account.is_in_debt(self) -> Bool { @is_overdue() and not @is_new_signup() }
@@ -315,9 +333,16 @@ pub fn Account.advance(
   now: Moment,
   edit notices: List<Notice>,
 ) -> Need {
-  // Nobody loses access while they may have paid, or while a card of theirs is waiting its turn.
+  // Nobody loses access while they may have paid. Nor do they while a card of theirs is waiting its
+  // turn, short of ten late declines.
   claim if old @has_access() and not @has_access() {
-    @unanswered is none and (@is_canceled or @wallet.ready_card(closed, now) is none)
+    @unanswered is none
+      and (@is_canceled or @wallet.ready_card(closed, now) is none or old @late_declines() >= 10)
+  }
+
+  // Between charges, unpaid access is overdue after ten declines, and over after ten late ones.
+  claim if @unanswered is none and @has_access() and not @is_covered(now) {
+    if @is_overdue() { @late_declines() < 10 } else { @declines < 10 }
   }
 
   // Nor do they lose a term that's running, unless a clock was set back after its bill went unpaid.
@@ -339,9 +364,9 @@ pub fn Account.advance(
     or @term.is_from(old @term.ends)
     or @term.plan.name != old @term.plan.name
 
-  // A bill only becomes a debt when no card is left to try.
+  // A bill only becomes a debt when no card is left to try, or after ten declines with access.
   claim if (@is_overdue() and not old @is_overdue()) or (@is_in_debt() and not old @is_in_debt()) {
-    @wallet.ready_card(closed, now) is none
+    @wallet.ready_card(closed, now) is none or (@has_access() and @declines >= 10)
   }
 
   // The customer is only told once that it's overdue.
@@ -378,6 +403,7 @@ pub fn Account.advance(
 
   if @is_due(now) {
     quote = @quote(catalog, now)
+    if quote.to_charge > 0 { @limit_declines(quote.to_charge, now, edit notices) }
     if quote.to_charge == 0 {
       @begin_period(quote, @replaces_from(now), none, now, edit notices)
     } else if @wallet.ready_card(closed, now) is some(card) {
@@ -405,6 +431,20 @@ pub fn Account.advance(
   }
 
   :wake(@term.ends)
+}
+
+// Moves a bill on that has had too many declines, even if it has a card left to try.
+fn Account.limit_declines(edit self, cents: Cents, now: Moment, edit notices: List<Notice>) {
+  proved require @unanswered is none
+
+  if not @has_access() { return }
+  if @debt is none and @declines >= max_declines {
+    @debt = Debt { since: now }
+    notices.push(:payment_overdue(Overdue { cents, access_ends: now + grace }))
+  } else if @debt is some(debt) and debt.late_declines >= max_declines {
+    @standing = :suspended
+    notices.push(:access_suspended)
+  }
 }
 
 // Moves an unpaid bill through its grace period. Returns its next deadline, or none once it has
@@ -644,6 +684,16 @@ pub fn Account.record_outcome(
     }
   }
 
+  // Each decline counts while access is unpaid, whatever the customer has done, and nothing else
+  // does.
+  claim if outcome is not :approved {
+    is_counted =
+      (outcome is :declined(_) or old @was_rejected) and @has_access() and not @is_covered(now)
+    is_late = old @debt is some(debt) and now >= debt.since + day * 7
+    @declines == old @declines + (if is_counted { 1 } else { 0 })
+      and @late_declines() == old @late_declines() + (if is_counted and is_late { 1 } else { 0 })
+  }
+
   // A card that was declined or rejected makes way for the backups, unless the customer has acted.
   claim if old @unanswered is some(charge)
       and (outcome is :declined(_) or (outcome is :voided and old @was_rejected))
@@ -679,6 +729,10 @@ fn Account.note_decline(
   if @fresh_start != :new_cards { @wallet.note_decline(charge.card, reason, now) }
   if @fresh_start == :new_plan { @wallet.forget_declines() }
   notices.push(:declined(Declined { card: charge.card, reason, cents: charge.quote.to_charge }))
+
+  if not @has_access() or @is_covered(now) { return }
+  @declines += 1
+  if edit @debt is some(debt) and now >= debt.since + grace { debt.late_declines += 1 }
 }
 
 fn Account.begin_period(
@@ -701,6 +755,7 @@ fn Account.begin_period(
   @debt = none
   @periods_paid += 1
   @attempts = 0
+  @declines = 0
 
   // The plan may have moved to months, or been chosen again at a new price while its charge was
   // unanswered.

@@ -479,6 +479,44 @@ test "a customer with no access yet is a new signup from each try of theirs unti
 
 // ## Access that isn't paid for
 
+fn many_cards() -> List<Card> { List<Card>.filled_by(30, at => "card{at}") }
+
+fn Story.decline_times(edit self, count: Int) {
+  for _ in 0..count { _ = @charge(:declined(:expired)) }
+}
+
+test "declines of a signup, of a change of plan or of an earlier bill don't count toward ten" {
+  var story = signed_up(basic, many_cards())
+  for _ in 0..12 { _ = story.charge(:declined(:try_later)) }
+  expect story.at(on_day(0)) == :turn(:signup, "card12")
+  _ = story.charge(:approved)
+  story.account.change_plan(yearly)
+  story.now = on_day(29)
+  story.decline_times(12)
+  for renewal in [30, 395] {
+    story.account.set_cards(many_cards())
+    story.now = on_day(renewal)
+    story.decline_times(9)
+    expect story.at(story.now) == :turn(:renewal, "card9")
+    _ = story.charge(:approved)
+  }
+
+  expect not story.news().contains("payment_overdue")
+}
+
+test "a customer who's suspended at a tenth late decline still has their other cards tried" {
+  var story = overdue_since_day_30()
+  story.account.set_cards(many_cards())
+  story.now = on_day(each(37, 60))  // The second is after the write-off.
+  story.decline_times(9)
+  expect story.account.has_access() and story.news() == ["declined"; 9].join(" ")
+  story.decline_times(2)
+  expect story.news() == "declined access_suspended declined"
+  expect story.at(story.now) == :turn(:debt, "card11")
+  _ = story.charge(:approved)
+  expect story.receipt().starts == story.now and story.news() == "access_granted receipt"
+}
+
 type Failure = declined(Decline) | rejected | voided | silence
 type Hours = Int where 0 <= it <= 12
 type CardCount = Int where 0 <= it <= 40
