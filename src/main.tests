@@ -793,6 +793,32 @@ test "an outage that's longer than the grace period costs nobody their access" {
   })
 }
 
+test "an outage in a grace period doesn't lose its warning" {
+  with_bank(() => {
+    var run = start_with("fay", "basic", "2027-03-01")
+    Peers.set_shortfalls(2)
+    run.go_to("2027-04-01")
+    promised = run.time_in("payment_overdue", "access_ends") else panic("she's overdue")
+    set_peer("bank", :status(500))
+    for date in ["04-03", "04-04", "04-05", "04-06"] { run.go_to("2027-{date}") }
+    wait(5m)
+    expect diary(run.output(), "fay")[2..]
+      == ["31 declined", "31 payment_overdue", "36 grace_ending"]
+    expect run.time_in("grace_ending", "access_ends") == promised
+      and run.output().lines().last() is some(warning)
+      and warning.contains(`"cents":900,`)
+
+    run.restart()
+    for date in ["04-07", "04-08"] { run.go_to("2027-{date}") }
+    move_clock(1h)
+    wait(2m)
+    expect diary(run.output(), "fay")[5..].is_empty()
+    set_peer("bank", :ok)
+    wait(6m)
+    expect diary(run.output(), "fay")[5..] == ["38 declined", "38 access_suspended"]
+  })
+}
+
 test "an unanswered charge is still asked about after the clock is set back" {
   with_bank(() => {
     set_peer_behavior("bank", Behavior { path: "/charges", delay: 1m })
