@@ -8,7 +8,7 @@ import ./actions { Action, ChangePlan, GiveDays, Request, SetBillingDay, SetCard
 import ./book { Book, Entry }
 import ./cards { Card, Decline }
 import ./charges { Call, Charge, Customer, Outcome }
-import ./notices { DaysGiven, Receipt, Refusal }
+import ./notices { DaysGiven, Overdue, Receipt, Refusal }
 import ./plans { Catalog, Plan }
 import ./samples { catalog, on_day, walk_period }
 
@@ -42,6 +42,7 @@ data Subscription {
   ends: Moment? = none,        // of their latest trial or period, with any days that were given
   billing_day: Day? = none,
   chosen_day: Day? = none,
+  unwarned_end: Moment? = none,  // of their grace period, until they're warned of it or pay
 }
 
 // What a receipt should be for.
@@ -57,7 +58,8 @@ type World {
   calls: List<Call> = [],  // that are under way
   charges: Map<Text, SeenCharge> = Map(),
   unanswered: Set<Customer> = Set(),
-  gift: GiveDays? = none,  // that has been sent, until it's given or refused
+  gift: GiveDays? = none,         // that has been sent, until it's given or refused
+  just_called: Customer? = none,  // whose call has ended in this step
   // By what has been announced:
   notices_seen: Int = 0,
   receipts: Map<Customer, List<Receipt>> = Map(),
@@ -131,6 +133,7 @@ fn World.end_call(edit self, loses_one_in: Int) {
   if @calls.is_empty() { return }
   call = @calls.remove(@rng.below(@calls.size))
   customer = call.about().customer
+  @just_called = customer
   if @rng.below(loses_one_in) == 0 { return @end_unanswered(call) }
 
   decision: Outcome = if @rng.below(5) < 3 { :approved } else { :declined(@pick(Decline.all)) }
@@ -190,6 +193,8 @@ fn World.save_and_announce(edit self) {
       :trial_ending(reminder) => {
         expect reminder.ends == @subscriptions[customer].ends and @now >= reminder.ends - 72h
       }
+      :payment_overdue(overdue) => @subscriptions[customer].unwarned_end = overdue.access_ends
+      :grace_ending(warning) => @check_warning(customer, warning)
       :days_given(given) => @check_gift(customer, given)
       :action_refused(refused) => if @gift.take() is not none {
         expect refused.reason == @reason_against_gift(customer)
@@ -198,11 +203,25 @@ fn World.save_and_announce(edit self) {
     }
   }
 
+  // A warning that's due has come by the end of a call, unless nothing is owed any more.
+  if @just_called.take() is some(customer) and not @canceled.has(customer) {
+    expect not @is_warning_due(customer)
+  }
+
   expect @gift is none
   @book.clear_outbox()
   if @saved.size < 20 { return @saved.push(json.encode(@book.take_changes())) }
   @saved.clear()
   @book.take_snapshot(entry => @saved.push(json.encode(entry)))
+}
+
+fn World.is_warning_due(self, customer: Customer) -> Bool {
+  @subscriptions[customer].unwarned_end is some(ends) and ends - 48h <= @now < ends
+}
+
+fn World.check_warning(edit self, customer: Customer, warning: Overdue) {
+  expect @is_warning_due(customer) and not @canceled.has(customer)
+  expect warning.access_ends == @subscriptions[customer].unwarned_end.take()
 }
 
 fn World.reason_against_gift(self, customer: Customer) -> Refusal? {
@@ -267,6 +286,7 @@ fn World.check_receipt(edit self, customer: Customer, receipt: Receipt) {
   subscription = Subscription {
     ..subscription,
     granted_at: none,
+    unwarned_end: none,
     ends: sale.ends,
     billing_day: sale.billing_day,
   }
