@@ -73,7 +73,8 @@
 - A grace period is no running period, so nobody whose bill is overdue can be given days.
 - A charge that's under way keeps its amount and buys what it would have, whatever day is chosen or
   however the plans file changes. So `plan_in_days` goes by the plan that the next new charge is for.
-- A reminder gives the amount that's due when it's sent, and a decline gives its own charge's.
+- A reminder gives the amount that's due when it's sent, and a decline gives its own charge's. While
+  a charge is unanswered, what's due is what a new one would be for.
 - A customer keeps the price that their plan had when they took it, even if the plans file changes.
   One who signs up again after their subscription has ended pays today's.
 - A change of plan takes effect once it's paid for, and starts a new period. The day under way

@@ -465,14 +465,19 @@ fn Account.chase_debt(edit self, cents: Cents, now: Moment, edit notices: List<N
   if @has_access() and now >= debt.since + grace {
     @standing = :suspended
     notices.push(:access_suspended)
-  } else if @has_access() and now >= debt.since + grace_warning and not debt.was_warned {
-    debt.was_warned = true
-    notices.push(:grace_ending(overdue))
+  } else if @has_access() {
+    debt.warn_if_due(cents, now, edit notices)
   }
 
   @debt = debt
   debt.since
     + if not @has_access() { write_off } else if debt.was_warned { grace } else { grace_warning }
+}
+
+fn Debt.warn_if_due(edit self, cents: Cents, now: Moment, edit notices: List<Notice>) {
+  if @was_warned or not (@since + grace_warning <= now < @since + grace) { return }
+  @was_warned = true
+  notices.push(:grace_ending(Overdue { cents, access_ends: @since + grace }))
 }
 
 fn Account.end(edit self, reason: EndReason, edit notices: List<Notice>) {
@@ -716,6 +721,35 @@ pub fn Account.record_outcome(
 
   @silences = 0
   @silences_on_old_cards = 0
+}
+
+// `advance` leaves a debt alone while a charge is waiting or unanswered, since that may pay it. So
+// its warning is also sent at the end of any call that hasn't.
+pub fn Account.warn_after_call(
+  edit self,
+  catalog: Catalog,
+  now: Moment,
+  edit notices: List<Notice>,
+) {
+  // A warning that's due is sent, with the deadline that the customer was told, and never again.
+  claim if old @debt is some(debt)
+      and not debt.was_warned
+      and debt.since + day * 5 <= now < debt.since + day * 7
+      and @has_access()
+      and not @is_canceled {
+    self == Account { ..old self, debt: Debt { ..debt, was_warned: true } }
+      and notices.size == (old notices).size + 1
+      and notices.last() is some(:grace_ending(warning))
+      and warning.access_ends == debt.since + day * 7
+  } else {
+    self == old self and notices == old notices
+  }
+
+  claim every notice in old notices { notices.has(notice) }
+
+  if @debt is none or @is_canceled or not @has_access() { return }
+  cents = @quote(catalog, now).to_charge
+  if edit @debt is some(debt) { debt.warn_if_due(cents, now, edit notices) }
 }
 
 // The decline counts as having come before whatever the customer has done since the charge.

@@ -471,6 +471,7 @@ pub fn Book.end_call(edit self, customer: Customer, ending: CallEnd, now: Moment
 
   prove every card, holder in @agenda.holders { @unanswered_of(holder)?.card == card }
   schedule(edit account, edit @agenda, @catalog, @closed_cards, now, edit notices)
+  account.warn_after_call(@catalog, now, edit notices)
   @announce_all(customer, notices, now)
 }
 

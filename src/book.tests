@@ -141,6 +141,22 @@ test "a cancellation during a call stops the backup card from being tried" {
   expect book.next_call(on_day(0)) is none and book.last_news() is :subscription_ended(_)
 }
 
+test "a warning that's due comes at the end of a call, unless that pays or it's too late" {
+  var book = Book.new(catalog)
+  book.sign_up("ann", ["visa"], on_day(0))
+  _ = book.settle(:approved, on_day(0))
+  book.ask("ann", :set_cards(SetCards { cards: [] }), on_day(30))
+  book.ask("ann", :set_cards(SetCards { cards: ["main", "backup"] }), on_day(31))
+  _ = book.next_charge(on_day(36))
+
+  ending =
+    each(CallEnd.silence, :rejection, :outcome(each(:voided, :declined(:expired), :approved)))
+  day = each(36, 37)
+  book.end_call("ann", ending, on_day(day))
+  expect book.outbox.count(news => news.notice.value is :grace_ending(_))
+    == if day == 36 and ending != :outcome(:approved) { 1 } else { 0 }
+}
+
 // ## Saving and restoring
 
 fn restored(entries: [Entry], now: Moment) -> Book {
