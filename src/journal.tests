@@ -1,3 +1,4 @@
+import file_details
 import format
 import system { FakeDisk, FakeLog }
 import ./actions { Action, Request, SignUp }
@@ -31,6 +32,18 @@ test "what's saved is there at the next start, and the one after" {
 test "the file doesn't grow with time" {
   write_journal(600)
   expect io.read("journal").size < 70_000 and last_saved_action() == 600
+}
+
+test "a journal that anyone can read becomes private when it outgrows its snapshot" {
+  var (journal, kept) = open("journal", catalog, on_day(0))
+  file_details.chmod("journal", 0o644)
+  for seq in 1..=600 {
+    kept.act(Action { seq, customer: "ann", request: format.Flat(Request.cancel) }, on_day(0))
+    journal.save(edit kept)
+    kept.clear_outbox()
+  }
+
+  expect file_details.metadata("journal", follow: true)?.mode == 0o600
 }
 
 test "an entry that was cut short is dropped" {
