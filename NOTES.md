@@ -133,6 +133,7 @@
   card that's closed or has another. But bad lines at its end are taken for an entry that a crash
   cut short, and are dropped with a line in the log. If that was really damage, what was saved there
   is lost, even a cancellation that was accepted.
+- A journal that can't be made private, such as another user's, stops the collector with 1.
 - A journal from an older version opens. But once a newer version has saved fields of its own there,
   the older one refuses it and exits with 1.
 - A price is at most a billion dollars, a period at most 36,500 days or 1,200 months, and a trial at

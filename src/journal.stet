@@ -10,6 +10,7 @@
 // The checksums depend on SALT, so bytes that a power cut brings back from an older file don't
 // pass.
 import crc
+import file_details
 import io
 import json
 import ./book { Book, Entry }
@@ -32,6 +33,7 @@ pub type Journal { path: Path, file: io.Appender, salt: u32, snapshot_size: Size
 // Restores the book, or starts a new one if there's no file. What was read may never have been
 // synced, so it's saved again before anything acts on it.
 pub fn open(path: Path, catalog: Catalog, now: Moment) -> (Journal, Book) {
+  keep_private(path)
   var restored =
     Book.restore(catalog, now, replay => if io.exists(path) { read_entries(path, replay) })
   (rewrite(path, edit restored), restored)
@@ -57,6 +59,7 @@ pub fn Journal.save(edit self, edit changed: Book) {
 
 fn rewrite(path: Path, edit whole: Book) -> Journal {
   salt = u32(Random.below(1 << 32))
+  keep_private(path)
   io.save_with(path, add => {
     add("{header}{salt}\n")
     whole.take_snapshot(entry => add(sealed(salt, json.encode(entry))))
@@ -65,6 +68,14 @@ fn rewrite(path: Path, edit whole: Book) -> Journal {
 
   file = io.open_appender(path)
   Journal { path, salt, snapshot_size: file.size, file }
+}
+
+// The journal has the cards' tokens. `main` has new files made private, but a rewrite takes the
+// mode of the file that it replaces.
+fn keep_private(path: Path) {
+  if io.exists(path) {
+    file_details.set_metadata(io.open_to_write(path), mode: 0o600)
+  }
 }
 
 fn sealed(salt: u32, record: [u8]) -> List<u8> {

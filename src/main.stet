@@ -7,6 +7,7 @@ import client
 import io
 import settings
 import sockets
+import system
 import time
 import ./pacer { InFlight, Rate }
 import ./payments
@@ -28,6 +29,7 @@ Options is cli.Cli {
 }
 
 fn collect(folder: Path, service: payments.Service, chosen: worker.Settings) -> u8 {
+  system.private_file_modes()
   io.make_private_folders(folder)
   _lock = io.lock("{folder}/", 0s) catch io.Error { reason: :busy, .. } {
     return io.report(1, "collector: another collector is using {folder.display()}")

@@ -31,4 +31,14 @@ assert run().returncode == 0 and modes() == {"journal": 0o600}, modes()
 os.chmod("data/journal", 0o644)
 assert "action_skipped" in run(json.dumps(SIGN_UP)).stdout
 assert modes() == {"journal": 0o600}, modes()
+
+# A link is followed, and a journal is made private even if it turns out to be damaged.
+os.rename("data/journal", "data/linked")
+os.symlink("linked", "data/journal")
+for damage, exit_code in [("", 0), ("nonsense\n", 1)]:
+    whole = open("data/linked").read()
+    open("data/linked", "w").write(damage + whole)
+    os.chmod("data/linked", 0o644)
+    assert run().returncode == exit_code and modes()["linked"] == 0o600, modes()
+
 assert os.stat("data").st_mode & 0o777 == 0o755
