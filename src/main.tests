@@ -365,6 +365,28 @@ test "a plan needs either days or from 1 to 1,200 months" {
   })
 }
 
+// Returns what the collector says of a plan with this value in one of its fields.
+fn complaint_about(field: Str, value: Int) -> Text {
+  others = match field {
+    "cents" => `"days":30`
+    "trial_days" => `"cents":900,"days":30`
+    else => `"cents":900`
+  }
+
+  write_file("plans.json", "\{\"plans\":[\{\"name\":\"basic\",{others},\"{field}\":{value}}]}")
+  run = run_command("{collector} --once")
+  expect run.exit_code == if run.stderr.is_empty() { 0 } else { 2 }
+  copy run.stderr.trim().trim_prefix(`collector: "plans.json":1: `)
+}
+
+test "a count that's negative or over 65,535 is told its real range" {
+  with_bank(() => {
+    expect complaint_about("days", each(-1, 65_566)) == "days must be 1 to 36500"
+    expect complaint_about("months", each(-1, 65_537)) == "months must be 1 to 1200"
+    expect complaint_about("trial_days", each(-1, 65_536)) == "trial_days must be 0 to 36500"
+  })
+}
+
 // ## Choosing the billing day
 
 fn set_billing_day(seq: Int, customer: Str, day: Int) -> Text {
