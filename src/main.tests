@@ -387,6 +387,24 @@ test "a count that's negative or over 65,535 is told its real range" {
   })
 }
 
+test "any number in a plan is taken if it's in its range, and is told that range if not" (
+  drawn: Int,
+) {
+  with_bank(() => {
+    for (field, low, high) in [
+      ("cents", 0, 100_000_000_000),
+      ("days", 1, 36_500),
+      ("months", 1, 1200),
+      ("trial_days", 0, 36_500),
+    ] {
+      for value in [drawn, low - 1, low, high, high + 1] {
+        expect complaint_about(field, value)
+          == if low <= value <= high { "" } else { "{field} must be {low} to {high}" }
+      }
+    }
+  })
+}
+
 // ## Choosing the billing day
 
 fn set_billing_day(seq: Int, customer: Str, day: Int) -> Text {
