@@ -11,7 +11,7 @@ import system
 import time
 import ./pacer { InFlight, Rate }
 import ./payments
-import ./plans { Catalog }
+import ./plans { PlansFile }
 import ./worker
 
 // Collects subscription renewals. Set PAYMENTS_URL and PAYMENTS_TOKEN for the payment service.
@@ -42,13 +42,13 @@ fn collect(folder: Path, service: payments.Service, chosen: worker.Settings) -> 
 
 fn main() -> u8 {
   options = cli.read<Options>("collector") catch e { return cli.report(e) }
-  catalog = settings.json_file<Catalog>(options.plans.path()) catch e {
+  plans_file = settings.json_file<PlansFile>(options.plans.path()) catch e {
     return io.report(2, "collector: {e}")
   }
 
   service = payments.configured() catch e { return io.report(2, "collector: {e}") }
   chosen = worker.Settings {
-    catalog,
+    catalog: plans_file.catalog(),
     rate: options.rate,
     max_in_flight: options.in_flight,
     clock_offset: if options.now is some(start) { start.moment() - Clock.now() } else { 0s },

@@ -1,5 +1,5 @@
 test "a catalog is read from JSON" {
-  catalog = json.decode<Catalog>(`{"plans":[{"name":"basic","cents":900,"days":30}]}`)
+  catalog = json.decode<PlansFile>(`{"plans":[{"name":"basic","cents":900,"days":30}]}`).catalog()
   expect catalog.find("basic") == Plan { name: "basic", cents: 900, days: 30, trial_days: 0 }
   expect catalog.find("premium") is none
 }
@@ -11,7 +11,7 @@ test "a plan that makes no sense is refused" {
     `{"name":"","cents":900,"days":30}`,
     `{"name":"basic","cents":900,"days":30},{"name":"basic","cents":100,"days":30}`,
   )
-  expect json.try_decode<Catalog>("\{\"plans\":[{plans}]\}") is none
+  expect json.try_decode<PlansFile>("\{\"plans\":[{plans}]\}") is none
 }
 
 fn next_months(taken: Plan, offered: Plan) -> PeriodMonths? {
