@@ -130,6 +130,11 @@ pub type Account {
     }
   }
 
+  // Only an unanswered call stalls a customer.
+  claim every method except [record_silence, record_rejection] {
+    old @is_stalled() or not @is_stalled()
+  }
+
   // A rejection is remembered until the next charge, and nothing else passes for one.
   claim every method except [start_call, record_rejection] { @was_rejected == old @was_rejected }
 
@@ -166,6 +171,7 @@ pub fn Account.sign_up(
   edit notices: List<Notice>,
 ) -> Account {
   claim result.is_new_signup() == (plan.trial_days == 0) and not result.is_overdue()
+  claim not result.is_stalled()
 
   has_trial = plan.trial_days > 0
   if has_trial { notices.push(:access_granted(AboutPlan { plan: plan.name })) }
@@ -216,7 +222,7 @@ spec fn Account.is_paid_up(self, now: Moment) -> Bool {
 // Each of these only notes what's wanted, even while a charge is unanswered. `advance` acts on it.
 
 pub fn Account.set_cards(edit self, cards: [Card]) {
-  claim @is_new_signup() == @is_signing_up()
+  claim @is_new_signup() == @is_signing_up() and not @is_stalled()
 
   @wallet = Wallet.of(cards)
   @fresh_start = :new_cards
@@ -688,6 +694,9 @@ pub fn Account.record_outcome(
       @wallet == old @wallet and notices == old notices
     }
   }
+
+  // An approval or a decline ends a stall, and a charge that's just voided doesn't.
+  claim @is_stalled() == (old @is_stalled() and outcome is :voided and not old @was_rejected)
 
   // Each decline counts while access is unpaid, whatever the customer has done, and nothing else
   // does.
