@@ -1,13 +1,12 @@
 # Notes
 
 ## Open questions
-- **Should free days outlast a change of plan?** It's built so that they don't. A change of plan
-  starts a new period once it's paid for, as it always has, and rule 4 allows no credit for days that
-  cost nothing. So whatever is left of a gift is lost, even if the change was already waiting for its
-  charge when the days were given. In a trial nothing is lost, since a change waits for its end.
 - **Should a card that never gets an answer keep access going?** It's built so that it does, as rule 9
   has it, since such a card can't be told from an outage. So a customer who finds one that always gets
-  403 has unpaid access for as long as that lasts, which is rule 16's one exception.
+  403 has unpaid access for as long as that lasts.
+- **Should a debt that's kept waiting for its card keep access?** It's built so that it does, since it
+  gets no declines, and rule 7 puts a signup first. So someone with a second account that keeps
+  signing up with the same rejected card can keep the first one's charge from being tried.
 - **Do the same cards, given again, end a stall?** It's built so that they do, as they end a rest. So
   hundreds of signups whose charges hang, and who all keep giving cards, hold up everyone else for as
   long as they keep it up, as an endless stream of new signups would.
@@ -43,7 +42,7 @@
     unanswered charge is on my own card, which rule 3 has me wait for.
 15. One `seq` that's over the limit never keeps my cancellation from counting.
 16. Nothing that I do with my cards or my plan keeps my access going unpaid, so long as my charges
-    get answers.
+    are tried and answered.
 
 ## Other rules
 - A period in months ends at the time of day when it started. A month that's too short doesn't change
@@ -70,6 +69,8 @@
 - Free days keep the billing day of a period that was paid for in months. If they end on another day,
   the renewal moves back to it as it would to a chosen day, which comes first. But if a whole period
   replaces that short one, it sets the billing day, unless one was chosen.
+- A change of plan outside a trial ends any free days, even if it was already waiting for its charge
+  when they were given.
 - A grace period is no running period, so nobody whose bill is overdue can be given days.
 - A charge that's under way keeps its amount and buys what it would have, whatever day is chosen or
   however the plans file changes. So `plan_in_days` goes by the plan that the next new charge is for.

@@ -1,4 +1,6 @@
 # Reviews
+Each is of the commit that it names. Their three bugs have since been fixed, as have the `seq` that's
+far too high and the journal that anyone could read. Free days and a change of plan stay as built.
 
 ## 2027-01-09, at c81a2eb
 

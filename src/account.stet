@@ -13,7 +13,7 @@ import ./plans { Catalog, Cents, Plan }
 
 const trial_warning = day * 3
 
-// These count from when a bill became overdue, which no outage makes it.
+// These count from when a bill became overdue, so an outage before that uses up nobody's grace.
 const grace_warning = day * 5
 const grace = day * 7
 const write_off = day * 28
