@@ -108,9 +108,10 @@
 - A card has one unanswered charge at a time, and whoever else wants it waits. If it's wanted next
   by both a stalled customer and another, the other has it first.
 - Debts that aren't stalled get no share of a saturated service while newer work waits.
-- Stalled customers are called in the order that they became ready, even across a restart. A charge
-  and a resolution are a turn each, and each keeps its priority for the call that's kept for signups.
-  While a turn waits for room, only a signup that isn't stalled goes past it.
+- Of the stalled customers who are ready, the one whose last call was longest ago is next, even across
+  a restart. A charge and a resolution are a turn each.
+- A stalled customer keeps their priority for the call that's kept for signups. While a turn waits for
+  room, only a signup that isn't stalled goes past it.
 - New cards end a stall, and it takes two more unanswered calls to start another. They don't shorten
   the waits between asks. A call that a crash cut off doesn't count toward a stall.
 - Actions carry no time of their own. So a write-off, or a renewal that credit pays for, that came

@@ -57,12 +57,13 @@ pub type Account {
   attempts: Int = 0,   // at paying for the next period
   declines: Size = 0,  // of those, while it had access that wasn't paid for
   pub readonly unanswered: Charge? = none,
-  silences: Size = 0,  // since the last approval or decline
+  silences: Size = 0,               // since the last approval or decline
   silences_on_old_cards: Size = 0,  // those of them that came before the latest cards were given
-  pub readonly ask_at: Moment = Moment.epoch(),  // when to ask about `unanswered`, or charge again
+  pub readonly last_call: Int = 0,  // the number of its latest, counting everyone's
+  ask_at: Moment = Moment.epoch(),  // when to ask about `unanswered`
   fresh_start: FreshStart? = none,  // since the latest charge was started
-  was_rejected: Bool = false,  // whether the service rejected the latest charge
-  chosen_day: Day? = none,  // the billing day that the customer wants
+  was_rejected: Bool = false,       // whether the service rejected the latest charge
+  chosen_day: Day? = none,          // the billing day that the customer wants
 }
   // Credit, and the term that could still become credit, all came from the customer's own money.
   claim @credit <= @total_paid and @term.cents <= @total_paid - @credit
@@ -396,8 +397,8 @@ pub fn Account.advance(
   }
 
   if @standing is :ended { return :nothing }
-  if @ask_at > now + longest_wait { @ask_at = now }  // The clock has been set back.
   if @unanswered is some(charge) {
+    if @ask_at > now + longest_wait { @ask_at = now }  // The clock has been set back.
     return if now >= @ask_at { :turn(@priority(now), charge.card) } else { :wake(@ask_at) }
   }
 
@@ -627,6 +628,8 @@ pub fn Account.start_call(edit self, catalog: Catalog, closed: Set<Card>, now: M
   :charge(charge)
 }
 
+pub fn Account.number_call(edit self, number: Int) { @last_call = number }
+
 pub fn Account.record_silence(edit self, now: Moment) {
   @ask_at = now + waits_after_silence[min(@silences, waits_after_silence.size - 1)]
   @silences += 1
@@ -721,11 +724,7 @@ pub fn Account.record_outcome(
     :approved => @begin_period(charge.quote, charge.replaces_from, charge, now, edit notices)
     :declined(reason) => @note_decline(charge, reason, now, edit notices)
     :voided if @was_rejected => @note_decline(charge, :do_not_honor, now, edit notices)
-    :voided => {
-      // That isn't the card's fault, and the service may still be in trouble.
-      @ask_at = now
-      return
-    }
+    :voided => return  // That isn't the card's fault, and the service may still be in trouble.
   }
 
   @silences = 0

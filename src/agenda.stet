@@ -97,12 +97,13 @@ pub fn Agenda.wake_at(edit self, customer: Customer, time: Moment) {
   _ = @timers.add((time, customer))
 }
 
-// `card` is the one that the call will be about.
+// `card` is the one that the call will be about. Among turns of one rank, the lowest `order` is
+// first.
 pub fn Agenda.line_up(
   edit self,
   customer: Customer,
   priority: Priority,
-  due: Moment,
+  order: Int,
   card: Card,
   is_stalled: Bool = false,
 ) {
@@ -110,7 +111,7 @@ pub fn Agenda.line_up(
   claim @is_stalled(customer) == is_stalled and @only_moved(customer, old self)
 
   @remove(customer)
-  turn = Turn { rank: if is_stalled { stalled_rank } else { Int(priority) }, due, customer }
+  turn = Turn { rank: if is_stalled { stalled_rank } else { Int(priority) }, order, customer }
   @places[customer] = :in_line(card, turn, priority)
   if is_stalled { @stalled_line.add(card, turn) } else { @line.add(card, turn) }
   if @holders.get(card) == customer {
@@ -158,16 +159,6 @@ pub fn Agenda.release(edit self, card: Card) {
 pub fn Agenda.holds_any_card(self) -> Bool { not @holders.is_empty() }
 
 pub fn Agenda.first_timer(self) -> (Moment, Customer)? { copy @timers.first() }
-
-pub fn Agenda.stalled_in_line(self) -> List<Customer> {
-  @places.filter_map((customer, place) => {
-    if place is :in_line(_, turn, _) and turn.rank == stalled_rank {
-      some(copy customer)
-    } else {
-      none
-    }
-  })
-}
 
 // If both lines want one card next, the main one has it. Otherwise a stalled customer could take it
 // back each time that their charge was voided, and hold it until the next.

@@ -13,19 +13,19 @@ fn Agenda.take_turns(edit self) -> List<Customer> {
 
 test "signups go first and debts last, however old they are" {
   var agenda = Agenda.new()
-  agenda.line_up("debtor", :debt, on_day(0), "a")
-  agenda.line_up("due today", :renewal, on_day(2), "b")
-  agenda.line_up("due yesterday", :renewal, on_day(1), "c")
-  agenda.line_up("upgrader", :plan_change, on_day(20), "d")
-  agenda.line_up("newcomer", :signup, on_day(99), "a")
+  agenda.line_up("debtor", :debt, 0, "a")
+  agenda.line_up("due today", :renewal, 2, "b")
+  agenda.line_up("due yesterday", :renewal, 1, "c")
+  agenda.line_up("upgrader", :plan_change, 20, "d")
+  agenda.line_up("newcomer", :signup, 99, "a")
   expect agenda.take_turns() == ["newcomer", "upgrader", "due yesterday", "due today", "debtor"]
 }
 
 test "a held card holds up only those who want it" {
   var agenda = Agenda.new()
   agenda.hold("family", "cy")
-  agenda.line_up("ann", :signup, on_day(0), "family")
-  agenda.line_up("bo", :debt, on_day(0), "own")
+  agenda.line_up("ann", :signup, 0, "family")
+  agenda.line_up("bo", :debt, 0, "own")
   expect agenda.take_turns() == ["bo"]
   agenda.release("family")
   expect agenda.take_turns() == ["ann"]
@@ -34,20 +34,20 @@ test "a held card holds up only those who want it" {
 test "a card's holder gets the turn of whoever is waiting for it" {
   var agenda = Agenda.new()
   agenda.hold("family", "holder")
-  agenda.line_up("debtor", :debt, on_day(0), "own")
-  agenda.line_up("holder", :debt, on_day(1), "family")
+  agenda.line_up("debtor", :debt, 0, "own")
+  agenda.line_up("holder", :debt, 1, "family")
   expect agenda.first_in_line() == "debtor"
-  agenda.line_up("newcomer", :signup, on_day(2), "family")
+  agenda.line_up("newcomer", :signup, 2, "family")
   expect agenda.take_turns() == ["holder", "debtor"]
 }
 
-test "after the signups, the stalled get every other turn, in the order that they came" {
+test "after the signups, the stalled get every other turn, whatever their priority" {
   var agenda = Agenda.new()
-  agenda.line_up("stalled debtor", :debt, on_day(0), "a", is_stalled: true)
-  agenda.line_up("stalled signup", :signup, on_day(1), "b", is_stalled: true)
-  agenda.line_up("debtor", :debt, on_day(0), "c")
-  agenda.line_up("regular", :renewal, on_day(1), "d")
-  agenda.line_up("newcomer", :signup, on_day(2), "e")
+  agenda.line_up("stalled debtor", :debt, 0, "a", is_stalled: true)
+  agenda.line_up("stalled signup", :signup, 1, "b", is_stalled: true)
+  agenda.line_up("debtor", :debt, 0, "c")
+  agenda.line_up("regular", :renewal, 1, "d")
+  agenda.line_up("newcomer", :signup, 2, "e")
   expect agenda.take_turns()
     == ["newcomer", "regular", "stalled debtor", "debtor", "stalled signup"]
 }
@@ -102,7 +102,7 @@ test "it agrees with a search of everyone's latest step" (steps: List<Step>) {
     match step {
       :wake(who, day) => agenda.wake_at(who.name, on_day(day))
       :line_up(who, priority, day, token, is_stalled) =>
-        agenda.line_up(who.name, priority, on_day(day), token.name, is_stalled)
+        agenda.line_up(who.name, priority, day, token.name, is_stalled)
       :remove(who) => agenda.remove(who.name)
       :hold(token, who) => agenda.hold(token.name, who.name)
       :release(token) => agenda.release(token.name)

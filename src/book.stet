@@ -20,6 +20,7 @@ pub type Book {
   pub readonly has_leftovers: Bool = false,  // whether an earlier run left notices in `outbox`
   agenda: Agenda = Agenda.new(),
   on_a_call: Set<Customer> = Set(),
+  last_call: Int = 0,  // the highest of the accounts'
   timers_ran_at: Moment? = none,
 
   // What has changed since the last entry was taken.
@@ -262,9 +263,9 @@ pub fn Book.report_unreadable(edit self, line: Unreadable, now: Moment) {
 // ## As time passes
 
 pub fn Book.run_timers(edit self, now: Moment) {
-  // Setting the clock back mustn't put off an unanswered charge's question, or a stalled turn.
+  // Setting the clock back mustn't put off asking about the unanswered charges.
   if @timers_ran_at is some(last) and now < last {
-    for customer in @agenda.holders.values() + @agenda.stalled_in_line() { @tend(customer, now) }
+    for holder in @agenda.holders.values() { @tend(holder, now) }
   }
 
   @timers_ran_at = now
@@ -318,9 +319,10 @@ fn schedule(
 
   match account.advance(catalog, closed, now, edit notices) {
     :turn(priority, card) => {
+      // The stalled take turns, and the others go in the order that they came due.
       is_stalled = account.is_stalled()
-      due = if is_stalled { account.ask_at } else { account.term.ends }
-      agenda.line_up(account.customer, priority, due, card, is_stalled)
+      order = if is_stalled { account.last_call } else { account.term.ends.micros() }
+      agenda.line_up(account.customer, priority, order, card, is_stalled)
     }
     :wake(time) => agenda.wake_at(account.customer, time)
     :nothing => agenda.remove(account.customer)
@@ -419,10 +421,17 @@ fn Book.take_turn(edit self, customer: Customer, now: Moment) -> Call {
   }
 
   @touched.add(customer)
+  @last_call += 1
   edit account = @accounts[customer]
+  account.number_call(@last_call)
   call = account.start_call(@catalog, @closed_cards, now) else panic("it has just asked for a turn")
   @agenda.hold(call.about().card, customer)
   @on_a_call.add(customer)
+  prove every other, was in old @accounts {
+    other == customer
+      or (@accounts.get(other) == was and @agenda.card_of(other) == (old @agenda).card_of(other))
+  }
+
   call
 }
 
@@ -603,6 +612,7 @@ pub fn Book.restore<E>(
 fn Book.from_saved(take saved: Saved, catalog: Catalog, now: Moment) -> Book {
   Saved { accounts, closed_cards, last_action, last_notice, outbox } = take saved
   var kept = accounts, agenda = Agenda.new(), news = List<(Customer, List<Notice>)>()
+  var last_call = 0
   customers = kept.keys()
   for at, customer in customers {
     invariant every key, account in kept { account.customer == key }
@@ -622,6 +632,7 @@ fn Book.from_saved(take saved: Saved, catalog: Catalog, now: Moment) -> Book {
     }
 
     edit account = kept[customer]
+    last_call = max(last_call, account.last_call)
     if account.unanswered is some(charge) {
       if agenda.holders.has(charge.card) or closed_cards.has(charge.card) {
         fail CardConflict { customer }
@@ -645,6 +656,7 @@ fn Book.from_saved(take saved: Saved, catalog: Catalog, now: Moment) -> Book {
     has_leftovers: not outbox.is_empty(),
     outbox,
     agenda,
+    last_call,
     touched,
   }
 

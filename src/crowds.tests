@@ -245,13 +245,29 @@ test "a stalled customer doesn't take a shared card back from someone who's wait
   expect collector.has_receipt("bo")
 }
 
+test "the stalled keep taking turns, however often the clock is set back" {
+  crowd = names(90)
+  var collector = with_bills(crowd.map(name => (name, name, Bill.signup)), 1, 1)
+  for customer in crowd { collector.troubles[customer] = :lost }
+  collector.run_for(40m)
+  since = collector.instant
+  is_restarted = each(false, true)
+  for _ in 0..6 {
+    collector.now -= 24h
+    if is_restarted { collector.restart() }
+    collector.run_for(10m)
+  }
+
+  for customer in crowd { expect collector.longest_gap(customer, since) <= 15m }
+}
+
 // ## Any crowd
 
 type Bill = signup | renewal | debt
 type Limit = Int where 1 <= it <= 3
 type Upset = restart | clock_set_back
 
-// Has these customers' bills come due by 09:00 on March 1.
+// Has these customers' bills come due, and be so still if the clock is set back two weeks.
 fn with_bills(bills: [(Customer, Card, Bill)], rate: Rate, in_flight: InFlight) -> Collector {
   var collector = Collector.new(on("2027-02-01"), rate, in_flight)
   for (customer, card, bill) in bills {
@@ -259,7 +275,7 @@ fn with_bills(bills: [(Customer, Card, Bill)], rate: Rate, in_flight: InFlight) 
     if bill is :debt { collector.ask(customer, :set_cards(SetCards { cards: [] })) }
   }
 
-  collector.go_to(on("2027-03-01"))
+  collector.go_to(on("2027-03-15"))
   for (customer, card, bill) in bills {
     if bill is :signup { collector.sign_up(customer, [card]) }
     if bill is :debt { collector.give_card(customer, card) }
@@ -295,7 +311,7 @@ test "whoever never gets an answer, the others are charged, and everyone goes on
   }
 
   // One call each takes the crowd 15 minutes at worst, and its first two may go ahead of others.
-  for bill in Bill.all { expect collector.has_receipt("good {bill}") }
+  expect Bill.all.filter(bill => not collector.has_receipt("good {bill}")) == []
   for customer in crowd {
     expect collector.longest_gap(customer, since: start + 80m) < 25m
     expect not collector.news.has(customer)

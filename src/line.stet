@@ -4,11 +4,11 @@ import sorted { SortedMap }
 import ./cards { Card }
 
 // Turns are taken in the order of these fields.
-pub data Turn { rank: Size, due: Moment, customer: Text }
+pub data Turn { rank: Size, order: Int, customer: Text }
 
 pub Turn is Ordered
 
-const earliest = Turn { rank: 0, due: Moment.from_seconds(-576_460_752_304), customer: "" }
+const earliest = Turn { rank: 0, order: Int.min_value(), customer: "" }
 
 pub type Offer = (Turn, Card)
 
