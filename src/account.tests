@@ -164,6 +164,15 @@ test "a customer is stalled from a second silence until an approval, a decline o
   }
 }
 
+test "an account that was saved before there were stalls is stalled by its silences" {
+  var story = signed_up(basic)
+  _ = story.send()
+  for _ in 0..2 { story.account.record_silence(story.now) }
+  saved = json.encode(story.account)
+  older = saved.replace(`"silences_on_old_cards":0,"last_call":0,`, "")
+  expect older != saved and json.decode<Account>(older).is_stalled()
+}
+
 test "a voided charge is tried again on the same card, under a new key" {
   var story = signed_up(basic, ["main", "backup"])
   _ = story.charge(:voided)
