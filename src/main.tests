@@ -6,6 +6,7 @@ import server/scenarios {
   run_command, set_disk_fault, set_peer, set_peer_behavior, start_command, wait, write_file,
 }
 import ./samples { on }
+import ./stories/helpers/output { diary, printed, receipts, summary }
 
 with scenarios
 
@@ -121,22 +122,6 @@ fn sign_up(seq: Int, customer: Str, cards: [Str]) -> Text {
   action(seq, customer, "sign_up", "basic", cards)
 }
 
-// Returns a customer's notices as "day type", with days counted from March 1. It leaves out the
-// answers to actions.
-fn diary(output: Str, customer: Str) -> List<Text> {
-  march_1 = time.Date { year: 2027, month: 3, day: 1 }
-  var entries = List<Text>()
-  for line in output.lines() {
-    notice = json.parse(line)
-    kind = notice.at("type").text()
-    if notice.at("customer").opt_text() != customer or kind.starts_with("action_") { continue }
-    at = time.parse(notice.at("at").text()) else panic("a notice has a time")
-    entries.push("{time.days_between(march_1, time.date(at))} {kind}")
-  }
-
-  entries
-}
-
 fn wait_days(days: Int) {
   for _ in 0..days { wait(24h, jumps: 4) }
 }
@@ -200,8 +185,8 @@ test "each single run carries on from the last" {
 test "a line that can't be read is reported, and the rest are acted on" {
   with_bank(() => {
     run = run_command("{collector} --once", input: "\n\{\"seq\":1}\n" + sign_up(2, "ann", ["visa"]))
-    report = json.parse(run.stdout.lines()[0])
-    expect report.at("type").text() == "unreadable_line" and report.at("line").int() == 2
+    report = printed(run.stdout)[0]
+    expect report.kind() == "unreadable_line" and report.int("line") == 2
     expect run.exit_code == 0 and Peers.payments.size == 1
   })
 }
@@ -271,14 +256,19 @@ fn Run.restart(edit self, plans: Str = plans_in_months) {
 
 fn Run.output(self) -> Text { @earlier_output + @process.stdout() }
 
-// Returns each receipt as "cents starts ends", with the amount charged and the period's dates.
-fn Run.periods(self) -> List<Text> {
-  receipts(@output()).map(line => {
-    receipt = json.parse(line)
-    (starts, ends) = (receipt.at("starts").text(), receipt.at("ends").text())
-    expect starts[10..] == ends[10..]  // the time of day
-    "{receipt.at("charged").int()} {starts[..10]} {ends[..10]}"
-  })
+fn Run.periods(self) -> List<Text> { receipts(@output()).map(receipt => receipt.period()) }
+
+// Sends a line, and returns a summary of the notices that it brings.
+fn Run.answers_to(self, line: Str) -> List<Text> {
+  seen = @output().size
+  @send(line)
+  summary(@output()[seen..])
+}
+
+// Returns a time from the first notice of this type.
+fn Run.time_in(self, kind: Str, field: Str) -> Moment? {
+  notices = printed(@output())
+  (try notices.first_where(notice => notice.kind() == kind)).time(field)
 }
 
 test "a monthly plan that's taken on the 31st renews on each month's last day" {
@@ -598,21 +588,6 @@ fn start_with(customer: Str, plan: Str, date: Str) -> Run {
   run
 }
 
-// Sends a line, and returns the notices that it brings, each with any `days`, `ends` or `reason`.
-fn Run.answers_to(self, line: Str) -> List<Text> {
-  seen = @output().size
-  @send(line)
-  @output()[seen..].lines().map(printed => {
-    notice = json.parse(printed)
-    match notice.at("type").text() {
-      "days_given" => "days_given {notice.at("days").int()} {notice.at("ends").text()[..16]}"
-      "trial_ending" => "trial_ending {notice.at("ends").text()[..16]}"
-      "action_refused" => "action_refused {notice.at("reason").text()}"
-      kind => copy kind
-    }
-  })
-}
-
 test "free days put off the next renewal, and add up" {
   with_bank(() => {
     run = start_with("ann", "weekly", "2027-03-01")
@@ -620,7 +595,7 @@ test "free days put off the next renewal, and add up" {
     expect run.answers_to(give_days(2, "ann", 3))
       == ["action_accepted", "days_given 3 2027-03-11T09:00"]
     for date in ["2027-03-08", "2027-03-10"] { run.go_to(date) }
-    expect summary(run.output()).last() == "days_given" and Peers.calls.size == 1
+    expect summary(run.output()).last() == "days_given 3 2027-03-11T09:00" and Peers.calls.size == 1
 
     is_given_more = each(false, true)
     if is_given_more {
@@ -779,10 +754,6 @@ test "a gift survives a kill, and counts once when its line is sent again" {
 
 fn crowd(size: Int) -> Text {
   List<Text>.filled_by(size, at => sign_up(at + 1, "c{at}", ["card{at}"])).join("")
-}
-
-fn receipts(output: Str) -> Set<Text> {
-  Set.of(output.lines().filter(line => line.contains(`"type":"receipt"`)).map(line => copy line))
 }
 
 test "a rush of renewals is paced, and a new signup goes to the front" {
@@ -945,19 +916,6 @@ test "a signup is charged, though earlier ones' charges hang" {
 
 // ## Rejected charges
 
-// Returns the notices without their times, or their numbers.
-fn summary(output: Str) -> List<Text> {
-  output.lines().map(line => {
-    notice = json.parse(line)
-    match notice.at("type").text() {
-      "declined" => "declined {notice.at("card").text()} {notice.at("reason").text()} {notice.at("cents").int()}"
-      "receipt" => "receipt {notice.at("charged").int()}"
-      "subscription_ended" => "subscription_ended {notice.at("reason").text()}"
-      kind => copy kind
-    }
-  })
-}
-
 test "a rejected charge is resolved and then declined, and the backup pays" {
   with_bank(() => {
     Peers.set_status("junk", each(400, 402, 422))
@@ -1077,7 +1035,7 @@ fn Visit.action(self, seq: Int, customer: Str, bad_card: Str) -> Text {
 // after any such declines that follow it.
 fn notices_to(output: Str, customer: Str) -> List<Text> {
   var notices =
-    summary(output.lines().filter(line => line.contains("\"customer\":\"{customer}\"")).join("\n"))
+    printed(output).filter(notice => notice.is_for(customer)).map(notice => notice.summary())
   for at in 1..notices.size {
     if notices[at - 1] == "grace_ending" and notices[at].starts_with("declined do_not_honor") {
       notices.swap(at - 1, at)
@@ -1124,13 +1082,6 @@ fn start_trial_with(cards: [Str]) -> Run {
   run.send(action(1, "bo", "sign_up", "premium", cards))
   run.go_to("2027-03-05")
   run
-}
-
-// Returns a time from the first notice of this type.
-fn Run.time_in(self, kind: Str, field: Str) -> Moment? {
-  output = @output()
-  line = try output.lines().first_where(line => line.contains("\"type\":\"{kind}\""))
-  time.parse(json.parse(line).at(field).text())
 }
 
 // From five seconds before a deadline, Bo gives one or two cards each second, or 150 just once.
@@ -1438,8 +1389,8 @@ fn run_despite_faults(arguments: Str, input: Str) -> Text {
 
   // A notice may be repeated, but it's the same each time, and none is missing.
   var by_number = Map<Int, Text>()
-  for line in output.lines() {
-    expect by_number.get_or_insert(json.parse(line).at("number").int(), line) == line
+  for notice in printed(output) {
+    expect by_number.get_or_insert(notice.int("number"), notice.line) == notice.line
   }
 
   numbers = by_number.keys()
