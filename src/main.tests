@@ -5,7 +5,8 @@ import server/scenarios {
   Behavior, CommandResult, FakeResponse, HostProcess, PeerRequest, Peers, move_clock, peer_address,
   run_command, set_disk_fault, set_peer, set_peer_behavior, start_command, wait, write_file,
 }
-import ./samples { on }
+import ./plans { PeriodMonths, Plan }
+import ./samples { all_plans, basic, on }
 import ./stories/helpers/output { diary, printed, receipts, summary }
 
 with scenarios
@@ -24,8 +25,9 @@ shared type Bank {
   call_times: List<Moment> = [],
   calls: List<Text> = [],
 
-  // A charge on one of these cards gets just a status, and its answer has to be asked for.
-  statuses: Map<Text, Int> = Map.of_pairs([("junk", 400)]),
+  // A charge on one of these cards gets just a status, and its answer has to be asked for. So does
+  // any on a card that begins with "junk", whose status is 400 if it isn't here.
+  statuses: Map<Text, Int> = Map(),
   unresolved: Map<Text, Text> = Map(),  // the customer of each such charge, by its key
 
   shortfalls: Int = 0,  // how many of the next charges find too little money on a good card
@@ -47,7 +49,7 @@ Bank is Peers {
         if card.starts_with("card") and @crowd_response is some(response) { return response }
         if not @answers.has(key) {
           @answers[key] = @charge(request)
-          if @statuses.get(card) is some(status) {
+          if @status_for(card) is some(status) {
             @unresolved[key] = request.text_at("customer")
             return FakeResponse { status }
           }
@@ -69,6 +71,11 @@ fn Bank.set_status(edit self, card: Str, status: Int) { @statuses[card] = status
 fn Bank.approve(edit self, key: Str) { @answers[key] = `{"status":"approved"}` }
 fn Bank.set_shortfalls(edit self, count: Int) { @shortfalls = count }
 fn Bank.fail_crowd(edit self, response: FakeResponse) { @crowd_response = response }
+
+fn Bank.status_for(self, card: Str) -> Int? {
+  if @statuses.get(card) is some(status) { return status }
+  if card.starts_with("junk") { 400 } else { none }
+}
 
 fn Bank.charge(edit self, request: PeerRequest) -> Text {
   (customer, card) = (request.text_at("customer"), request.text_at("card"))
@@ -95,12 +102,21 @@ with Peers = Bank {}
 // ## Running the collector
 
 const collector = "--plans plans.json --data data"
-const plans_json = """
-  \{"plans": [
-    \{"name": "basic", "cents": 900, "days": 30},
-    \{"name": "premium", "cents": 1800, "days": 30, "trial_days": 7}
-  ]}
-  """
+
+fn plans_file(offered: [Plan]) -> Text {
+  objects = offered.map(plan => {
+    var object = json.object().put("name", plan.name).put("cents", plan.cents)
+    if plan.days is some(days) { object = object.put("days", days) }
+    if plan.months is some(months) { object = object.put("months", months) }
+    if plan.trial_days > 0 { object = object.put("trial_days", plan.trial_days) }
+    object.finish()
+  })
+
+  json.object().raw_list("plans", objects).finish()
+}
+
+// Changes the plans file, which has all the sample plans until then. It's read at the next start.
+fn offer_only(offered: [Plan]) { write_file("plans.json", plans_file(offered)) }
 
 fn with_bank(story: fn()) {
   variables: [Str] = ["PAYMENTS_URL={peer_address("bank")}", "PAYMENTS_TOKEN=placeholder-token"]
@@ -108,14 +124,26 @@ fn with_bank(story: fn()) {
     main,
     autostart: false,
     settings: variables,
-    files: [("plans.json", plans_json)],
+    files: [("plans.json", plans_file(all_plans))],
     story,
   )
 }
 
-fn action(seq: Int, customer: Str, kind: Str, plan: Str? = none, cards: [Str] = []) -> Text {
-  line = json.object().put("seq", seq).put("customer", customer).put("type", kind)
-  "{line.put("plan", plan else "").raw_list("cards", cards.map(card => json.quote(card))).finish()}\n"
+// Returns a line of input, with whichever fields are given.
+fn action(
+  seq: Int,
+  customer: Str,
+  kind: Str,
+  plan: Str = "",
+  cards: [Str] = [],
+  day: Int? = none,
+  days: Int? = none,
+) -> Text {
+  var line = json.object().put("seq", seq).put("customer", customer).put("type", kind)
+  line = line.put("plan", plan).raw_list("cards", cards.map(card => json.quote(card)))
+  if day is some(chosen) { line = line.put("day", chosen) }
+  if days is some(given) { line = line.put("days", given) }
+  "{line.finish()}\n"
 }
 
 fn sign_up(seq: Int, customer: Str, cards: [Str]) -> Text {
@@ -214,22 +242,19 @@ test "two collectors can't share a folder" {
 
 // ## Billing by the calendar
 
-const plans_in_months = """
-  \{"plans": [
-    \{"name": "basic", "cents": 900, "months": 1},
-    \{"name": "premium", "cents": 1800, "months": 1, "trial_days": 7},
-    \{"name": "annual", "cents": 9900, "months": 12},
-    \{"name": "weekly", "cents": 300, "days": 7}
-  ]}
-  """
-
 // A collector that's left running while the test moves its clock.
 type Run { process: HostProcess, clock_offset: Duration, earlier_output: Text = "" }
 
-fn start_on(date: Str, plans: Str = plans_in_months) -> Run {
-  write_file("plans.json", plans)
+fn start_on(date: Str) -> Run {
   clock_offset = on(date) - Clock.now()
   Run { process: start_command("{collector} --now {on(date)}"), clock_offset }
+}
+
+// Starts on this date, and signs a customer up as the first action.
+fn start_with(customer: Str, plan: Str, date: Str, cards: [Str] = ["visa"]) -> Run {
+  run = start_on(date)
+  run.send(action(1, customer, "sign_up", plan, cards))
+  run
 }
 
 fn Run.now(self) -> Moment { Clock.now() + @clock_offset }
@@ -245,11 +270,10 @@ fn Run.go_to(self, date: Str) {
   wait(2m)
 }
 
-fn Run.restart(edit self, plans: Str = plans_in_months) {
+fn Run.restart(edit self) {
   @process.signal(:term)
   expect @process.wait_for_exit(20s) == 0
   @earlier_output += @process.stdout()
-  write_file("plans.json", plans)
   @process = start_command("{collector} --now {@now()}")
   wait(1s)
 }
@@ -273,8 +297,7 @@ fn Run.time_in(self, kind: Str, field: Str) -> Moment? {
 
 test "a monthly plan that's taken on the 31st renews on each month's last day" {
   with_bank(() => {
-    var run = start_on("2027-01-31")
-    run.send(sign_up(1, "ann", ["visa"]))
+    var run = start_with("ann", "monthly", "2027-01-31")
     dates: [Str] = [
       "2027-01-31", "2027-02-28", "2027-03-31", "2027-04-30", "2027-05-31", "2027-06-30",
       "2027-07-31", "2027-08-31", "2027-09-30", "2027-10-31", "2027-11-30", "2027-12-31",
@@ -293,22 +316,20 @@ test "a monthly plan that's taken on the 31st renews on each month's last day" {
 
 test "an annual plan that's taken on a leap day gets back to it" {
   with_bank(() => {
-    run = start_on("2028-02-29")
-    run.send(action(1, "al", "sign_up", "annual", ["visa"]))
+    run = start_with("al", "annual", "2028-02-29")
     for year in 2029..=2031 { run.go_to("{year}-02-28") }
     expect run.periods() == [
-      "9900 2028-02-29 2029-02-28",
-      "9900 2029-02-28 2030-02-28",
-      "9900 2030-02-28 2031-02-28",
-      "9900 2031-02-28 2032-02-29",
+      "9000 2028-02-29 2029-02-28",
+      "9000 2029-02-28 2030-02-28",
+      "9000 2030-02-28 2031-02-28",
+      "9000 2031-02-28 2032-02-29",
     ]
   })
 }
 
 test "a trial's end sets the billing day, even if it's paid for late" {
   with_bank(() => {
-    run = start_on("2027-01-24")
-    run.send(action(1, "bo", "sign_up", "premium", ["visa"]))
+    run = start_with("bo", "monthly_premium", "2027-01-24")
     Peers.set_shortfalls(1)
     for date in ["2027-01-31", "2027-02-02", "2027-02-28"] { run.go_to(date) }
     expect run.periods() == ["1800 2027-01-31 2027-02-28", "1800 2027-02-28 2027-03-31"]
@@ -317,8 +338,7 @@ test "a trial's end sets the billing day, even if it's paid for late" {
 
 test "a payment after a suspension sets the billing day" {
   with_bank(() => {
-    run = start_on("2027-01-24")
-    run.send(action(1, "bo", "sign_up", "premium", ["visa"]))
+    run = start_with("bo", "monthly_premium", "2027-01-24")
     Peers.set_shortfalls(3)
     for date in ["01-31", "02-02", "02-06", "02-07"] { run.go_to("2027-{date}") }
     expect summary(run.output()).last() == "access_suspended"
@@ -329,11 +349,10 @@ test "a payment after a suspension sets the billing day" {
 
 test "a change of plan is credited by the month's real days, and sets the billing day" {
   with_bank(() => {
-    run = start_on("2027-02-01")
-    run.send(sign_up(1, "cy", ["visa"]))
+    run = start_with("cy", "monthly", "2027-02-01")
     run.go_to("2027-02-10")
     move_clock(12h)
-    run.send(action(2, "cy", "change_plan", "premium"))
+    run.send(action(2, "cy", "change_plan", "monthly_premium"))
     expect run.periods() == ["900 2027-02-01 2027-03-01", "1222 2027-02-10 2027-03-10"]
     expect run.output().contains(`"credit_used":578`)
       and run.output().contains(`"ends":"2027-03-10T21:0`)
@@ -397,19 +416,6 @@ test "any number in a plan is taken if it's in its range, and is told that range
 
 // ## Choosing the billing day
 
-fn set_billing_day(seq: Int, customer: Str, day: Int) -> Text {
-  line = json.object().put("seq", seq).put("customer", customer).put("type", "set_billing_day")
-  "{line.put("day", day).finish()}\n"
-}
-
-// Signs Di up on this date, and has her choose a day.
-fn start_and_choose(date: Str, day: Int, plan: Str = "basic") -> Run {
-  run = start_on(date)
-  run.send(action(1, "di", "sign_up", plan, ["visa"]))
-  run.send(set_billing_day(2, "di", day))
-  run
-}
-
 // The next charge is carried out, but there's no answer until the bank is set to `:ok`.
 fn withhold_answers() {
   Peers.set_status("visa", 500)
@@ -418,10 +424,9 @@ fn withhold_answers() {
 
 test "a chosen day costs nothing until the next renewal, which is a short one" {
   with_bank(() => {
-    var run = start_on("2027-02-10")
-    run.send(sign_up(1, "di", ["visa"]))
+    var run = start_with("di", "monthly", "2027-02-10")
     run.go_to("2027-02-20")
-    run.send(set_billing_day(2, "di", 25))
+    run.send(action(2, "di", "set_billing_day", day: 25))
     expect summary(run.output())[3..] == ["action_accepted"] and Peers.calls.size == 1
     for date in ["2027-03-10", "2027-03-25"] {
       if each(false, true) { run.restart() }
@@ -434,10 +439,11 @@ test "a chosen day costs nothing until the next renewal, which is a short one" {
 
 test "a short period's credit is a share of what it cost, and the choice outlasts the plan" {
   with_bank(() => {
-    run = start_and_choose("2027-02-10", 25)
+    run = start_with("di", "monthly", "2027-02-10")
+    run.send(action(2, "di", "set_billing_day", day: 25))
     for date in ["2027-03-10", "2027-03-15"] { run.go_to(date) }
     move_clock(12h)
-    run.send(action(3, "di", "change_plan", "premium"))
+    run.send(action(3, "di", "change_plan", "monthly_premium"))
     expect run.output().contains(`"credit_used":289`)
       and run.output().contains(`"ends":"2027-04-15T21:0`)
     for date in ["2027-04-16", "2027-04-26"] { run.go_to(date) }
@@ -448,15 +454,17 @@ test "a short period's credit is a share of what it cost, and the choice outlast
 
 test "an annual plan moves by the rest of a whole year" {
   with_bank(() => {
-    run = start_and_choose("2027-03-10", 25, "annual")
+    run = start_with("di", "annual", "2027-03-10")
+    run.send(action(2, "di", "set_billing_day", day: 25))
     run.go_to("2028-03-10")
-    expect run.periods()[1..] == ["9521 2028-03-10 2029-02-25"]
+    expect run.periods()[1..] == ["8655 2028-03-10 2029-02-25"]
   })
 }
 
 test "a short month's last day counts as the chosen day" {
   with_bank(() => {
-    run = start_and_choose("2027-01-28", 31)
+    run = start_with("di", "monthly", "2027-01-28")
+    run.send(action(2, "di", "set_billing_day", day: 31))
     run.go_to("2027-02-28")
     expect run.periods()[1..] == ["900 2027-02-28 2027-03-31"]
   })
@@ -464,11 +472,10 @@ test "a short month's last day counts as the chosen day" {
 
 test "a day that's chosen while a renewal is unanswered waits for the next one" {
   with_bank(() => {
-    run = start_on("2027-02-10")
-    run.send(sign_up(1, "ivy", ["visa"]))
+    run = start_with("ivy", "monthly", "2027-02-10")
     withhold_answers()
     run.go_to("2027-03-10")
-    run.send(set_billing_day(2, "ivy", 25))
+    run.send(action(2, "ivy", "set_billing_day", day: 25))
     expect Peers.payments.size == 2 and run.periods().size == 1
     set_peer("bank", :ok)
     for date in ["2027-03-11", "2027-04-10"] { run.go_to(date) }
@@ -478,7 +485,8 @@ test "a day that's chosen while a renewal is unanswered waits for the next one" 
 
 test "a short period that's over before it's charged for gives way to a whole one" {
   with_bank(() => {
-    run = start_and_choose("2027-02-22", 25)
+    run = start_with("di", "monthly", "2027-02-22")
+    run.send(action(2, "di", "set_billing_day", day: 25))
     Peers.set_shortfalls(2)
     for date in ["03-22", "03-24", "03-27", "03-28", "04-28"] { run.go_to("2027-{date}") }
     expect summary(run.output())[4..] == [
@@ -497,7 +505,8 @@ test "a short period that's over before it's charged for gives way to a whole on
 
 test "a short period that's over before it's approved is as many days from the approval" {
   with_bank(() => {
-    var run = start_and_choose("2027-02-22", 25)
+    var run = start_with("di", "monthly", "2027-02-22")
+    run.send(action(2, "di", "set_billing_day", day: 25))
     withhold_answers()
     run.go_to("2027-03-22")
     if each(false, true) { run.restart() }
@@ -510,8 +519,8 @@ test "a short period that's over before it's approved is as many days from the a
 test "a billing day has to be from 1 to 31" {
   with_bank(() => {
     line = each(
-      set_billing_day(1, "di", 0),
-      set_billing_day(1, "di", 32),
+      action(1, "di", "set_billing_day", day: 0),
+      action(1, "di", "set_billing_day", day: 32),
       action(1, "di", "set_billing_day"),
     )
     expect summary(run_command("{collector} --once", input: line).stdout) == ["unreadable_line"]
@@ -520,29 +529,30 @@ test "a billing day has to be from 1 to 31" {
 
 test "a stranger, or someone who has canceled, can't choose a day" {
   with_bank(() => {
-    run = start_on("2027-02-10", each(plans_in_months, plans_json))
-    run.send(sign_up(1, "di", ["visa"]))
-    run.send(action(2, "di", "cancel") + set_billing_day(3, each("di", "stranger"), 25))
+    run = start_with("di", each("monthly", "basic"), "2027-02-10")
+    run.send(
+      action(2, "di", "cancel") + action(3, each("di", "stranger"), "set_billing_day", day: 25)
+    )
     expect run.output().contains(`"seq":3,"reason":"not_subscribed"`)
   })
 }
 
 // ## From days to months
 
-fn basic_in_months(months: Int) -> Text {
-  "\{\"plans\":[\{\"name\":\"basic\",\"cents\":1100,\"months\":{months}}]}"
+fn move_basic_to(months: PeriodMonths) {
+  offer_only([Plan { ..basic, cents: 1100, days: none, months }])
 }
 
 test "a customer on 30 days moves to a month at their own price, but not to a year" {
   with_bank(() => {
-    var run = start_on("2027-03-01", plans_json)
-    run.send(sign_up(1, "hal", ["visa"]))
-    run.send(set_billing_day(2, "hal", 25))
+    var run = start_with("hal", "basic", "2027-03-01")
+    run.send(action(2, "hal", "set_billing_day", day: 25))
     expect run.output().contains(`"seq":2,"reason":"plan_in_days"`)
 
-    (months, last_end) = each((1, "2027-05-31"), (12, "2027-05-30"))
+    (months, last_end) = each<(PeriodMonths, Str)>((1, "2027-05-31"), (12, "2027-05-30"))
     run.go_to("2027-03-15")
-    run.restart(basic_in_months(months))
+    move_basic_to(months)
+    run.restart()
     wait(2m)
     expect run.process.stdout() == "" and Peers.calls.size == 1
     for date in ["2027-03-31", "2027-04-30"] { run.go_to(date) }
@@ -563,7 +573,8 @@ test "an account that was saved before there were months moves to them too" {
     write_file("data/journal", "{lines}\n")
     if is_renewing { Peers.approve("hal:2:1") }
 
-    run = start_on(if is_renewing { "2027-04-01" } else { "2027-03-15" }, basic_in_months(1))
+    move_basic_to(1)
+    run = start_on(if is_renewing { "2027-04-01" } else { "2027-03-15" })
     wait(1s)
     for date in ["2027-04-02", "2027-05-01"] { run.go_to(date) }
     expect summary(run.output()) == ["receipt 900", "receipt 900"]
@@ -576,30 +587,18 @@ test "an account that was saved before there were months moves to them too" {
 
 // ## Free days
 
-fn give_days(seq: Int, customer: Str, days: Int) -> Text {
-  line = json.object().put("seq", seq).put("customer", customer).put("type", "give_days")
-  "{line.put("days", days).finish()}\n"
-}
-
-// Signs a customer up on this date, with a good card.
-fn start_with(customer: Str, plan: Str, date: Str) -> Run {
-  run = start_on(date)
-  run.send(action(1, customer, "sign_up", plan, ["visa"]))
-  run
-}
-
 test "free days put off the next renewal, and add up" {
   with_bank(() => {
     run = start_with("ann", "weekly", "2027-03-01")
     run.go_to("2027-03-05")
-    expect run.answers_to(give_days(2, "ann", 3))
+    expect run.answers_to(action(2, "ann", "give_days", days: 3))
       == ["action_accepted", "days_given 3 2027-03-11T09:00"]
     for date in ["2027-03-08", "2027-03-10"] { run.go_to(date) }
     expect summary(run.output()).last() == "days_given 3 2027-03-11T09:00" and Peers.calls.size == 1
 
     is_given_more = each(false, true)
     if is_given_more {
-      expect run.answers_to(give_days(3, "ann", 2))
+      expect run.answers_to(action(3, "ann", "give_days", days: 2))
         == ["action_accepted", "days_given 2 2027-03-13T09:00"]
     }
 
@@ -614,16 +613,16 @@ test "free days put off the next renewal, and add up" {
 
 test "after free days, a short period gets back to the billing day, or to a chosen one" {
   with_bank(() => {
-    run = start_with("bo", "basic", "2027-02-10")
+    run = start_with("bo", "monthly", "2027-02-10")
     (days, chosen, renewals) = each<(Int, Int?, List<Text>)>(
       (5, none, ["754 2027-03-15 2027-04-10", "900 2027-04-10 2027-05-10"]),
       (31, none, ["900 2027-04-10 2027-05-10"]),
       (5, 25, ["321 2027-03-15 2027-03-25", "900 2027-03-25 2027-04-25"]),
     )
 
-    if chosen is some(day) { run.send(set_billing_day(2, "bo", day)) }
+    if chosen is some(day) { run.send(action(2, "bo", "set_billing_day", day: day)) }
     run.go_to("2027-03-01")
-    run.send(give_days(3, "bo", days))
+    run.send(action(3, "bo", "give_days", days: days))
     for date in ["03-10", "03-15", "03-25", "04-10"] { run.go_to("2027-{date}") }
     expect run.periods()[1..] == renewals
   })
@@ -631,9 +630,10 @@ test "after free days, a short period gets back to the billing day, or to a chos
 
 test "a free day at the end of a short month keeps the 31st" {
   with_bank(() => {
-    run = start_with("cy", "basic", "2027-01-31")
+    run = start_with("cy", "monthly", "2027-01-31")
     run.go_to("2027-02-20")
-    expect run.answers_to(give_days(2, "cy", 1))[1] == "days_given 1 2027-03-01T09:00"
+    expect run.answers_to(action(2, "cy", "give_days", days: 1))[1]
+      == "days_given 1 2027-03-01T09:00"
     for date in ["02-28", "03-01", "03-31"] { run.go_to("2027-{date}") }
     expect run.periods()[1..] == ["870 2027-03-01 2027-03-31", "900 2027-03-31 2027-04-30"]
   })
@@ -641,7 +641,7 @@ test "a free day at the end of a short month keeps the 31st" {
 
 // Di's trial would end on March 8, and she has been reminded. It's 21:00 on March 6.
 fn start_late_in_trial() -> Run {
-  run = start_with("di", "premium", "2027-03-01")
+  run = start_with("di", "monthly_premium", "2027-03-01")
   for date in ["2027-03-05", "2027-03-06"] { run.go_to(date) }
   move_clock(12h)
   expect diary(run.output(), "di") == ["0 access_granted", "4 trial_ending"]
@@ -651,7 +651,7 @@ fn start_late_in_trial() -> Run {
 test "a longer trial gets another reminder, and its new end sets the billing day" {
   with_bank(() => {
     run = start_late_in_trial()
-    expect run.answers_to(give_days(2, "di", 10))
+    expect run.answers_to(action(2, "di", "give_days", days: 10))
       == ["action_accepted", "days_given 10 2027-03-18T09:00"]
     for date in ["03-08", "03-14", "03-15", "03-17", "03-18"] { run.go_to("2027-{date}") }
     expect diary(run.output(), "di")[2..] == ["5 days_given", "14 trial_ending", "17 receipt"]
@@ -662,20 +662,21 @@ test "a longer trial gets another reminder, and its new end sets the billing day
 
 test "a trial that still ends within three days gets its reminder at once" {
   with_bank(() => {
-    expect start_late_in_trial().answers_to(give_days(2, "di", 1))
+    expect start_late_in_trial().answers_to(action(2, "di", "give_days", days: 1))
       == ["action_accepted", "days_given 1 2027-03-09T09:00", "trial_ending 2027-03-09T09:00"]
   })
 }
 
 test "a customer who has canceled gets their free days, and stays canceled" {
   with_bank(() => {
-    run = start_with("ed", "basic", "2027-03-01")
+    run = start_with("ed", "monthly", "2027-03-01")
     run.go_to("2027-03-10")
     run.send(action(2, "ed", "cancel"))
     run.go_to("2027-03-20")
-    run.send(give_days(3, "ed", 4))
+    run.send(action(3, "ed", "give_days", days: 4))
     for date in ["04-01", "04-04", "04-05", "04-06"] { run.go_to("2027-{date}") }
-    expect run.answers_to(give_days(4, "ed", 4)) == ["action_refused not_subscribed"]
+    expect run.answers_to(action(4, "ed", "give_days", days: 4))
+      == ["action_refused not_subscribed"]
     run.go_to("2027-06-01")
     expect diary(run.output(), "ed")[2..] == ["19 days_given", "35 subscription_ended"]
     expect Peers.calls.size == 1
@@ -684,22 +685,22 @@ test "a customer who has canceled gets their free days, and stays canceled" {
 
 test "no days are given in a grace period, which runs on" {
   with_bank(() => {
-    run = start_with("fay", "basic", "2027-03-01")
+    run = start_with("fay", "monthly", "2027-03-01")
     Peers.set_shortfalls(9)
     for date in ["04-01", "04-02"] { run.go_to("2027-{date}") }
-    expect run.answers_to(give_days(2, "fay", 5)) == ["action_refused payment_due"]
+    expect run.answers_to(action(2, "fay", "give_days", days: 5)) == ["action_refused payment_due"]
     for date in ["04-03", "04-06", "04-07", "04-08", "04-09"] { run.go_to("2027-{date}") }
     expect diary(run.output(), "fay").last() == "38 access_suspended"
-    expect run.answers_to(give_days(3, "fay", 5)) == ["action_refused payment_due"]
+    expect run.answers_to(action(3, "fay", "give_days", days: 5)) == ["action_refused payment_due"]
   })
 }
 
 test "no days are given while a renewal is unanswered" {
   with_bank(() => {
-    run = start_with("fay", "basic", "2027-03-01")
+    run = start_with("fay", "monthly", "2027-03-01")
     withhold_answers()
     run.go_to("2027-04-01")
-    expect run.answers_to(give_days(2, "fay", 5)) == ["action_refused payment_due"]
+    expect run.answers_to(action(2, "fay", "give_days", days: 5)) == ["action_refused payment_due"]
     set_peer("bank", :ok)
     run.go_to("2027-04-02")
     expect run.periods()[1..] == ["900 2027-04-01 2027-05-01"]
@@ -709,21 +710,28 @@ test "no days are given while a renewal is unanswered" {
 test "no days are given to a stranger, or to a signup that hasn't paid" {
   with_bank(() => {
     Peers.set_shortfalls(1)
-    run = start_with("fay", "basic", "2027-03-01")
-    expect run.answers_to(give_days(2, "fay", 5)) == ["action_refused payment_due"]
-    expect run.answers_to(give_days(3, "stranger", 5)) == ["action_refused not_subscribed"]
+    run = start_with("fay", "monthly", "2027-03-01")
+    expect run.answers_to(action(2, "fay", "give_days", days: 5)) == ["action_refused payment_due"]
+    expect run.answers_to(action(3, "stranger", "give_days", days: 5))
+      == ["action_refused not_subscribed"]
   })
 }
 
 test "a gift has to be from 1 to 90 days" {
   with_bank(() => {
     run = start_with("ann", "weekly", "2027-03-01")
-    for line in [give_days(2, "ann", 0), give_days(2, "ann", 91), action(2, "ann", "give_days")] {
+    for line in [
+      action(2, "ann", "give_days", days: 0),
+      action(2, "ann", "give_days", days: 91),
+      action(2, "ann", "give_days"),
+    ] {
       expect run.answers_to(line) == ["unreadable_line"]
     }
 
-    expect run.answers_to(give_days(2, "ann", 1))[1] == "days_given 1 2027-03-09T09:00"
-    expect run.answers_to(give_days(3, "ann", 90))[1] == "days_given 90 2027-06-07T09:00"
+    expect run.answers_to(action(2, "ann", "give_days", days: 1))[1]
+      == "days_given 1 2027-03-09T09:00"
+    expect run.answers_to(action(3, "ann", "give_days", days: 90))[1]
+      == "days_given 90 2027-06-07T09:00"
   })
 }
 
@@ -737,7 +745,7 @@ test "a gift survives a kill, and counts once when its line is sent again" {
     first = start_on("2027-03-01")
     if not is_old_account { first.send(action(1, "ann", "sign_up", "weekly", ["visa"])) }
     first.go_to("2027-03-05")
-    gift = give_days(2, "ann", 3)
+    gift = action(2, "ann", "give_days", days: 3)
     expect first.answers_to(gift) == ["action_accepted", "days_given 3 2027-03-11T09:00"]
     first.process.signal(:kill)
     wait(1s)
@@ -806,7 +814,7 @@ test "an outage that's longer than the grace period costs nobody their access" {
 
 test "an outage in a grace period doesn't lose its warning" {
   with_bank(() => {
-    var run = start_with("fay", "basic", "2027-03-01")
+    var run = start_with("fay", "monthly", "2027-03-01")
     Peers.set_shortfalls(2)
     run.go_to("2027-04-01")
     promised = run.time_in("payment_overdue", "access_ends") else panic("she's overdue")
@@ -1075,15 +1083,6 @@ fn junk_cards(count: Int) -> List<Str> { junk_names.first_items(count).map(name 
 
 const junk_names = List<Text>.filled_by(150, at => "junk{at}")
 
-// Has Bo's trial end at 09:00 on March 8, with only these cards.
-fn start_trial_with(cards: [Str]) -> Run {
-  for card in junk_names { Peers.set_status(card, 400) }
-  run = start_on("2027-03-01")
-  run.send(action(1, "bo", "sign_up", "premium", cards))
-  run.go_to("2027-03-05")
-  run
-}
-
 // From five seconds before a deadline, Bo gives one or two cards each second, or 150 just once.
 fn Run.keep_giving_cards(self, deadline: Moment) {
   (cards, times) = each((1, 40), (2, 40), (150, 1))
@@ -1097,7 +1096,8 @@ fn Run.keep_giving_cards(self, deadline: Moment) {
 
 test "rejected cards that keep coming don't put off a suspension" {
   with_bank(() => {
-    run = start_trial_with(junk_cards(1))
+    run = start_with("bo", "monthly_premium", "2027-03-01", junk_cards(1))
+    run.go_to("2027-03-05")
     for date in ["03-08", "03-09", "03-13", "03-14"] { run.go_to("2027-{date}") }
     promised = run.time_in("payment_overdue", "access_ends") else panic("he's overdue")
     run.keep_giving_cards(promised)
@@ -1107,7 +1107,8 @@ test "rejected cards that keep coming don't put off a suspension" {
 
 test "rejected cards that keep coming don't put off the start of a grace period" {
   with_bank(() => {
-    run = start_trial_with(junk_cards(1))
+    run = start_with("bo", "monthly_premium", "2027-03-01", junk_cards(1))
+    run.go_to("2027-03-05")
     ends = run.time_in("trial_ending", "ends") else panic("he has been reminded")
     run.keep_giving_cards(ends)
     expect run.time_in("payment_overdue", "at") is some(at) and ends <= at < ends + 30s
@@ -1117,7 +1118,8 @@ test "rejected cards that keep coming don't put off the start of a grace period"
 test "a bill is overdue at its tenth decline, and the remaining cards are still tried" {
   with_bank(() => {
     bad_cards = each(9, 10, 12)
-    var run = start_trial_with(junk_cards(bad_cards) + ["good"])
+    var run = start_with("bo", "monthly_premium", "2027-03-01", junk_cards(bad_cards) + ["good"])
+    run.go_to("2027-03-05")
     move_clock(on("2027-03-08") - run.now())
     run.send(action(2, "stranger", "cancel"))
     wait(10s)
@@ -1263,7 +1265,7 @@ test "a signup's second card goes ahead of 500 debts, and an overdue renewal's d
 
 test "a seq that's far too high is refused, and the next cancellation counts" {
   with_bank(() => {
-    var run = start_with("ann", "basic", "2027-03-01")
+    var run = start_with("ann", "monthly", "2027-03-01")
     expect run.answers_to(action(1_803_891_600_000, each("stranger", "ann"), "cancel"))
       == ["action_refused seq_too_high"]
     run.restart()
@@ -1280,7 +1282,8 @@ test "a new data folder's first seq can be as high as it likes" {
     (first, second) =
       each((1_803_891_600_000, 1_803_978_000_000), (Int.max_value() - 1, Int.max_value()))
     run = start_on("2027-03-01")
-    expect run.answers_to(sign_up(first, "ann", ["visa"]))[0] == "action_accepted"
+    expect run.answers_to(action(first, "ann", "sign_up", "monthly", ["visa"]))[0]
+      == "action_accepted"
     expect run.answers_to(action(second, "ann", "cancel")) == ["action_accepted"]
   })
 }
@@ -1428,8 +1431,10 @@ test "whatever fails, a renewal and an upgrade are each paid for once" {
 test "whatever fails, each gift counts once" {
   with_bank(() => {
     expect run_command("{collector} --once", input: sign_up(1, "ann", ["visa"])).exit_code == 0
-    output =
-      run_despite_faults("{collector} --once", give_days(2, "ann", 3) + give_days(3, "ann", 2))
+    output = run_despite_faults(
+      "{collector} --once",
+      action(2, "ann", "give_days", days: 3) + action(3, "ann", "give_days", days: 2),
+    )
     expect Set.of(output.lines().filter(line => line.contains("days_given"))).size == 2
 
     april = run_command("{collector} --once --now 2027-04-06T00:00:00Z")

@@ -2,10 +2,18 @@
 import time
 import ./plans { Catalog, Plan }
 
+// These are in days.
 pub const basic = Plan { name: "basic", cents: 900, days: 30 }
 pub const premium = Plan { name: "premium", cents: 1800, days: 30, trial_days: 7 }
 pub const yearly = Plan { name: "yearly", cents: 9000, days: 365 }
+pub const weekly = Plan { name: "weekly", cents: 300, days: 7 }
+
+// These are in months.
 pub const monthly = Plan { name: "monthly", cents: 900, months: 1 }
+pub const monthly_premium = Plan { name: "monthly_premium", cents: 1800, months: 1, trial_days: 7 }
+pub const annual = Plan { name: "annual", cents: 9000, months: 12 }
+
+pub const all_plans: List<Plan> = [basic, premium, yearly, weekly, monthly, monthly_premium, annual]
 pub const catalog = Catalog { plans: [basic, premium, yearly] }
 
 pub fn on_day(number: Int) -> Moment { Moment.epoch() + 24h * number }
