@@ -1,122 +1,20 @@
 // These tests run the real main against a fake payment service, on a simulated disk, network and
 // clock. Each begins on 2027-03-01 at 09:00 UTC.
-import json
 import server/scenarios {
   Behavior, CommandResult, FakeResponse, HostProcess, PeerRequest, Peers, move_clock, peer_address,
   run_command, set_disk_fault, set_peer, set_peer_behavior, start_command, wait, write_file,
 }
 import ./plans { PeriodMonths, Plan }
 import ./samples { all_plans, basic, on }
+import ./stories/helpers/bank { Bank, Payment, has_paid, withhold_answers }
+import ./stories/helpers/input { action, backlog, crowd, sign_up }
 import ./stories/helpers/output { diary, printed, receipts, summary }
+import ./stories/helpers/runs {
+  Run, collector, offer_only, plans_file, start_on, start_with, wait_days,
+}
 
 with scenarios
-
-// ## The payment service
-
-data Payment { customer: Text, period: Int, cents: Int }
-
-// It declines a card whose name is a reason, such as "closed", voids "voided" and any that begins
-// with "junk", and approves any other. It fails the test at any charge that breaks a rule that it
-// can see.
-shared type Bank {
-  answers: Map<Text, Text> = Map(),
-  closed_cards: Set<Text> = Set(),
-  payments: List<Payment> = [],
-  call_times: List<Moment> = [],
-  calls: List<Text> = [],
-
-  // A charge on one of these cards gets just a status, and its answer has to be asked for. So does
-  // any on a card that begins with "junk", whose status is 400 if it isn't here.
-  statuses: Map<Text, Int> = Map(),
-  unresolved: Map<Text, Text> = Map(),  // the customer of each such charge, by its key
-
-  shortfalls: Int = 0,  // how many of the next charges find too little money on a good card
-
-  // What a charge gets, without being carried out, on the crowd's cards: "card0", "card1" and so
-  // on.
-  crowd_response: FakeResponse? = none,
-}
-
-Bank is Peers {
-  fn respond(edit self, request: PeerRequest) -> FakeResponse {
-    expect request.header("authorization") == "Bearer placeholder-token"
-    @call_times.push(request.at)
-    key = request.text_at("key")
-    match request.route {
-      ["POST", "charges"] => {
-        card = request.text_at("card")
-        @calls.push("charge {key} {card}")
-        if card.starts_with("card") and @crowd_response is some(response) { return response }
-        if not @answers.has(key) {
-          @answers[key] = @charge(request)
-          if @status_for(card) is some(status) {
-            @unresolved[key] = request.text_at("customer")
-            return FakeResponse { status }
-          }
-        }
-      }
-      ["POST", "resolutions"] => {
-        @calls.push("resolve {key}")
-        @unresolved.swap_remove(key)
-        if not @answers.has(key) { @answers[key] = `{"status":"voided"}` }
-      }
-      else => panic("there's no such route")
-    }
-
-    FakeResponse { body: @answers[key] }
-  }
-}
-
-fn Bank.set_status(edit self, card: Str, status: Int) { @statuses[card] = status }
-fn Bank.approve(edit self, key: Str) { @answers[key] = `{"status":"approved"}` }
-fn Bank.set_shortfalls(edit self, count: Int) { @shortfalls = count }
-fn Bank.fail_crowd(edit self, response: FakeResponse) { @crowd_response = response }
-
-fn Bank.status_for(self, card: Str) -> Int? {
-  if @statuses.get(card) is some(status) { return status }
-  if card.starts_with("junk") { 400 } else { none }
-}
-
-fn Bank.charge(edit self, request: PeerRequest) -> Text {
-  (customer, card) = (request.text_at("customer"), request.text_at("card"))
-  expect not @closed_cards.has(card) and not @unresolved.values().has(customer)
-  if card == "voided" or card.starts_with("junk") { return `{"status":"voided"}` }
-  if card == "closed" { @closed_cards.add(card) }
-  if card is "closed" | "expired" | "insufficient_funds" | "do_not_honor" {
-    return "\{\"status\":\"declined\",\"reason\":\"{card}\"}"
-  }
-
-  if @shortfalls > 0 {
-    @shortfalls -= 1
-    return `{"status":"declined","reason":"insufficient_funds"}`
-  }
-
-  period = request.int_at("period")
-  expect not @payments.any(paid => paid.customer == customer and paid.period == period)
-  @payments.push(Payment { customer, period, cents: request.int_at("cents") })
-  `{"status":"approved"}`
-}
-
-with Peers = Bank {}
-
-// ## Running the collector
-
-const collector = "--plans plans.json --data data"
-
-fn plans_file(offered: [Plan]) -> Text {
-  objects = offered.map(plan => {
-    var object = json.object().put("name", plan.name).put("cents", plan.cents)
-    if plan.days is some(days) { object = object.put("days", days) }
-    if plan.months is some(months) { object = object.put("months", months) }
-    if plan.trial_days > 0 { object = object.put("trial_days", plan.trial_days) }
-    object.finish()
-  })
-
-  json.object().raw_list("plans", objects).finish()
-}
-
-// Changes the plans file, which has all the sample plans until then. It's read at the next start.
-fn offer_only(offered: [Plan]) { write_file("plans.json", plans_file(offered)) }
+with Peers = Bank.new()
 
 fn with_bank(story: fn()) {
   variables: [Str] = ["PAYMENTS_URL={peer_address("bank")}", "PAYMENTS_TOKEN=placeholder-token"]
@@ -127,31 +25,6 @@ fn with_bank(story: fn()) {
     files: [("plans.json", plans_file(all_plans))],
     story,
   )
-}
-
-// Returns a line of input, with whichever fields are given.
-fn action(
-  seq: Int,
-  customer: Str,
-  kind: Str,
-  plan: Str = "",
-  cards: [Str] = [],
-  day: Int? = none,
-  days: Int? = none,
-) -> Text {
-  var line = json.object().put("seq", seq).put("customer", customer).put("type", kind)
-  line = line.put("plan", plan).raw_list("cards", cards.map(card => json.quote(card)))
-  if day is some(chosen) { line = line.put("day", chosen) }
-  if days is some(given) { line = line.put("days", given) }
-  "{line.finish()}\n"
-}
-
-fn sign_up(seq: Int, customer: Str, cards: [Str]) -> Text {
-  action(seq, customer, "sign_up", "basic", cards)
-}
-
-fn wait_days(days: Int) {
-  for _ in 0..days { wait(24h, jumps: 4) }
 }
 
 // ## Good days
@@ -241,59 +114,6 @@ test "two collectors can't share a folder" {
 }
 
 // ## Billing by the calendar
-
-// A collector that's left running while the test moves its clock.
-type Run { process: HostProcess, clock_offset: Duration, earlier_output: Text = "" }
-
-fn start_on(date: Str) -> Run {
-  clock_offset = on(date) - Clock.now()
-  Run { process: start_command("{collector} --now {on(date)}"), clock_offset }
-}
-
-// Starts on this date, and signs a customer up as the first action.
-fn start_with(customer: Str, plan: Str, date: Str, cards: [Str] = ["visa"]) -> Run {
-  run = start_on(date)
-  run.send(action(1, customer, "sign_up", plan, cards))
-  run
-}
-
-fn Run.now(self) -> Moment { Clock.now() + @clock_offset }
-
-fn Run.send(self, line: Str) {
-  @process.type_text(line)
-  wait(1s)
-}
-
-// Moves on to soon after 09:00 on this date, and lets the collector do what's due.
-fn Run.go_to(self, date: Str) {
-  move_clock(on(date) - @now())
-  wait(2m)
-}
-
-fn Run.restart(edit self) {
-  @process.signal(:term)
-  expect @process.wait_for_exit(20s) == 0
-  @earlier_output += @process.stdout()
-  @process = start_command("{collector} --now {@now()}")
-  wait(1s)
-}
-
-fn Run.output(self) -> Text { @earlier_output + @process.stdout() }
-
-fn Run.periods(self) -> List<Text> { receipts(@output()).map(receipt => receipt.period()) }
-
-// Sends a line, and returns a summary of the notices that it brings.
-fn Run.answers_to(self, line: Str) -> List<Text> {
-  seen = @output().size
-  @send(line)
-  summary(@output()[seen..])
-}
-
-// Returns a time from the first notice of this type.
-fn Run.time_in(self, kind: Str, field: Str) -> Moment? {
-  notices = printed(@output())
-  (try notices.first_where(notice => notice.kind() == kind)).time(field)
-}
 
 test "a monthly plan that's taken on the 31st renews on each month's last day" {
   with_bank(() => {
@@ -415,12 +235,6 @@ test "any number in a plan is taken if it's in its range, and is told that range
 }
 
 // ## Choosing the billing day
-
-// The next charge is carried out, but there's no answer until the bank is set to `:ok`.
-fn withhold_answers() {
-  Peers.set_status("visa", 500)
-  set_peer_behavior("bank", Behavior { path: "/resolutions", response: :status(500) })
-}
 
 test "a chosen day costs nothing until the next renewal, which is a short one" {
   with_bank(() => {
@@ -759,10 +573,6 @@ test "a gift survives a kill, and counts once when its line is sent again" {
 }
 
 // ## A busy or troubled service
-
-fn crowd(size: Int) -> Text {
-  List<Text>.filled_by(size, at => sign_up(at + 1, "c{at}", ["card{at}"])).join("")
-}
 
 test "a rush of renewals is paced, and a new signup goes to the front" {
   with_bank(() => {
@@ -1157,8 +967,6 @@ fn run_up_debts(count: Int) -> Text {
     .join("")
 }
 
-fn has_paid(customer: Str) -> Bool { Peers.payments.any(paid => paid.customer == customer) }
-
 test "a debt's unanswered charge is resolved ahead of other debts once a signup needs its card" {
   with_bank(() => {
     new_cards = run_up_debts(60)
@@ -1298,11 +1106,6 @@ test "a cancellation that's waiting when the collector starts is read before the
     wait(1m)
     expect Peers.payments.size == 1 and diary(process.stdout(), "ann") == ["31 subscription_ended"]
   })
-}
-
-// Actions that change nothing, numbered from 101.
-fn backlog(size: Int) -> Text {
-  List<Text>.filled_by(size, at => action(101 + at, "stranger", "cancel")).join("")
 }
 
 test "however many actions are waiting, they're all carried out before a charge is chosen" {
