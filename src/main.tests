@@ -4,7 +4,6 @@ import server/scenarios {
   Behavior, CommandResult, FakeResponse, HostProcess, PeerRequest, Peers, move_clock, peer_address,
   run_command, set_disk_fault, set_peer, set_peer_behavior, start_command, wait, write_file,
 }
-import ./plans { PeriodMonths, Plan }
 import ./samples { all_plans, basic, on }
 import ./stories/helpers/bank { Bank, Payment, has_paid, withhold_answers }
 import ./stories/helpers/input { action, backlog, crowd, sign_up }
@@ -16,7 +15,7 @@ import ./stories/helpers/runs {
 with scenarios
 with Peers = Bank.new()
 
-fn with_bank(story: fn()) {
+pub fn with_bank(story: fn()) {
   variables: [Str] = ["PAYMENTS_URL={peer_address("bank")}", "PAYMENTS_TOKEN=placeholder-token"]
   scenarios.run(
     main,
@@ -89,486 +88,6 @@ test "a line that can't be read is reported, and the rest are acted on" {
     report = printed(run.stdout)[0]
     expect report.kind() == "unreadable_line" and report.int("line") == 2
     expect run.exit_code == 0 and Peers.payments.size == 1
-  })
-}
-
-test "a bad setting stops it from starting" {
-  with_bank(() => {
-    arguments = each(
-      "--plans missing.json --data data",
-      "{collector} --rate 0",
-      "PAYMENTS_URL=nowhere {collector}",
-    )
-    run = run_command(arguments)
-    expect run.exit_code == 2 and run.stdout == ""
-  })
-}
-
-test "two collectors can't share a folder" {
-  with_bank(() => {
-    _ = start_command(collector)
-    wait(1s)
-    second = run_command(collector)
-    expect second.exit_code == 1 and second.stderr.contains("another collector")
-  })
-}
-
-// ## Billing by the calendar
-
-test "a monthly plan that's taken on the 31st renews on each month's last day" {
-  with_bank(() => {
-    var run = start_with("ann", "monthly", "2027-01-31")
-    dates: [Str] = [
-      "2027-01-31", "2027-02-28", "2027-03-31", "2027-04-30", "2027-05-31", "2027-06-30",
-      "2027-07-31", "2027-08-31", "2027-09-30", "2027-10-31", "2027-11-30", "2027-12-31",
-      "2028-01-31", "2028-02-29",
-    ]
-
-    is_restarted = each(false, true)
-    for date in dates[1..13] {
-      if is_restarted { run.restart() }
-      run.go_to(date)
-    }
-
-    expect run.periods() == List<Text>.filled_by(13, at => "900 {dates[at]} {dates[at + 1]}")
-  })
-}
-
-test "an annual plan that's taken on a leap day gets back to it" {
-  with_bank(() => {
-    run = start_with("al", "annual", "2028-02-29")
-    for year in 2029..=2031 { run.go_to("{year}-02-28") }
-    expect run.periods() == [
-      "9000 2028-02-29 2029-02-28",
-      "9000 2029-02-28 2030-02-28",
-      "9000 2030-02-28 2031-02-28",
-      "9000 2031-02-28 2032-02-29",
-    ]
-  })
-}
-
-test "a trial's end sets the billing day, even if it's paid for late" {
-  with_bank(() => {
-    run = start_with("bo", "monthly_premium", "2027-01-24")
-    Peers.set_shortfalls(1)
-    for date in ["2027-01-31", "2027-02-02", "2027-02-28"] { run.go_to(date) }
-    expect run.periods() == ["1800 2027-01-31 2027-02-28", "1800 2027-02-28 2027-03-31"]
-  })
-}
-
-test "a payment after a suspension sets the billing day" {
-  with_bank(() => {
-    run = start_with("bo", "monthly_premium", "2027-01-24")
-    Peers.set_shortfalls(3)
-    for date in ["01-31", "02-02", "02-06", "02-07"] { run.go_to("2027-{date}") }
-    expect summary(run.output()).last() == "access_suspended"
-    for date in ["02-13", "03-13"] { run.go_to("2027-{date}") }
-    expect run.periods() == ["1800 2027-02-13 2027-03-13", "1800 2027-03-13 2027-04-13"]
-  })
-}
-
-test "a change of plan is credited by the month's real days, and sets the billing day" {
-  with_bank(() => {
-    run = start_with("cy", "monthly", "2027-02-01")
-    run.go_to("2027-02-10")
-    move_clock(12h)
-    run.send(action(2, "cy", "change_plan", "monthly_premium"))
-    expect run.periods() == ["900 2027-02-01 2027-03-01", "1222 2027-02-10 2027-03-10"]
-    expect run.output().contains(`"credit_used":578`)
-      and run.output().contains(`"ends":"2027-03-10T21:0`)
-  })
-}
-
-test "a plan needs either days or from 1 to 1,200 months" {
-  with_bank(() => {
-    (length, exit_code) = each(
-      (`,"days":30,"months":1`, 2),
-      ("", 2),
-      (`,"months":0`, 2),
-      (`,"months":1201`, 2),
-      (`,"months":1200`, 0),
-    )
-    write_file("plans.json", "\{\"plans\":[\{\"name\":\"basic\",\"cents\":900{length}}]}")
-    run = run_command("{collector} --once", input: sign_up(1, "ann", ["visa"]))
-    expect run.exit_code == exit_code and has_paid("ann") == (exit_code == 0)
-  })
-}
-
-// Returns what the collector says of a plan with this value in one of its fields.
-fn complaint_about(field: Str, value: Int) -> Text {
-  others = match field {
-    "cents" => `"days":30`
-    "trial_days" => `"cents":900,"days":30`
-    else => `"cents":900`
-  }
-
-  write_file("plans.json", "\{\"plans\":[\{\"name\":\"basic\",{others},\"{field}\":{value}}]}")
-  run = run_command("{collector} --once")
-  expect run.exit_code == if run.stderr.is_empty() { 0 } else { 2 }
-  copy run.stderr.trim().trim_prefix(`collector: "plans.json":1: `)
-}
-
-test "a count that's negative or over 65,535 is told its real range" {
-  with_bank(() => {
-    expect complaint_about("days", each(-1, 65_566)) == "days must be 1 to 36500"
-    expect complaint_about("months", each(-1, 65_537)) == "months must be 1 to 1200"
-    expect complaint_about("trial_days", each(-1, 65_536)) == "trial_days must be 0 to 36500"
-  })
-}
-
-test "any number in a plan is taken if it's in its range, and is told that range if not" (
-  drawn: Int,
-) {
-  with_bank(() => {
-    for (field, low, high) in [
-      ("cents", 0, 100_000_000_000),
-      ("days", 1, 36_500),
-      ("months", 1, 1200),
-      ("trial_days", 0, 36_500),
-    ] {
-      for value in [drawn, low - 1, low, high, high + 1] {
-        expect complaint_about(field, value)
-          == if low <= value <= high { "" } else { "{field} must be {low} to {high}" }
-      }
-    }
-  })
-}
-
-// ## Choosing the billing day
-
-test "a chosen day costs nothing until the next renewal, which is a short one" {
-  with_bank(() => {
-    var run = start_with("di", "monthly", "2027-02-10")
-    run.go_to("2027-02-20")
-    run.send(action(2, "di", "set_billing_day", day: 25))
-    expect summary(run.output())[3..] == ["action_accepted"] and Peers.calls.size == 1
-    for date in ["2027-03-10", "2027-03-25"] {
-      if each(false, true) { run.restart() }
-      run.go_to(date)
-    }
-
-    expect run.periods()[1..] == ["482 2027-03-10 2027-03-25", "900 2027-03-25 2027-04-25"]
-  })
-}
-
-test "a short period's credit is a share of what it cost, and the choice outlasts the plan" {
-  with_bank(() => {
-    run = start_with("di", "monthly", "2027-02-10")
-    run.send(action(2, "di", "set_billing_day", day: 25))
-    for date in ["2027-03-10", "2027-03-15"] { run.go_to(date) }
-    move_clock(12h)
-    run.send(action(3, "di", "change_plan", "monthly_premium"))
-    expect run.output().contains(`"credit_used":289`)
-      and run.output().contains(`"ends":"2027-04-15T21:0`)
-    for date in ["2027-04-16", "2027-04-26"] { run.go_to(date) }
-    expect run.periods()[2..]
-      == ["1511 2027-03-15 2027-04-15", "580 2027-04-15 2027-04-25", "1800 2027-04-25 2027-05-25"]
-  })
-}
-
-test "an annual plan moves by the rest of a whole year" {
-  with_bank(() => {
-    run = start_with("di", "annual", "2027-03-10")
-    run.send(action(2, "di", "set_billing_day", day: 25))
-    run.go_to("2028-03-10")
-    expect run.periods()[1..] == ["8655 2028-03-10 2029-02-25"]
-  })
-}
-
-test "a short month's last day counts as the chosen day" {
-  with_bank(() => {
-    run = start_with("di", "monthly", "2027-01-28")
-    run.send(action(2, "di", "set_billing_day", day: 31))
-    run.go_to("2027-02-28")
-    expect run.periods()[1..] == ["900 2027-02-28 2027-03-31"]
-  })
-}
-
-test "a day that's chosen while a renewal is unanswered waits for the next one" {
-  with_bank(() => {
-    run = start_with("ivy", "monthly", "2027-02-10")
-    withhold_answers()
-    run.go_to("2027-03-10")
-    run.send(action(2, "ivy", "set_billing_day", day: 25))
-    expect Peers.payments.size == 2 and run.periods().size == 1
-    set_peer("bank", :ok)
-    for date in ["2027-03-11", "2027-04-10"] { run.go_to(date) }
-    expect run.periods()[1..] == ["900 2027-03-10 2027-04-10", "435 2027-04-10 2027-04-25"]
-  })
-}
-
-test "a short period that's over before it's charged for gives way to a whole one" {
-  with_bank(() => {
-    run = start_with("di", "monthly", "2027-02-22")
-    run.send(action(2, "di", "set_billing_day", day: 25))
-    Peers.set_shortfalls(2)
-    for date in ["03-22", "03-24", "03-27", "03-28", "04-28"] { run.go_to("2027-{date}") }
-    expect summary(run.output())[4..] == [
-      "declined visa insufficient_funds 96",
-      "payment_overdue",
-      "declined visa insufficient_funds 96",
-      "grace_ending",
-      "receipt 900",
-      "receipt 810",
-    ]
-    expect run.output().lines()[5].contains(`"cents":96,`)
-      and run.output().lines()[7].contains(`"cents":900,`)
-    expect run.periods()[1..] == ["900 2027-03-28 2027-04-28", "810 2027-04-28 2027-05-25"]
-  })
-}
-
-test "a short period that's over before it's approved is as many days from the approval" {
-  with_bank(() => {
-    var run = start_with("di", "monthly", "2027-02-22")
-    run.send(action(2, "di", "set_billing_day", day: 25))
-    withhold_answers()
-    run.go_to("2027-03-22")
-    if each(false, true) { run.restart() }
-    set_peer("bank", :ok)
-    for date in ["2027-03-26", "2027-03-29"] { run.go_to(date) }
-    expect run.periods()[1..] == ["96 2027-03-26 2027-03-29", "783 2027-03-29 2027-04-25"]
-  })
-}
-
-test "a billing day has to be from 1 to 31" {
-  with_bank(() => {
-    line = each(
-      action(1, "di", "set_billing_day", day: 0),
-      action(1, "di", "set_billing_day", day: 32),
-      action(1, "di", "set_billing_day"),
-    )
-    expect summary(run_command("{collector} --once", input: line).stdout) == ["unreadable_line"]
-  })
-}
-
-test "a stranger, or someone who has canceled, can't choose a day" {
-  with_bank(() => {
-    run = start_with("di", each("monthly", "basic"), "2027-02-10")
-    run.send(
-      action(2, "di", "cancel") + action(3, each("di", "stranger"), "set_billing_day", day: 25)
-    )
-    expect run.output().contains(`"seq":3,"reason":"not_subscribed"`)
-  })
-}
-
-// ## From days to months
-
-fn move_basic_to(months: PeriodMonths) {
-  offer_only([Plan { ..basic, cents: 1100, days: none, months }])
-}
-
-test "a customer on 30 days moves to a month at their own price, but not to a year" {
-  with_bank(() => {
-    var run = start_with("hal", "basic", "2027-03-01")
-    run.send(action(2, "hal", "set_billing_day", day: 25))
-    expect run.output().contains(`"seq":2,"reason":"plan_in_days"`)
-
-    (months, last_end) = each<(PeriodMonths, Str)>((1, "2027-05-31"), (12, "2027-05-30"))
-    run.go_to("2027-03-15")
-    move_basic_to(months)
-    run.restart()
-    wait(2m)
-    expect run.process.stdout() == "" and Peers.calls.size == 1
-    for date in ["2027-03-31", "2027-04-30"] { run.go_to(date) }
-    expect run.periods()[1..] == ["900 2027-03-31 2027-04-30", "900 2027-04-30 {last_end}"]
-    expect summary(run.process.stdout()) == ["receipt 900", "receipt 900"]
-  })
-}
-
-// The last version without months wrote this. Its snapshot has Hal's signup of March 1, and its
-// last line has his unanswered renewal of March 31.
-const journal_in_days: [u8] = embed "journal_in_days.txt"
-
-test "an account that was saved before there were months moves to them too" {
-  with_bank(() => {
-    is_renewing = each(false, true)
-    lines =
-      journal_in_days.utf8_lossy().lines().first_items(if is_renewing { 4 } else { 3 }).join("\n")
-    write_file("data/journal", "{lines}\n")
-    if is_renewing { Peers.approve("hal:2:1") }
-
-    move_basic_to(1)
-    run = start_on(if is_renewing { "2027-04-01" } else { "2027-03-15" })
-    wait(1s)
-    for date in ["2027-04-02", "2027-05-01"] { run.go_to(date) }
-    expect summary(run.output()) == ["receipt 900", "receipt 900"]
-
-    // A charge that was under way buys 30 days, so it's April 30 that sets the billing day.
-    last_end = if is_renewing { "2027-05-30" } else { "2027-05-31" }
-    expect run.periods() == ["900 2027-03-31 2027-04-30", "900 2027-04-30 {last_end}"]
-  })
-}
-
-// ## Free days
-
-test "free days put off the next renewal, and add up" {
-  with_bank(() => {
-    run = start_with("ann", "weekly", "2027-03-01")
-    run.go_to("2027-03-05")
-    expect run.answers_to(action(2, "ann", "give_days", days: 3))
-      == ["action_accepted", "days_given 3 2027-03-11T09:00"]
-    for date in ["2027-03-08", "2027-03-10"] { run.go_to(date) }
-    expect summary(run.output()).last() == "days_given 3 2027-03-11T09:00" and Peers.calls.size == 1
-
-    is_given_more = each(false, true)
-    if is_given_more {
-      expect run.answers_to(action(3, "ann", "give_days", days: 2))
-        == ["action_accepted", "days_given 2 2027-03-13T09:00"]
-    }
-
-    run.go_to("2027-03-11")
-    expect Peers.payments.size == if is_given_more { 1 } else { 2 }
-    run.go_to("2027-03-13")
-    expect run.periods()[1..]
-      == [if is_given_more { "300 2027-03-13 2027-03-20" } else { "300 2027-03-11 2027-03-18" }]
-    expect Peers.payments[1..] == [Payment { customer: "ann", period: 2, cents: 300 }]
-  })
-}
-
-test "after free days, a short period gets back to the billing day, or to a chosen one" {
-  with_bank(() => {
-    run = start_with("bo", "monthly", "2027-02-10")
-    (days, chosen, renewals) = each<(Int, Int?, List<Text>)>(
-      (5, none, ["754 2027-03-15 2027-04-10", "900 2027-04-10 2027-05-10"]),
-      (31, none, ["900 2027-04-10 2027-05-10"]),
-      (5, 25, ["321 2027-03-15 2027-03-25", "900 2027-03-25 2027-04-25"]),
-    )
-
-    if chosen is some(day) { run.send(action(2, "bo", "set_billing_day", day: day)) }
-    run.go_to("2027-03-01")
-    run.send(action(3, "bo", "give_days", days: days))
-    for date in ["03-10", "03-15", "03-25", "04-10"] { run.go_to("2027-{date}") }
-    expect run.periods()[1..] == renewals
-  })
-}
-
-test "a free day at the end of a short month keeps the 31st" {
-  with_bank(() => {
-    run = start_with("cy", "monthly", "2027-01-31")
-    run.go_to("2027-02-20")
-    expect run.answers_to(action(2, "cy", "give_days", days: 1))[1]
-      == "days_given 1 2027-03-01T09:00"
-    for date in ["02-28", "03-01", "03-31"] { run.go_to("2027-{date}") }
-    expect run.periods()[1..] == ["870 2027-03-01 2027-03-31", "900 2027-03-31 2027-04-30"]
-  })
-}
-
-// Di's trial would end on March 8, and she has been reminded. It's 21:00 on March 6.
-fn start_late_in_trial() -> Run {
-  run = start_with("di", "monthly_premium", "2027-03-01")
-  for date in ["2027-03-05", "2027-03-06"] { run.go_to(date) }
-  move_clock(12h)
-  expect diary(run.output(), "di") == ["0 access_granted", "4 trial_ending"]
-  run
-}
-
-test "a longer trial gets another reminder, and its new end sets the billing day" {
-  with_bank(() => {
-    run = start_late_in_trial()
-    expect run.answers_to(action(2, "di", "give_days", days: 10))
-      == ["action_accepted", "days_given 10 2027-03-18T09:00"]
-    for date in ["03-08", "03-14", "03-15", "03-17", "03-18"] { run.go_to("2027-{date}") }
-    expect diary(run.output(), "di")[2..] == ["5 days_given", "14 trial_ending", "17 receipt"]
-    expect run.output().lines()[5].contains(`"ends":"2027-03-18T09:00`)
-    expect run.periods() == ["1800 2027-03-18 2027-04-18"]
-  })
-}
-
-test "a trial that still ends within three days gets its reminder at once" {
-  with_bank(() => {
-    expect start_late_in_trial().answers_to(action(2, "di", "give_days", days: 1))
-      == ["action_accepted", "days_given 1 2027-03-09T09:00", "trial_ending 2027-03-09T09:00"]
-  })
-}
-
-test "a customer who has canceled gets their free days, and stays canceled" {
-  with_bank(() => {
-    run = start_with("ed", "monthly", "2027-03-01")
-    run.go_to("2027-03-10")
-    run.send(action(2, "ed", "cancel"))
-    run.go_to("2027-03-20")
-    run.send(action(3, "ed", "give_days", days: 4))
-    for date in ["04-01", "04-04", "04-05", "04-06"] { run.go_to("2027-{date}") }
-    expect run.answers_to(action(4, "ed", "give_days", days: 4))
-      == ["action_refused not_subscribed"]
-    run.go_to("2027-06-01")
-    expect diary(run.output(), "ed")[2..] == ["19 days_given", "35 subscription_ended"]
-    expect Peers.calls.size == 1
-  })
-}
-
-test "no days are given in a grace period, which runs on" {
-  with_bank(() => {
-    run = start_with("fay", "monthly", "2027-03-01")
-    Peers.set_shortfalls(9)
-    for date in ["04-01", "04-02"] { run.go_to("2027-{date}") }
-    expect run.answers_to(action(2, "fay", "give_days", days: 5)) == ["action_refused payment_due"]
-    for date in ["04-03", "04-06", "04-07", "04-08", "04-09"] { run.go_to("2027-{date}") }
-    expect diary(run.output(), "fay").last() == "38 access_suspended"
-    expect run.answers_to(action(3, "fay", "give_days", days: 5)) == ["action_refused payment_due"]
-  })
-}
-
-test "no days are given while a renewal is unanswered" {
-  with_bank(() => {
-    run = start_with("fay", "monthly", "2027-03-01")
-    withhold_answers()
-    run.go_to("2027-04-01")
-    expect run.answers_to(action(2, "fay", "give_days", days: 5)) == ["action_refused payment_due"]
-    set_peer("bank", :ok)
-    run.go_to("2027-04-02")
-    expect run.periods()[1..] == ["900 2027-04-01 2027-05-01"]
-  })
-}
-
-test "no days are given to a stranger, or to a signup that hasn't paid" {
-  with_bank(() => {
-    Peers.set_shortfalls(1)
-    run = start_with("fay", "monthly", "2027-03-01")
-    expect run.answers_to(action(2, "fay", "give_days", days: 5)) == ["action_refused payment_due"]
-    expect run.answers_to(action(3, "stranger", "give_days", days: 5))
-      == ["action_refused not_subscribed"]
-  })
-}
-
-test "a gift has to be from 1 to 90 days" {
-  with_bank(() => {
-    run = start_with("ann", "weekly", "2027-03-01")
-    for line in [
-      action(2, "ann", "give_days", days: 0),
-      action(2, "ann", "give_days", days: 91),
-      action(2, "ann", "give_days"),
-    ] {
-      expect run.answers_to(line) == ["unreadable_line"]
-    }
-
-    expect run.answers_to(action(2, "ann", "give_days", days: 1))[1]
-      == "days_given 1 2027-03-09T09:00"
-    expect run.answers_to(action(3, "ann", "give_days", days: 90))[1]
-      == "days_given 90 2027-06-07T09:00"
-  })
-}
-
-// The last version without free days wrote this. It has Ann's signup for `weekly` of March 1.
-const journal_before_gifts: [u8] = embed "journal_before_gifts.txt"
-
-test "a gift survives a kill, and counts once when its line is sent again" {
-  with_bank(() => {
-    is_old_account = each(false, true)
-    if is_old_account { write_file("data/journal", journal_before_gifts) }
-    first = start_on("2027-03-01")
-    if not is_old_account { first.send(action(1, "ann", "sign_up", "weekly", ["visa"])) }
-    first.go_to("2027-03-05")
-    gift = action(2, "ann", "give_days", days: 3)
-    expect first.answers_to(gift) == ["action_accepted", "days_given 3 2027-03-11T09:00"]
-    first.process.signal(:kill)
-    wait(1s)
-
-    second = start_on("2027-03-06")
-    wait(1s)
-    expect second.answers_to(gift) == ["action_skipped"]
-    for date in ["2027-03-08", "2027-03-11"] { second.go_to(date) }
-    expect second.periods() == ["300 2027-03-11 2027-03-18"]
   })
 }
 
