@@ -13,7 +13,7 @@
 //     stalls          cards that never get an answer                          14
 //     actions         bad lines, `seq`, and actions that wait to be read      6
 //     crashes         kills, power cuts, failing disks and lost calls         1, 3, 5, 13
-//     stopping        signals, and output that's closed
+//     stopping        signals, closed output, and what comes due in a stop
 //     settings        the command line, the data folder and the plans file
 import server/scenarios { Peers, peer_address }
 import ./samples { all_plans }

@@ -34,6 +34,20 @@ test "a seq that's far too high is refused, and the next cancellation counts" {
   })
 }
 
+test "a seq that was too high is judged afresh when it's sent again" {
+  with_bank(() => {
+    run = start_with("fay", "monthly_premium", "2027-03-01")
+    cancel = action(1_000_003, "fay", "cancel")
+    expect run.answers_to(cancel) == ["action_refused seq_too_high"]
+    expect run.answers_to(action(2, "fay", "set_cards", cards: ["amex"])) == ["action_accepted"]
+    expect run.answers_to(cancel) == ["action_accepted"]
+    expect run.answers_to(cancel) == ["action_skipped"]
+    for date in ["2027-03-07", "2027-03-08"] { run.go_to(date) }
+    expect diary(run.output(), "fay") == ["0 access_granted", "7 subscription_ended"]
+    expect Peers.calls.is_empty()
+  })
+}
+
 test "a new data folder's first seq can be as high as it likes" {
   with_bank(() => {
     (first, second) =

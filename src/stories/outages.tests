@@ -6,7 +6,7 @@ import /src/main { with_bank }
 import ./helpers/bank { Bank }
 import ./helpers/input { action, crowd, sign_up }
 import ./helpers/output { diary, receipts }
-import ./helpers/runs { collector, start_with }
+import ./helpers/runs { collector, start_with, wait_minutes }
 
 with scenarios
 with Peers = Bank.new()
@@ -105,6 +105,29 @@ test "a service that asks for a pause gets one" {
     expect Peers.payments.is_empty()
     wait(5s)
     expect Peers.payments.size == 3
+  })
+}
+
+test "one call's Retry-After pauses everyone, for an hour at most or until a restart" {
+  with_bank(() => {
+    overloaded = Behavior { response: :status(503), headers: [("retry-after", "7200")] }
+    set_peer_behavior("bank", overloaded)
+    var run = start_with("gus", "monthly", "2027-03-01")
+    set_peer("bank", :ok)
+    wait(1s)
+    run.send(action(2, "hal", "sign_up", "monthly", ["amex"]))
+
+    is_restarted = each(false, true)
+    wait_minutes(if is_restarted { 9 } else { 59 })
+    wait(56s)
+    expect Peers.calls.is_empty()
+    if is_restarted { run.restart() } else { wait(1s) }
+    wait(4s)
+    for customer in ["gus", "hal"] {
+      expect diary(run.output(), customer) == ["0 access_granted", "0 receipt"]
+    }
+
+    expect Peers.payments.size == 2
   })
 }
 

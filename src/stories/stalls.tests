@@ -4,15 +4,10 @@ import /src/main { with_bank }
 import ./helpers/bank { Bank }
 import ./helpers/input { crowd, sign_up }
 import ./helpers/output { diary, summary }
-import ./helpers/runs { collector }
+import ./helpers/runs { collector, wait_minutes }
 
 with scenarios
 with Peers = Bank.new()
-
-// One long wait would move the clock in jumps, with no calls between them.
-fn wait_minutes(minutes: Int) {
-  for _ in 0..minutes { wait(1m) }
-}
 
 test "a renewal is charged, though earlier ones never get an answer" {
   with_bank(() => {

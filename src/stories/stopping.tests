@@ -1,12 +1,13 @@
-// Stopping at a signal, or when the output is closed.
+// Stopping at a signal or when the output is closed, and what comes due meanwhile.
 import server/scenarios {
   Peers, move_clock, run_command, set_disk_fault, set_peer, start_command, wait,
 }
 import /src/main { with_bank }
+import /src/samples { on }
 import ./helpers/bank { Bank }
 import ./helpers/input { action, backlog, crowd, sign_up }
-import ./helpers/output { diary, receipts }
-import ./helpers/runs { collector }
+import ./helpers/output { diary, receipts, summary }
+import ./helpers/runs { collector, start_with }
 
 with scenarios
 with Peers = Bank.new()
@@ -24,6 +25,24 @@ test "at a signal, the calls under way are finished and no more are started" {
     // Nothing is left to resolve, or to announce again.
     expect receipts(run_command("{collector} --once").stdout).size == 3
       and Peers.call_times.size == 5
+  })
+}
+
+test "at a hangup, the call under way gets its receipt, and the next run makes the other" {
+  with_bank(() => {
+    set_peer("bank", :slow(3s))
+    process = start_command("{collector} --in-flight 1")
+    process.type_text(
+      action(1, "ivy", "sign_up", "monthly", ["visa"])
+        + action(2, "jo", "sign_up", "monthly", ["amex"])
+    )
+    wait(1s)
+    process.signal(:hup)
+    expect process.wait_for_exit(10s) == 0 and Peers.calls == ["charge ivy:1:1 visa"]
+    expect diary(process.stdout(), "ivy") == ["0 access_granted", "0 receipt"]
+
+    expect summary(run_command("{collector} --once").stdout) == ["access_granted", "receipt 900"]
+    expect Peers.calls[1..] == ["charge jo:1:1 amex"]
   })
 }
 
@@ -92,5 +111,28 @@ test "notices that couldn't be printed come out in the next run" {
     expect process.wait_for_exit(10s) == 1
     expect diary(run_command("{collector} --once").stdout, "ann")
       == ["0 access_granted", "0 access_granted", "0 receipt"]  // The first has a spare copy.
+  })
+}
+
+// ## What comes due while it's stopped
+
+test "a trial that ends during a stop is charged with no reminder" {
+  with_bank(() => {
+    var run = start_with("di", "monthly_premium", "2027-03-01")
+    run.go_to("2027-03-04")
+    run.stop_until(on("2027-03-08") + 1m)
+    expect diary(run.output(), "di") == ["0 access_granted", "7 receipt"]
+    expect run.periods() == ["1800 2027-03-08 2027-04-08"]
+  })
+}
+
+test "a renewal that's nearly a period late is charged just before the next" {
+  with_bank(() => {
+    var run = start_with("ed", "weekly", "2027-03-01")
+    run.stop_until(on("2027-03-15") - 1m)
+    wait(55s)
+    expect run.periods()[1..] == ["300 2027-03-08 2027-03-15"]
+    wait(10s)
+    expect run.periods()[2..] == ["300 2027-03-15 2027-03-22"]
   })
 }

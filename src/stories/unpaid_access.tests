@@ -1,11 +1,11 @@
 // Customers who never run out of cards, and the ten declines that move their bills on.
-import server/scenarios { Peers, move_clock, wait }
+import server/scenarios { Peers, move_clock, run_command, wait, write_file }
 import /src/main { with_bank }
 import /src/samples { on }
 import ./helpers/bank { Bank }
 import ./helpers/input { action }
-import ./helpers/output { diary }
-import ./helpers/runs { Run, start_with }
+import ./helpers/output { diary, receipts, summary }
+import ./helpers/runs { Run, collector, start_with }
 
 with scenarios
 with Peers = Bank.new()
@@ -61,5 +61,21 @@ test "a bill is overdue at its tenth decline, and the remaining cards are still 
     if bad_cards >= 10 { expected.insert(10, "7 payment_overdue") }
     expect diary(run.output(), "bo")[2..] == expected + ["7 receipt"]
     expect run.periods() == ["1800 2027-03-08 2027-04-08"]
+  })
+}
+
+// The last version with its accounts in their first layout wrote this, and the lines between its
+// snapshot and its last have been left out. Kim's trial ended on March 8, with twelve junk cards
+// and a good one. Six were declined, and the seventh's charge is rejected but not yet resolved.
+const six_declines: [u8] = embed "journals/six_declines.txt"
+
+test "an older journal's declines and its rejection count toward ten" {
+  with_bank(() => {
+    write_file("data/journal", six_declines)
+    run = run_command("{collector} --once --now 2027-03-08T10:00:00Z")
+    var expected = List<Text>.filled_by(6, at => "declined junk{6 + at} do_not_honor 1800")
+    expected.insert(4, "payment_overdue")
+    expect summary(run.stdout) == expected + ["receipt 1800"]
+    expect receipts(run.stdout)[0].period() == "1800 2027-03-08 2027-04-08"
   })
 }

@@ -25,6 +25,11 @@ pub fn plans_file(offered: [Plan]) -> Text {
 // Changes the plans file, which has all the sample plans until then. It's read at the next start.
 pub fn offer_only(offered: [Plan]) { write_file("plans.json", plans_file(offered)) }
 
+// One long wait would move the clock in jumps, with no calls between them.
+pub fn wait_minutes(minutes: Int) {
+  for _ in 0..minutes { wait(1m) }
+}
+
 pub fn wait_days(days: Int) {
   for _ in 0..days { wait(24h, jumps: 4) }
 }
@@ -61,10 +66,14 @@ pub fn Run.go_to(self, date: Str) {
   wait(2m)
 }
 
-pub fn Run.restart(edit self) {
+pub fn Run.restart(edit self) { @stop_until(@now()) }
+
+// Stops the collector, and starts it again at this time.
+pub fn Run.stop_until(edit self, time: Moment) {
   @process.signal(:term)
   expect @process.wait_for_exit(20s) == 0
   @earlier_output += @process.stdout()
+  if time > @now() { move_clock(time - @now()) }
   @process = start_command("{collector} --now {@now()}")
   wait(1s)
 }
