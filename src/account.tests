@@ -1,5 +1,5 @@
 import ./plans { TrialDays }
-import ./samples { basic, catalog, monthly, on_day, premium, yearly }
+import ./samples { basic, catalog, dearer_in_months, monthly, on_day, premium, yearly }
 
 // An account and all that it has announced, on a clock that the test moves.
 type Story {
@@ -811,17 +811,9 @@ test "whenever it's taken, a monthly plan that's renewed on time bills 12 times 
 
 // ## From days to months
 
-const in_months = Catalog {
-  plans: [
-    Plan { name: "basic", cents: 1100, months: 1 },
-    Plan { name: "premium", cents: 2000, months: 1 },
-    Plan { name: "yearly", cents: 9900, months: 12 },
-  ],
-}
-
 test "a move to months goes straight to a chosen day, and is for good" {
   var story = subscribed(basic)
-  story.catalog = in_months
+  story.catalog = dearer_in_months
   story.choose_day(25)
   story.now = on_day(30)
   expect story.charge(:approved).quote.to_charge == 725 and story.receipt().ends == on_day(55)
@@ -833,7 +825,7 @@ test "a move to months goes straight to a chosen day, and is for good" {
 
 test "a move to months that hasn't happened yet is undone with the plans file" {
   var story = subscribed(basic)
-  story.catalog = in_months
+  story.catalog = dearer_in_months
   story.choose_day(25)
   _ = story.at(on_day(10))
   story.catalog = catalog
@@ -844,10 +836,10 @@ test "a move to months that hasn't happened yet is undone with the plans file" {
 test "a charge that's under way buys what it would have, however the plans file changes" {
   var story = subscribed(basic)
   was_in_months = each(false, true)
-  if was_in_months { story.catalog = in_months }
+  if was_in_months { story.catalog = dearer_in_months }
   story.now = on_day(30)
   _ = story.send()
-  story.catalog = if was_in_months { catalog } else { in_months }
+  story.catalog = if was_in_months { catalog } else { dearer_in_months }
   expect story.hear(:approved) == :wake(on_day(if was_in_months { 58 } else { 60 }))
   story.now = story.account.term.ends
   expect story.charge(:approved).quote.plan == Plan { name: "basic", cents: 900, months: 1 }
@@ -856,7 +848,7 @@ test "a charge that's under way buys what it would have, however the plans file 
 
 test "a trial that was taken in days is followed by months, at its own price" {
   var story = signed_up(premium)
-  story.catalog = in_months
+  story.catalog = dearer_in_months
   story.notices.clear()
   story.now = on_day(8)
   expect story.charge(:approved).quote.to_charge == 1800 and story.receipt().ends == on_day(38)
@@ -865,8 +857,8 @@ test "a trial that was taken in days is followed by months, at its own price" {
 
 test "the last period in days is credited by its days, and a failed change still ends in months" {
   var story = subscribed(basic)
-  story.catalog = in_months
-  story.account.change_plan(in_months.plans[1])
+  story.catalog = dearer_in_months
+  story.account.change_plan(dearer_in_months.plans[1])
   story.now = on_day(10)
   expect story.charge(:declined(:try_later)).quote.credit_used == 600
   story.now = on_day(30)
@@ -968,7 +960,7 @@ test "a whole period in place of the short one sets the billing day, unless one 
 
 test "free days after a period in days leave no billing day to get back to" {
   var story = subscribed(basic)
-  story.catalog = in_months
+  story.catalog = dearer_in_months
   story.give(5)
   story.now = on_day(35)
   expect story.charge(:approved).quote.to_charge == 900 and story.receipt().ends == on_day(63)

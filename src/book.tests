@@ -3,12 +3,32 @@ import ./actions { ChangePlan, SetCards, SignUp }
 import ./charges { Charge, Outcome }
 import ./samples { catalog, on_day }
 
-fn Book.ask(edit self, customer: Customer, request: Request, now: Moment) {
-  @act(Action { seq: @last_action + 1, customer, request: format.Flat(request) }, now)
+// ## Helpers for any test that drives a book
+
+// Sends an action with the next `seq`.
+pub fn ask(edit book: Book, customer: Customer, request: Request, now: Moment) {
+  book.act(Action { seq: book.last_action + 1, customer, request: format.Flat(request) }, now)
 }
 
+// Restores a book from these entries, by way of their JSON.
+pub fn restored(entries: [Entry], now: Moment, offered: Catalog = catalog) -> Book {
+  Book.restore(
+    offered,
+    now,
+    replay => for entry in entries { replay(json.decode_saved<Entry>(json.encode(entry))) },
+  )
+}
+
+pub fn snapshot_of(edit book: Book) -> List<Entry> {
+  var entries = List<Entry>()
+  book.take_snapshot(entry => entries.push(entry))
+  entries
+}
+
+// ## Actions and calls
+
 fn Book.sign_up(edit self, customer: Customer, cards: List<Card>, now: Moment) {
-  @ask(customer, :sign_up(SignUp { plan: "basic", cards }), now)
+  ask(edit self, customer, :sign_up(SignUp { plan: "basic", cards }), now)
 }
 
 // Starts the most urgent call, as a worker does when there's room for any.
@@ -56,14 +76,14 @@ test "an action that's sent again is skipped" {
 
 test "an action that can't be done is refused with its reason" {
   var book = Book.new(catalog)
-  book.ask("ann", :cancel, on_day(0))
+  ask(edit book, "ann", :cancel, on_day(0))
   expect book.last_news() == :action_refused(Refused { seq: 1, reason: :not_subscribed })
   book.sign_up("ann", ["visa"], on_day(0))
   book.sign_up("ann", ["visa"], on_day(0))
   expect book.last_news() == :action_refused(Refused { seq: 3, reason: :already_subscribed })
-  book.ask("ann", :change_plan(ChangePlan { plan: "gold" }), on_day(0))
+  ask(edit book, "ann", :change_plan(ChangePlan { plan: "gold" }), on_day(0))
   expect book.last_news() == :action_refused(Refused { seq: 4, reason: :unknown_plan })
-  book.ask("bo", :sign_up(SignUp { plan: "gold", cards: [] }), on_day(0))
+  ask(edit book, "bo", :sign_up(SignUp { plan: "gold", cards: [] }), on_day(0))
   expect book.last_news() == :action_refused(Refused { seq: 5, reason: :unknown_plan })
 }
 
@@ -121,14 +141,14 @@ test "a closed card isn't tried when it's given again, or by someone else" {
   expect book.next_call(on_day(1)) is some(:resolve(_))
   book.end_call("ann", :outcome(:declined(:closed)), on_day(1))
 
-  book.ask("ann", :set_cards(SetCards { cards: ["family"] }), on_day(1))
+  ask(edit book, "ann", :set_cards(SetCards { cards: ["family"] }), on_day(1))
   expect book.next_charge(on_day(1)).card == "own" and book.next_call(on_day(1)) is none
 }
 
 test "a customer who cancels while waiting in line isn't charged" {
   var book = Book.new(catalog)
   book.sign_up("ann", ["visa"], on_day(0))
-  book.ask("ann", :cancel, on_day(0))
+  ask(edit book, "ann", :cancel, on_day(0))
   expect book.next_call(on_day(0)) is none and book.next_timer() is none
 }
 
@@ -136,7 +156,7 @@ test "a cancellation during a call stops the backup card from being tried" {
   var book = Book.new(catalog)
   book.sign_up("ann", ["visa", "backup"], on_day(0))
   _ = book.next_charge(on_day(0))
-  book.ask("ann", :cancel, on_day(0))
+  ask(edit book, "ann", :cancel, on_day(0))
   book.end_call("ann", :outcome(each(Outcome.voided, :declined(:closed))), on_day(0))
   expect book.next_call(on_day(0)) is none and book.last_news() is :subscription_ended(_)
 }
@@ -145,8 +165,8 @@ test "a warning that's due comes at the end of a call, unless that pays or it's 
   var book = Book.new(catalog)
   book.sign_up("ann", ["visa"], on_day(0))
   _ = book.settle(:approved, on_day(0))
-  book.ask("ann", :set_cards(SetCards { cards: [] }), on_day(30))
-  book.ask("ann", :set_cards(SetCards { cards: ["main", "backup"] }), on_day(31))
+  ask(edit book, "ann", :set_cards(SetCards { cards: [] }), on_day(30))
+  ask(edit book, "ann", :set_cards(SetCards { cards: ["main", "backup"] }), on_day(31))
   _ = book.next_charge(on_day(36))
 
   ending =
@@ -158,14 +178,6 @@ test "a warning that's due comes at the end of a call, unless that pays or it's 
 }
 
 // ## Saving and restoring
-
-fn restored(entries: [Entry], now: Moment) -> Book {
-  Book.restore(
-    catalog,
-    now,
-    replay => for entry in entries { replay(json.decode_saved<Entry>(json.encode(entry))) },
-  )
-}
 
 test "a restored book resolves the charge that was under way, and still holds its card" {
   var book = Book.new(catalog)
@@ -179,7 +191,7 @@ test "a restored book resolves the charge that was under way, and still holds it
 test "a signup's second try is still a signup after a restart, and so is its backup" {
   var book = Book.new(catalog)
   book.sign_up("ann", [], on_day(0))
-  book.ask("ann", :set_cards(SetCards { cards: ["main", "backup"] }), on_day(1))
+  ask(edit book, "ann", :set_cards(SetCards { cards: ["main", "backup"] }), on_day(1))
   for card in ["main", "backup"] {
     book = restored([book.take_changes()], on_day(1))
     expect book.waiting() == :signup
@@ -235,9 +247,9 @@ test "notices are kept until they've been announced" {
 }
 
 test "a snapshot has every account, however many entries that takes" {
-  var book = Book.new(catalog), entries = List<Entry>()
+  var book = Book.new(catalog)
   for number in 0..each(0, 1000, 1001) { book.sign_up("c{number}", ["card{number}"], on_day(0)) }
-  book.take_snapshot(entry => entries.push(entry))
-  again = restored(entries, on_day(0))
+  again = restored(snapshot_of(edit book), on_day(0))
   expect again.accounts == book.accounts and again.outbox == book.outbox
+  expect again.last_action == book.last_action
 }

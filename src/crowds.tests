@@ -1,16 +1,15 @@
 // Runs crowds through the book and the pacer as the worker does, on a clock that jumps to whatever
 // happens next. So these tests can be large and long enough to use up the limits.
-import format
 import json
-import ./actions { Action, Request, SetCards, SignUp }
-import ./book { Book, Entry }
+import ./actions { SetCards, SignUp }
+import ./book { Book, ask, restored, snapshot_of }
 import ./cards { Card }
 import ./charges { Call, CallEnd, Customer }
 import ./pacer { InFlight, Pacer, Rate }
-import ./plans { Catalog, Plan }
-import ./samples { on }
+import ./plans { Catalog }
+import ./samples { monthly, on }
 
-const catalog = Catalog { plans: [Plan { name: "basic", cents: 900, months: 1 }] }
+const monthly_only = Catalog { plans: [monthly] }
 const answer_time = 1ms
 
 // What's wrong with a customer's calls. A `refused` charge gets a 403 and a `hanging` one no answer
@@ -20,11 +19,10 @@ type Trouble = refused | hanging | lost
 data CallUnderWay { ends: MonotonicTime, customer: Customer, ending: CallEnd }
 
 type Collector {
-  book: Book = Book.new(catalog),
+  book: Book = Book.new(monthly_only),
   pacer: Pacer,
   now: Moment,
   instant: MonotonicTime,
-  actions_sent: Int = 0,
   under_way: List<CallUnderWay> = [],
   troubles: Map<Customer, Trouble> = Map(),
   is_down: Bool = false,  // whether every call gets a 500
@@ -39,17 +37,12 @@ fn Collector.new(now: Moment, rate: Rate = 25, in_flight: InFlight = 16) -> Coll
   Collector { pacer: Pacer.new(rate, in_flight, instant), now, instant }
 }
 
-fn Collector.ask(edit self, customer: Customer, request: Request) {
-  @actions_sent += 1
-  @book.act(Action { seq: @actions_sent, customer, request: format.Flat(request) }, @now)
-}
-
 fn Collector.sign_up(edit self, customer: Customer, cards: List<Card>) {
-  @ask(customer, :sign_up(SignUp { plan: "basic", cards }))
+  ask(edit @book, customer, :sign_up(SignUp { plan: "monthly", cards }), @now)
 }
 
-fn Collector.give_card(edit self, customer: Customer, card: Card) {
-  @ask(customer, :set_cards(SetCards { cards: [card] }))
+fn Collector.set_cards(edit self, customer: Customer, cards: List<Card>) {
+  ask(edit @book, customer, :set_cards(SetCards { cards }), @now)
 }
 
 // Signs a customer up and has them pay, in no time.
@@ -71,13 +64,7 @@ fn Collector.go_to(edit self, time: Moment) {
 
 fn Collector.restart(edit self) {
   for call in replace(edit @under_way, []) { @pacer.end_call(call.customer, 0s, @instant) }
-  var saved = List<Text>()
-  @book.take_snapshot(entry => saved.push(json.encode(entry)))
-  @book = Book.restore(
-    catalog,
-    @now,
-    replay => for line in saved { replay(json.decode_saved<Entry>(line)) },
-  )
+  @book = restored(snapshot_of(edit @book), @now, monthly_only)
 }
 
 // Returns how a call ends, and how long that takes.
@@ -175,7 +162,7 @@ test "4,000 renewals that get 403 leave room for good ones, and all keep getting
 test "600 signups that hang leave room for a good one, a renewal and a debt" {
   var collector = Collector.new(on("2027-01-15"))
   collector.enroll("di", "old")
-  collector.ask("di", :set_cards(SetCards { cards: [] }))
+  collector.set_cards("di", [])
   collector.go_to(on("2027-02-01") + 1m)
   collector.enroll("gus", "gus")
   collector.go_to(on("2027-02-15"))
@@ -192,7 +179,7 @@ test "600 signups that hang leave room for a good one, a renewal and a debt" {
 
   collector.run_for(15m)
   collector.sign_up("cy", ["cy"])
-  collector.give_card("di", "new")
+  collector.set_cards("di", ["new"])
   collector.run_for(11s)
   expect collector.has_receipt("cy")
   collector.run_for(49s)
@@ -272,13 +259,13 @@ fn with_bills(bills: [(Customer, Card, Bill)], rate: Rate, in_flight: InFlight) 
   var collector = Collector.new(on("2027-02-01"), rate, in_flight)
   for (customer, card, bill) in bills {
     if bill is not :signup { collector.enroll(customer, card) }
-    if bill is :debt { collector.ask(customer, :set_cards(SetCards { cards: [] })) }
+    if bill is :debt { collector.set_cards(customer, []) }
   }
 
   collector.go_to(on("2027-03-15"))
   for (customer, card, bill) in bills {
     if bill is :signup { collector.sign_up(customer, [card]) }
-    if bill is :debt { collector.give_card(customer, card) }
+    if bill is :debt { collector.set_cards(customer, [card]) }
   }
 
   collector

@@ -1,7 +1,7 @@
 import file_details
-import format
 import system { FakeDisk, FakeLog }
-import ./actions { Action, Request, SignUp }
+import ./actions { SignUp }
+import ./book { ask }
 import ./samples { catalog, on_day }
 
 with Fs, Disk, FileInfo, FileControl = FakeDisk.new(), Log = FakeLog.new()
@@ -10,8 +10,7 @@ with Fs, Disk, FileInfo, FileControl = FakeDisk.new(), Log = FakeLog.new()
 fn write_journal(actions: Int) {
   var (journal, kept) = open("journal", catalog, on_day(0))
   for seq in 1..=actions {
-    request = Request.sign_up(SignUp { plan: "basic", cards: ["visa"] })
-    kept.act(Action { seq, customer: "ann", request: format.Flat(request) }, on_day(0))
+    ask(edit kept, "ann", :sign_up(SignUp { plan: "basic", cards: ["visa"] }), on_day(0))
     if seq < actions { kept.clear_outbox() }
     journal.save(edit kept)
   }
@@ -37,8 +36,8 @@ test "the file doesn't grow with time" {
 test "a journal that anyone can read becomes private when it outgrows its snapshot" {
   var (journal, kept) = open("journal", catalog, on_day(0))
   file_details.chmod("journal", 0o644)
-  for seq in 1..=600 {
-    kept.act(Action { seq, customer: "ann", request: format.Flat(Request.cancel) }, on_day(0))
+  for _ in 0..600 {
+    ask(edit kept, "ann", :cancel, on_day(0))
     journal.save(edit kept)
     kept.clear_outbox()
   }

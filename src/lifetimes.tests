@@ -1,29 +1,17 @@
 // Runs a few customers through years of random actions, declines, rejections, silences and crashes.
 // The rules are checked from outside, by what the payment service sees and what's announced.
-import format
-import json
 import random
 import time { Day }
-import ./actions { Action, ChangePlan, GiveDays, Request, SetBillingDay, SetCards, SignUp }
-import ./book { Book, Entry }
+import ./actions { ChangePlan, GiveDays, Request, SetBillingDay, SetCards, SignUp }
+import ./book { Book, Entry, ask, restored, snapshot_of }
 import ./cards { Card, Decline }
 import ./charges { Call, Charge, Customer, Outcome }
 import ./notices { DaysGiven, Overdue, Receipt, Refusal }
 import ./plans { Catalog, Plan }
-import ./samples { catalog, on_day, walk_period }
+import ./samples { catalog, in_months, on_day, walk_period }
 
 const customers: List<Customer> = ["ann", "bo", "cy"]
 const pauses = [1s, 1m, 5h, 24h, 72h, 240h, 720h]
-
-// The same plans at the same prices, as the plans file may come to give them, and one more.
-const in_months = Catalog {
-  plans: [
-    Plan { name: "basic", cents: 900, months: 1 },
-    Plan { name: "premium", cents: 1800, months: 1, trial_days: 7 },
-    Plan { name: "yearly", cents: 9000, months: 12 },
-    Plan { name: "quarterly", cents: 2500, months: 3 },
-  ],
-}
 
 // What stood when a period was billed, by a charge or by credit.
 data Billing { at: Moment, catalog: Catalog, chosen_day: Day? }
@@ -53,8 +41,7 @@ type World {
   now: Moment = on_day(0),
   catalog: Catalog = catalog,
   book: Book = Book.new(catalog),
-  saved: List<Text> = [],
-  actions_sent: Int = 0,
+  saved: List<Entry> = [],
   calls: List<Call> = [],  // that are under way
   charges: Map<Text, SeenCharge> = Map(),
   unanswered: Set<Customer> = Set(),
@@ -84,8 +71,7 @@ fn World.act(edit self) {
   }
 
   if request is :give_days(form) { @gift = form }
-  @actions_sent += 1
-  @book.act(Action { seq: @actions_sent, customer, request: format.Flat(request) }, @now)
+  ask(edit @book, customer, request, @now)
   if @book.outbox.any(news => news.notice.value is :action_accepted(_)) {
     if request is :cancel { @canceled.add(customer) }
     if request is :sign_up(_) { @canceled.swap_remove(customer) }
@@ -158,11 +144,7 @@ fn World.end_unanswered(edit self, call: Call) {
 
 fn World.crash(edit self) {
   @calls.clear()
-  @book = Book.restore(
-    @catalog,
-    @now,
-    replay => for line in @saved { replay(json.decode_saved<Entry>(line)) },
-  )
+  @book = restored(@saved, @now, @catalog)
 }
 
 fn World.save_and_announce(edit self) {
@@ -210,9 +192,8 @@ fn World.save_and_announce(edit self) {
 
   expect @gift is none
   @book.clear_outbox()
-  if @saved.size < 20 { return @saved.push(json.encode(@book.take_changes())) }
-  @saved.clear()
-  @book.take_snapshot(entry => @saved.push(json.encode(entry)))
+  if @saved.size < 20 { return @saved.push(@book.take_changes()) }
+  @saved = snapshot_of(edit @book)
 }
 
 fn World.is_warning_due(self, customer: Customer) -> Bool {

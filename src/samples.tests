@@ -16,6 +16,21 @@ pub const annual = Plan { name: "annual", cents: 9000, months: 12 }
 pub const all_plans: List<Plan> = [basic, premium, yearly, weekly, monthly, monthly_premium, annual]
 pub const catalog = Catalog { plans: [basic, premium, yearly] }
 
+// That catalog's plans after a move to months, at the same prices, and one more.
+pub const in_months = Catalog {
+  plans: [
+    Plan { ..basic, days: none, months: 1 },
+    Plan { ..premium, days: none, months: 1 },
+    Plan { ..yearly, days: none, months: 12 },
+    Plan { name: "quarterly", cents: 2500, months: 3 },
+  ],
+}
+
+// The same move with a rise in prices, which customers who have a plan already don't pay.
+pub const dearer_in_months = Catalog {
+  plans: in_months.plans.map(plan => Plan { ..plan, cents: plan.cents + 200 }),
+}
+
 pub fn on_day(number: Int) -> Moment { Moment.epoch() + 24h * number }
 
 // Returns 09:00 on a date such as "2027-03-01".
