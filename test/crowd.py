@@ -4,24 +4,21 @@ and kills the program as it works.
 
 The crowd's size may be given as an argument.
 """
+import itertools
 import json
 import os
-import subprocess
 import sys
 import threading
 import time
 
 sys.dont_write_bytecode = True
+import collector
 from payment_service import PaymentService
 
 size = int(sys.argv[1]) if len(sys.argv) > 1 else 3000
 service = PaymentService(0)
 threading.Thread(target=service.serve_forever, daemon=True).start()
-environment = {
-    **os.environ,
-    "PAYMENTS_URL": f"http://127.0.0.1:{service.server_port}",
-    "PAYMENTS_TOKEN": "placeholder-token",
-}
+seqs = itertools.count(1)
 
 
 def cards_of(number):
@@ -32,13 +29,17 @@ def cards_of(number):
     return [f"silent-{number}"] if number % 97 == 0 else [f"visa-{number // 2}"]
 
 
+def add_action(number, kind, **fields):
+    with open("actions", "a") as actions:
+        actions.write(collector.action(next(seqs), f"c{number}", kind, **fields))
+
+
 def start(date):
     """Every run is sent all the actions, as by a sender that has lost its place."""
-    options = f"--plans plans.json --data data --rate 100000 --once --now {date}T00:00:00Z"
     with open("actions") as actions, open("notices", "a") as notices, open("log", "a") as log:
         print(file=notices, flush=True)  # A kill may have left part of a line.
-        command = [os.environ["PROGRAM"], *options.split()]
-        return subprocess.Popen(command, stdin=actions, stdout=notices, stderr=log, env=environment)
+        streams = {"stdin": actions, "stdout": notices, "stderr": log}
+        return collector.start(date, "--rate 100000", service.url, **streams)
 
 
 def collect(date):
@@ -53,33 +54,23 @@ def collect(date):
     assert start(date).wait() == 0, open("log").read()
 
 
-with open("plans.json", "w") as plans:
-    json.dump({"plans": [{"name": "basic", "cents": 900, "days": 30}]}, plans)
-
-with open("actions", "w") as actions:
-    for number in range(size):
-        action = {"seq": number + 1, "customer": f"c{number}", "type": "sign_up", "plan": "basic"}
-        print(json.dumps({**action, "cards": cards_of(number)}), file=actions)
+collector.offer_only({"name": "basic", "cents": 900, "days": 30})
+for number in range(size):
+    add_action(number, "sign_up", plan="basic", cards=cards_of(number))
 
 collect("2027-03-01")
 collect("2027-04-01")
 
-with open("plans.json", "w") as plans:
-    json.dump({"plans": [{"name": "basic", "cents": 1100, "months": 1}]}, plans)
-
 # Every other customer moves to the 25th, and so buys 25 of the 30 days up to May 25.
-with open("actions", "a") as actions:
-    for number in range(0, size, 2):
-        action = {"seq": size + number + 1, "customer": f"c{number}", "type": "set_billing_day"}
-        print(json.dumps({**action, "day": 25}), file=actions)
+collector.offer_only({"name": "basic", "cents": 1100, "months": 1})
+for number in range(0, size, 2):
+    add_action(number, "set_billing_day", day=25)
 
 collect("2027-05-01")
 
 # Everyone is given 10 days from May 25 or 30, and then buys 21 of the 31 up to their billing day.
-with open("actions", "a") as actions:
-    for number in range(size):
-        action = {"seq": 2 * size + number + 1, "customer": f"c{number}", "type": "give_days"}
-        print(json.dumps({**action, "days": 10}), file=actions)
+for number in range(size):
+    add_action(number, "give_days", days=10)
 
 assert start("2027-05-02").wait() == 0, open("log").read()
 collect("2027-06-11")

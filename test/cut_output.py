@@ -1,17 +1,16 @@
 #!/usr/bin/env python3
 """Has the output's file fill up in the middle of a notice, and then adds the next run's to it."""
 import json
-import os
 import resource
 import shutil
 import signal
-import subprocess
+import sys
+
+sys.dont_write_bytecode = True
+import collector
 
 FILE_LIMIT = 10_000
-SIGN_UP = {"seq": 1, "customer": "ann", "type": "sign_up", "plan": "free", "cards": []}
-
-# The plan is free, so the service is never called.
-environment = {**os.environ, "PAYMENTS_URL": "http://127.0.0.1:1", "PAYMENTS_TOKEN": "placeholder"}
+SIGN_UP = collector.action(1, "ann", "sign_up", plan="free", cards=[])
 
 
 def limit_files():
@@ -20,16 +19,8 @@ def limit_files():
 
 
 def run(date, actions="", set_up=None):
-    options = f"--plans plans.json --data data --once --now {date}T00:00:00Z"
     with open("notices", "a") as notices:
-        return subprocess.run(
-            [os.environ["PROGRAM"], *options.split()],
-            input=actions.encode(),
-            stdout=notices,
-            stderr=subprocess.DEVNULL,
-            env=environment,
-            preexec_fn=set_up,
-        ).returncode
+        return collector.run(date, actions, stdout=notices, preexec_fn=set_up).returncode
 
 
 def leave_room(size):
@@ -51,7 +42,7 @@ def whole_notices():
 
 def check_renewal(room):
     shutil.rmtree("data", ignore_errors=True)
-    assert run("2027-03-01", json.dumps(SIGN_UP)) == 0
+    assert run("2027-03-01", SIGN_UP) == 0
     leave_room(room)
     assert run("2027-04-01", set_up=limit_files) == 1
     assert run("2027-04-01") == 0
@@ -62,7 +53,7 @@ def check_signup(room, failed_runs):
     """Returns whether there was too little room for its notices."""
     shutil.rmtree("data", ignore_errors=True)
     leave_room(room)
-    if run("2027-03-01", json.dumps(SIGN_UP), limit_files) == 0:
+    if run("2027-03-01", SIGN_UP, limit_files) == 0:
         return False
 
     for _ in range(failed_runs - 1):
@@ -72,9 +63,7 @@ def check_signup(room, failed_runs):
     return True
 
 
-with open("plans.json", "w") as plans:
-    json.dump({"plans": [{"name": "free", "cents": 0, "days": 30}]}, plans)
-
+collector.offer_only(collector.FREE_PLAN)
 check_renewal(room=50)
 
 # Cut a batch of notices at every byte.

@@ -19,6 +19,7 @@ class PaymentService(ThreadingHTTPServer):
 
     def __init__(self, port):
         super().__init__(("127.0.0.1", port), Handler)
+        self.url = f"http://127.0.0.1:{self.server_port}"
         self.lock = threading.Lock()
         self.answers = {}
         self.charges = []  # each one that was decided, with its answer
