@@ -9,7 +9,7 @@ import time { Day }
 import ./billing { FreeDays, Quote, Term }
 import ./calendar { Period, day }
 import ./cards { Card, Decline, Wallet }
-import ./charges { Call, Charge, Customer, Outcome, Priority }
+import ./charges { Call, CallEnd, Charge, Customer, Outcome, Priority }
 import ./notices {
   AboutPlan, DaysGiven, Declined, EndReason, Ended, Notice, Overdue, Receipt, Refusal, TrialEnding,
 }
@@ -67,20 +67,22 @@ pub type Account {
   }
 
   // What a customer does leaves their term alone, until it has ended and they sign up again.
-  claim every method except [advance, record_outcome, begin_period, give_days] {
+  claim every method except [advance, end_call, record_outcome, begin_period, give_days] {
     @term == old @term or (old @has_ended() and @term.ends >= old @term.ends)
   }
 
   // Nor does it change their plan's price, unless they go to another plan or start over.
-  claim every method except [advance, record_outcome, begin_period] {
+  claim every method except [advance, end_call, record_outcome, begin_period] {
     if @plan.name == old @plan.name and not old @has_ended() { @plan == old @plan }
   }
 
   // Only an approved charge counts as money paid.
-  claim every method except [record_outcome, begin_period] { @total_paid == old @total_paid }
+  claim every method except [end_call, record_outcome, begin_period] {
+    @total_paid == old @total_paid
+  }
 
   // A debt only arises as time passes, and never from what a customer does.
-  claim every method except [advance, chase_debt, limit_declines] {
+  claim every method except [advance, chase_bill, end_call] {
     (old @is_overdue() or not @is_overdue()) and (old @is_in_debt() or not @is_in_debt())
   }
 
@@ -109,12 +111,14 @@ pub type Account {
   }
 
   // Only an unanswered call stalls a customer.
-  claim every method except [record_silence, record_rejection] {
+  claim every method except [end_call, record_silence, record_rejection] {
     old @is_stalled() or not @is_stalled()
   }
 
   // A rejection is remembered until the next charge, and nothing else passes for one.
-  claim every method except [start_call, record_rejection] { @was_rejected == old @was_rejected }
+  claim every method except [start_call, end_call, record_rejection] {
+    @was_rejected == old @was_rejected
+  }
 
   // A chosen day stands until the customer chooses again or the subscription ends.
   claim every method except [set_billing_day] {
@@ -127,7 +131,7 @@ pub type Account {
 
   // Only its outcome gets rid of an unanswered charge, and nothing else pays for its period or
   // changes the customer's access.
-  claim every method except [record_outcome] {
+  claim every method except [end_call, record_outcome] {
     if old @unanswered is not none {
       @unanswered == old @unanswered
         and @term == old @term
@@ -203,6 +207,9 @@ pub fn Account.advance(
       and (@is_canceled or @wallet.ready_card(closed, now) is none or old @late_declines() >= 10)
   }
 
+  // Access is only suspended for a bill that was overdue already.
+  claim if old @has_access() and not @has_access() { @has_ended() or old @is_overdue() }
+
   // Between charges, unpaid access is overdue after ten declines, and over after ten late ones.
   claim if @unanswered is none and @has_access() and not @is_covered(now) {
     if @is_overdue() { @late_declines() < 10 } else { @declines < 10 }
@@ -266,17 +273,17 @@ pub fn Account.advance(
 
   if @is_due(now) {
     quote = @quote(catalog, now)
-    if quote.to_charge > 0 { @limit_declines(quote.to_charge, now, edit notices) }
+    card = @wallet.ready_card(closed, now)
     if quote.to_charge == 0 {
       @begin_period(quote, @replaces_from(now), none, now, edit notices)
-    } else if @wallet.ready_card(closed, now) is some(card) {
-      return :turn(@priority(now), card)
-    } else if @is_covered(now) {
+    } else if card is none and @is_covered(now) {
       // The current plan is paid for, so a change that no card will pay for is no debt.
       notices.push(:plan_change_failed(AboutPlan { plan: @plan.name }))
       @plan = @term.plan
     } else {
-      deadline = @chase_debt(quote.to_charge, now, edit notices) else return :nothing
+      @chase_bill(is_out_of_cards: card is none, catalog, now, edit notices)
+      if card is some(ready) { return :turn(@priority(now), ready) }
+      deadline = @next_deadline() else return :nothing
       return :wake(min(deadline, @wallet.next_retry(closed) else deadline))
     }
   }

@@ -2,7 +2,7 @@
 // and the notices that are still to be announced. It uses no ports.
 import format
 import json { Json }
-import ./account { Account }
+import ./account { Account, Need }
 import ./actions { Action, Request }
 import ./agenda { Agenda }
 import ./cards { Card }
@@ -317,7 +317,12 @@ fn schedule(
     and agenda.only_moved(account.customer, old agenda)
   claim if agenda.card_of(account.customer) is some(card) { account.next_card(closed, now) == card }
 
-  match account.advance(catalog, closed, now, edit notices) {
+  need = account.advance(catalog, closed, now, edit notices)
+  give_place(account, need, edit agenda)
+}
+
+fn give_place(account: Account, need: Need, edit agenda: Agenda) {
+  match need {
     :turn(priority, card) => {
       // The stalled take turns, and the others go in the order that they came due.
       is_stalled = account.is_stalled()
@@ -464,23 +469,18 @@ pub fn Book.end_call(edit self, customer: Customer, ending: CallEnd, now: Moment
 
   var notices = List<Notice>()
   edit account = @accounts[customer]
-  match ending {
-    :outcome(outcome) => {
-      charge = copy account.unanswered else panic("a call is about an unanswered charge")
-      if outcome is :declined(:closed) and @closed_cards.add(charge.card) {
-        @newly_closed.push(charge.card)
-      }
-
-      @agenda.release(charge.card)
-      account.record_outcome(outcome, now, edit notices)
+  if ending is :outcome(outcome) {
+    charge = account.unanswered else panic("a call is about an unanswered charge")
+    if outcome is :declined(:closed) and @closed_cards.add(charge.card) {
+      @newly_closed.push(charge.card)
     }
-    :rejection => account.record_rejection(now)
-    :silence => account.record_silence(now)
+
+    @agenda.release(charge.card)
   }
 
+  need = account.end_call(ending, @catalog, @closed_cards, now, edit notices)
   prove every card, holder in @agenda.holders { @unanswered_of(holder)?.card == card }
-  schedule(edit account, edit @agenda, @catalog, @closed_cards, now, edit notices)
-  account.warn_after_call(@catalog, now, edit notices)
+  give_place(account, need, edit @agenda)
   @announce_all(customer, notices, now)
 }
 

@@ -90,25 +90,43 @@ pub fn Account.start_call(edit self, catalog: Catalog, closed: Set<Card>, now: M
 
 pub fn Account.number_call(edit self, number: Int) { @last_call = number }
 
-pub fn Account.record_silence(edit self, now: Moment) {
+// Records how the call about its unanswered charge ended, and then does as `advance` does.
+pub fn Account.end_call(
+  edit self,
+  ending: CallEnd,
+  catalog: Catalog,
+  closed: Set<Card>,
+  now: Moment,
+  edit notices: List<Notice>,
+) -> Need {
+  require @unanswered is not none
+
+  match ending {
+    :outcome(outcome) => @record_outcome(outcome, now, edit notices)
+    :rejection => @record_rejection(now)
+    :silence => @record_silence(now)
+  }
+
+  // The warning comes last, since `advance` may yet pay the bill from credit.
+  need = @advance(catalog, closed, now, edit notices)
+  @warn_if_due(catalog, now, edit notices)
+  need
+}
+
+fn Account.record_silence(edit self, now: Moment) {
   @ask_at = now + waits_after_silence[min(@silences, waits_after_silence.size - 1)]
   @silences += 1
 }
 
 // The charge may have gone through all the same, so it still has to be resolved.
-pub fn Account.record_rejection(edit self, now: Moment) {
+fn Account.record_rejection(edit self, now: Moment) {
   claim @was_rejected
 
   @was_rejected = true
   @record_silence(now)
 }
 
-pub fn Account.record_outcome(
-  edit self,
-  outcome: Outcome,
-  now: Moment,
-  edit notices: List<Notice>,
-) {
+fn Account.record_outcome(edit self, outcome: Outcome, now: Moment, edit notices: List<Notice>) {
   require @unanswered is not none
   claim @unanswered is none
 
@@ -202,8 +220,5 @@ fn Account.note_decline(
   if @fresh_start != :new_cards { @wallet.note_decline(charge.card, reason, now) }
   if @fresh_start == :new_plan { @wallet.forget_declines() }
   notices.push(:declined(Declined { card: charge.card, reason, cents: charge.quote.to_charge }))
-
-  if not @has_access() or @is_covered(now) { return }
-  @declines += 1
-  if edit @debt is some(debt) and now >= debt.since + grace { debt.late_declines += 1 }
+  @count_decline(now)
 }

@@ -1,4 +1,10 @@
-// A bill that goes unpaid.
+// A bill that goes unpaid. It takes these steps, but none while a charge is unanswered, since that
+// may have paid it.
+//
+//                   if no card is left to try   if one is, and the customer has access
+//     overdue       at once                     at the tenth decline
+//     suspended     7 days after it's overdue   at the tenth decline after those 7 days
+//     written off   28 days after it's overdue  never
 part of account
 
 // These count from when a bill became overdue, so an outage before that uses up nobody's grace.
@@ -20,61 +26,53 @@ data Debt {
 
 spec fn Account.late_declines(self) -> Int { @debt?.late_declines else 0 }
 
-// Moves a bill on that has had too many declines, even if it has a card left to try.
-fn Account.limit_declines(edit self, cents: Cents, now: Moment, edit notices: List<Notice>) {
-  proved require @unanswered is none
-
-  if not @has_access() { return }
-  if @debt is none and @declines >= max_declines {
-    @debt = Debt { since: now }
-    notices.push(:payment_overdue(Overdue { cents, access_ends: now + grace }))
-  } else if @debt is some(debt) and debt.late_declines >= max_declines {
-    @standing = :suspended
-    notices.push(:access_suspended)
-  }
+// The decline has just been heard.
+fn Account.count_decline(edit self, now: Moment) {
+  if not @has_access() or @is_covered(now) { return }
+  @declines += 1
+  if edit @debt is some(debt) and now >= debt.since + grace { debt.late_declines += 1 }
 }
 
-// Moves an unpaid bill through its grace period. Returns its next deadline, or none once it has
-// been written off.
-fn Account.chase_debt(edit self, cents: Cents, now: Moment, edit notices: List<Notice>) -> Moment? {
-  proved require @unanswered is none and not @has_ended()
-
-  var debt = @debt else Debt { since: now }
-  debt.is_at_checkout = false
-  overdue = Overdue { cents, access_ends: if @has_access() { debt.since + grace } else { none } }
-  if @debt is none { notices.push(:payment_overdue(overdue)) }
-
-  if now >= debt.since + write_off {
-    @end(:unpaid, edit notices)
-    return none
-  }
-
-  if @has_access() and now >= debt.since + grace {
-    @standing = :suspended
-    notices.push(:access_suspended)
-  } else if @has_access() {
-    debt.warn_if_due(cents, now, edit notices)
-  }
-
-  @debt = debt
-  debt.since
-    + if not @has_access() { write_off } else if debt.was_warned { grace } else { grace_warning }
-}
-
-fn Debt.warn_if_due(edit self, cents: Cents, now: Moment, edit notices: List<Notice>) {
-  if @was_warned or not (@since + grace_warning <= now < @since + grace) { return }
-  @was_warned = true
-  notices.push(:grace_ending(Overdue { cents, access_ends: @since + grace }))
-}
-
-// `advance` leaves a debt alone while a charge is waiting or unanswered, since that may pay it. So
-// its warning is also sent at the end of any call that hasn't.
-pub fn Account.warn_after_call(
+// Takes whichever of the steps are due.
+fn Account.chase_bill(
   edit self,
+  is_out_of_cards: Bool,
   catalog: Catalog,
   now: Moment,
   edit notices: List<Notice>,
 ) {
+  proved require @unanswered is none and not @has_ended()
+
+  if @debt is none and (is_out_of_cards or (@has_access() and @declines >= max_declines)) {
+    cents = @quote(catalog, now).to_charge
+    access_ends = if @has_access() { some(now + grace) } else { none }
+    notices.push(:payment_overdue(Overdue { cents, access_ends }))
+    @debt = Debt { since: now }
+  }
+
+  debt = copy @debt else return
+  is_grace_over = is_out_of_cards and debt.since + grace <= now < debt.since + write_off
+  if @has_access() and (is_grace_over or debt.late_declines >= max_declines) {
+    @standing = :suspended
+    notices.push(:access_suspended)
+  }
+
+  if not is_out_of_cards { return }
+  if now >= debt.since + write_off { return @end(:unpaid, edit notices) }
+  @debt = Debt { ..debt, is_at_checkout: false }
+  @warn_if_due(catalog, now, edit notices)
+}
+
+// Returns when a debt with no card to try has its next step or its warning.
+fn Account.next_deadline(self) -> Moment? {
+  debt = try @debt
+  debt.since
+    + if not @has_access() { write_off } else if debt.was_warned { grace } else { grace_warning }
+}
+
+// A bill that has a charge waiting or unanswered has no timer for this, so it's also done at the
+// end of each call.
+fn Account.warn_if_due(edit self, catalog: Catalog, now: Moment, edit notices: List<Notice>) {
   // A warning that's due is sent, with the deadline that the customer was told, and never again.
   claim if old @debt is some(debt)
       and not debt.was_warned
@@ -91,7 +89,11 @@ pub fn Account.warn_after_call(
 
   claim every notice in old notices { notices.has(notice) }
 
-  if @debt is none or @is_canceled or not @has_access() { return }
+  debt = copy @debt else return
+  if debt.was_warned or @is_canceled or not @has_access() { return }
+  if not (debt.since + grace_warning <= now < debt.since + grace) { return }
+
   cents = @quote(catalog, now).to_charge
-  if edit @debt is some(debt) { debt.warn_if_due(cents, now, edit notices) }
+  notices.push(:grace_ending(Overdue { cents, access_ends: debt.since + grace }))
+  @debt = Debt { ..debt, was_warned: true }
 }
