@@ -3,6 +3,7 @@
 //
 // This file has the account, its rules, and `advance`, which decides what it needs next.
 part account/actions, account/periods, account/debts, account/calls, account/proofs
+part account/saved
 
 import json { Json }
 import time { Day }
@@ -33,21 +34,16 @@ pub type Account {
   pub readonly periods_paid: Int = 0,
   attempts: Int = 0,   // at paying for the next period
   declines: Size = 0,  // of those, while it had access that wasn't paid for
-  pub readonly unanswered: Charge? = none,
-  silences: Size = 0,               // since the last approval or decline
-  silences_on_old_cards: Size = 0,  // those of them that came before the latest cards were given
-  pub readonly last_call: Int = 0,  // the number of its latest, counting everyone's
-  ask_at: Moment = Moment.epoch(),  // when to ask about `unanswered`
-  fresh_start: FreshStart? = none,  // since the latest charge was started
-  was_rejected: Bool = false,       // whether the service rejected the latest charge
-  chosen_day: Day? = none,          // the billing day that the customer wants
+  open_charge: OpenCharge? = none,
+  calls: CallHistory = CallHistory {},
+  chosen_day: Day? = none,  // the billing day that the customer wants
 }
   // Credit, and the term that could still become credit, all came from the customer's own money.
   claim @credit <= @total_paid and @term.cents <= @total_paid - @credit
   claim @credit + @term.cents <= plans.max_cents
 
   // A charge is always for the first period that hasn't been paid for.
-  claim if @unanswered is some(charge) {
+  claim if @open_charge is some(OpenCharge { charge, .. }) {
     charge.period > @periods_paid
       and charge.period - 1 == @periods_paid
       and charge.customer == @customer
@@ -56,7 +52,7 @@ pub type Account {
   }
 
   // A subscription that has ended leaves nothing behind to collect.
-  claim if @standing is :ended { @unanswered is none and @debt is none }
+  claim if @standing is :ended { @open_charge is none and @debt is none }
 
   // A period that has been paid for stays so.
   claim every method { @periods_paid >= old @periods_paid }
@@ -115,9 +111,9 @@ pub type Account {
     old @is_stalled() or not @is_stalled()
   }
 
-  // A rejection is remembered until the next charge, and nothing else passes for one.
-  claim every method except [start_call, end_call, record_rejection] {
-    @was_rejected == old @was_rejected
+  // A rejection is remembered until its charge's outcome, and nothing else passes for one.
+  claim every method except [end_call, record_rejection, record_outcome] {
+    @was_rejected() == old @was_rejected()
   }
 
   // A chosen day stands until the customer chooses again or the subscription ends.
@@ -132,15 +128,13 @@ pub type Account {
   // Only its outcome gets rid of an unanswered charge, and nothing else pays for its period or
   // changes the customer's access.
   claim every method except [end_call, record_outcome] {
-    if old @unanswered is not none {
-      @unanswered == old @unanswered
+    if old @unanswered() is not none {
+      @unanswered() == old @unanswered()
         and @term == old @term
         and @periods_paid == old @periods_paid
         and @has_access() == old @has_access()
     }
   }
-
-pub Account is Json
 
 // What an account is waiting for: a turn at the payment service, or a time.
 pub type Need = turn(Priority, Card) | wake(Moment) | nothing
@@ -203,7 +197,7 @@ pub fn Account.advance(
   // Nobody loses access while they may have paid. Nor do they while a card of theirs is waiting its
   // turn, short of ten late declines.
   claim if old @has_access() and not @has_access() {
-    @unanswered is none
+    @unanswered() is none
       and (@is_canceled or @wallet.ready_card(closed, now) is none or old @late_declines() >= 10)
   }
 
@@ -211,7 +205,7 @@ pub fn Account.advance(
   claim if old @has_access() and not @has_access() { @has_ended() or old @is_overdue() }
 
   // Between charges, unpaid access is overdue after ten declines, and over after ten late ones.
-  claim if @unanswered is none and @has_access() and not @is_covered(now) {
+  claim if @unanswered() is none and @has_access() and not @is_covered(now) {
     if @is_overdue() { @late_declines() < 10 } else { @declines < 10 }
   }
 
@@ -219,7 +213,7 @@ pub fn Account.advance(
   claim if old (@has_access() and now < @term.ends and @debt is none) { @has_access() }
 
   // An account that's paid up stays so, and asks for nothing until its term ends.
-  claim if old (@is_paid_up(now) and @unanswered is none) {
+  claim if old (@is_paid_up(now) and @unanswered() is none) {
     @is_paid_up(now)
       and @term == old @term
       and @credit == old @credit
@@ -245,11 +239,11 @@ pub fn Account.advance(
   }
 
   // A new signup asks for its turn at once, and only an account that has ended asks for nothing.
-  claim if @is_new_signup() and @unanswered is none { result is :turn(_, _) }
+  claim if @is_new_signup() and @unanswered() is none { result is :turn(_, _) }
   claim (result is :nothing) == @has_ended()
 
   // Whatever the clock said earlier, an unanswered charge is asked about within five minutes.
-  claim if @unanswered is not none and result is :wake(time) { time <= now + 5m }
+  claim if @unanswered() is not none and result is :wake(time) { time <= now + 5m }
 
   claim every notice in old notices { notices.has(notice) }
   claim if result is :turn(_, card) { @next_card(closed, now) == card }
@@ -260,10 +254,7 @@ pub fn Account.advance(
   }
 
   if @standing is :ended { return :nothing }
-  if @unanswered is some(charge) {
-    if @ask_at > now + longest_wait { @ask_at = now }  // The clock has been set back.
-    return if now >= @ask_at { :turn(@priority(now), charge.card) } else { :wake(@ask_at) }
-  }
+  if @open_charge is not none { return @await_outcome(now) }
 
   if @is_canceled {
     if @is_covered(now) { return :wake(@term.ends) }
@@ -304,7 +295,7 @@ pub fn Account.advance(
 }
 
 fn Account.end(edit self, reason: EndReason, edit notices: List<Notice>) {
-  proved require @unanswered is none and not @has_ended()
+  proved require @unanswered() is none and not @has_ended()
 
   @standing = :ended
   @debt = none

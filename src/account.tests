@@ -54,6 +54,10 @@ fn Story.news(edit self) -> Text {
   types.join(" ")
 }
 
+fn Account.restored(self) -> Account {
+  Account.from_saved(json.decode<SavedAccount>(json.encode(@to_saved())))
+}
+
 fn Story.receipt(self) -> Receipt {
   some(:receipt(receipt)) = @notices.last() else panic("expected a receipt")
   receipt
@@ -158,6 +162,8 @@ test "a customer is stalled from a second silence until an approval, a decline o
 
   outcome = each<Outcome?>(:approved, :declined(:try_later), none)
   if outcome is some(answer) { _ = story.charge(answer) } else { story.account.set_cards(["new"]) }
+  story.now = story.account.term.ends
+  _ = story.send()
   for is_stalled in [false, false, true] {
     expect story.account.is_stalled() == is_stalled
     story.account.record_silence(story.now)
@@ -168,9 +174,9 @@ test "an account that was saved before there were stalls is stalled by its silen
   var story = signed_up(basic)
   _ = story.send()
   for _ in 0..2 { story.account.record_silence(story.now) }
-  saved = json.encode(story.account)
+  saved = json.encode(story.account.to_saved())
   older = saved.replace(`"silences_on_old_cards":0,"last_call":0,`, "")
-  expect older != saved and json.decode<Account>(older).is_stalled()
+  expect older != saved and Account.from_saved(json.decode<SavedAccount>(older)).is_stalled()
 }
 
 test "a voided charge is tried again on the same card, under a new key" {
@@ -457,12 +463,12 @@ test "a customer with no access yet is a new signup from each try of theirs unti
         if choice is :sign_up and was.standing is :ended { is_signing_up = true }
       }
       :send => _ = story.account.start_call(story.catalog, story.closed, story.now)
-      :hear(outcome) => if was.unanswered is some(charge) {
+      :hear(outcome) => if was.unanswered() is some(charge) {
         if outcome is :declined(:closed) { story.closed.add(charge.card) }
         story.account.record_outcome(outcome, story.now, edit story.notices)
       }
       :wait(days) => story.now += day * days
-      :restart => story.account = json.decode<Account>(json.encode(was))
+      :restart => story.account = was.restored()
     }
 
     need = story.at(story.now)
@@ -537,7 +543,7 @@ fn Story.fail_call(edit self, round: Round) {
   _ = @account.start_call(@catalog, @closed, @now)
   for choice in round.choices { @choose(choice) }
   @now += 1h * round.hours
-  if round.is_restarted { @account = json.decode<Account>(json.encode(@account)) }
+  if round.is_restarted { @account = @account.restored() }
   match round.failure {
     :declined(reason) => @account.record_outcome(:declined(reason), @now, edit @notices)
     :rejected => {
@@ -586,7 +592,7 @@ test "whatever a customer does, ten declines make a bill overdue, and ten late o
     expect declines < 10
     match need {
       :turn(_, _) => story.fail_call(rounds[at % rounds.size])
-      :wake(time) if story.account.unanswered is not none => story.now = time
+      :wake(time) if story.account.unanswered() is not none => story.now = time
       else => {
         story.now += 24h
         story.account.set_cards(cards)
@@ -969,7 +975,7 @@ test "free days after a period in days leave no billing day to get back to" {
 test "gifts that add up past the last time that there is are saved, and leave the credit alone" {
   var story = subscribed(basic)
   for _ in 0..each(40_000, 80_000) { story.give(90) }
-  expect json.decode<Account>(json.encode(story.account)) == story.account
+  expect story.account.restored() == story.account
   story.account.change_plan(premium)
   story.now = on_day(10)
   expect story.charge(:approved).quote.credit_used == 600

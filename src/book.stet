@@ -2,7 +2,7 @@
 // and the notices that are still to be announced. It uses no ports.
 import format
 import json { Json }
-import ./account { Account, Need }
+import ./account { Account, Need, SavedAccount }
 import ./actions { Action, Request }
 import ./agenda { Agenda }
 import ./cards { Card }
@@ -60,7 +60,7 @@ pub type Book {
   // Only the end of its own call gets rid of an unanswered charge.
   claim every method except [end_call] {
     every customer, account in old @accounts {
-      account.unanswered is none or @unanswered_of(customer) == account.unanswered
+      account.unanswered() is none or @unanswered_of(customer) == account.unanswered()
     }
   }
 
@@ -95,7 +95,7 @@ pub type Book {
   }
 
 spec fn holds_its_card(account: Account, agenda: Agenda, closed: Set<Card>) -> Bool {
-  charge = account.unanswered else return true
+  charge = account.unanswered() else return true
   agenda.holders.get(charge.card) == account.customer and not closed.has(charge.card)
 }
 
@@ -106,17 +106,17 @@ spec fn has_its_place(account: Account, agenda: Agenda) -> Bool {
     return agenda.is_in_line(customer, :signup) == account.is_new_signup()
       and agenda.is_in_line(customer, :debt) == account.is_in_debt()
       and agenda.is_stalled(customer) == account.is_stalled()
-      and (account.unanswered is none or account.unanswered?.card == card)
+      and (account.unanswered() is none or account.unanswered()?.card == card)
   }
 
-  may_sleep = account.unanswered is not none or not account.is_new_signup()
+  may_sleep = account.unanswered() is not none or not account.is_new_signup()
   account.has_ended() or (may_sleep and agenda.has_place(customer))
 }
 
 // Whether a customer's card has an unanswered charge, their own or another's, that's being asked
 // about or isn't due to be yet.
 spec fn Book.is_held_up(self, account: Account) -> Bool {
-  card = account.unanswered?.card else @agenda.card_of(account.customer)
+  card = account.unanswered()?.card else @agenda.card_of(account.customer)
   card is some(wanted) and @agenda.is_tied_up(wanted)
 }
 
@@ -140,7 +140,7 @@ spec fn Book.is_subscribed(self, customer: Customer) -> Bool {
 }
 
 spec fn Book.unanswered_of(self, customer: Customer) -> Charge? {
-  (try @accounts.get(customer)).unanswered
+  (try @accounts.get(customer)).unanswered()
 }
 
 pub fn Book.new(catalog: Catalog) -> Book { Book { catalog } }
@@ -226,7 +226,7 @@ fn apply(
   claim if succeeds {
     accounts.get(customer) is some(account)
       and account.customer == customer
-      and account.unanswered == (old accounts).get(customer)?.unanswered
+      and account.unanswered() == (old accounts).get(customer)?.unanswered()
       and account.periods_paid == ((old accounts).get(customer)?.periods_paid else 0)
   }
 
@@ -301,7 +301,8 @@ fn schedule(
   now: Moment,
   edit notices: List<Notice>,
 ) {
-  claim account.customer == old account.customer and account.unanswered == old account.unanswered
+  claim account.customer == old account.customer
+    and account.unanswered() == old account.unanswered()
   claim account.is_canceled == old account.is_canceled
     and account.periods_paid >= old account.periods_paid
   claim every notice in old notices { notices.has(notice) }
@@ -326,7 +327,7 @@ fn give_place(account: Account, need: Need, edit agenda: Agenda) {
     :turn(priority, card) => {
       // The stalled take turns, and the others go in the order that they came due.
       is_stalled = account.is_stalled()
-      order = if is_stalled { account.last_call } else { account.term.ends.micros() }
+      order = if is_stalled { account.last_call() } else { account.term.ends.micros() }
       agenda.line_up(account.customer, priority, order, card, is_stalled)
     }
     :wake(time) => agenda.wake_at(account.customer, time)
@@ -363,7 +364,7 @@ pub fn Book.start_call(edit self, priority: Priority, now: Moment) -> Call? {
     not @closed_cards.has(charge.card)
       and @unanswered_of(charge.customer) == charge
       and every customer, account in old @accounts {
-        if account.unanswered is some(earlier) {
+        if account.unanswered() is some(earlier) {
           customer != charge.customer and earlier.card != charge.card
         }
       }
@@ -386,7 +387,7 @@ proof fn debts_only_borrow_turns(book: Book, first: Customer, priority: Priority
   claim if priority is not :debt
       and book.accounts.get(first) is some(debtor)
       and debtor.is_in_debt() {
-    debtor.unanswered is some(charge) and book.is_wanted(charge.card, priority)
+    debtor.unanswered() is some(charge) and book.is_wanted(charge.card, priority)
   }
 
   prove every other: Customer {
@@ -444,7 +445,7 @@ pub fn Book.end_call(edit self, customer: Customer, ending: CallEnd, now: Moment
   require @on_a_call.has(customer)
   claim if ending == :outcome(:declined(:closed))
       and (old @accounts).get(customer) is some(was)
-      and was.unanswered is some(charge) {
+      and was.unanswered() is some(charge) {
     @closed_cards.has(charge.card)
   }
 
@@ -460,7 +461,7 @@ pub fn Book.end_call(edit self, customer: Customer, ending: CallEnd, now: Moment
 
   claim every other, account in old @accounts {
     if other != customer or ending is not :outcome(_) {
-      @unanswered_of(other) == account.unanswered
+      @unanswered_of(other) == account.unanswered()
     }
   }
 
@@ -470,7 +471,7 @@ pub fn Book.end_call(edit self, customer: Customer, ending: CallEnd, now: Moment
   var notices = List<Notice>()
   edit account = @accounts[customer]
   if ending is :outcome(outcome) {
-    charge = account.unanswered else panic("a call is about an unanswered charge")
+    charge = account.unanswered() else panic("a call is about an unanswered charge")
     if outcome is :declined(:closed) and @closed_cards.add(charge.card) {
       @newly_closed.push(charge.card)
     }
@@ -522,7 +523,7 @@ pub fn Book.clear_outbox(edit self) {
 // Part of a book, to be laid over the entries before it. Its accounts replace theirs, its cards add
 // to theirs, and the rest is the whole book's.
 pub data Entry {
-  accounts: List<Account>,
+  accounts: List<SavedAccount>,
   closed_cards: List<Card>,
   last_action: Int,
   last_notice: Int,
@@ -542,14 +543,14 @@ pub fn Book.has_changes(self) -> Bool {
 
 // Returns what has changed since the last call.
 pub fn Book.take_changes(edit self) -> Entry {
-  claim every customer in old @touched { result.accounts.has(@accounts[customer]) }
+  claim every customer in old @touched { result.accounts.has(@accounts[customer].to_saved()) }
   claim result.closed_cards == old @newly_closed
   claim result.last_action == @last_action
     and result.last_notice == @last_notice
     and result.outbox == @outbox
 
   entry = Entry {
-    accounts: @touched.map(customer => @accounts[customer]),
+    accounts: @touched.map(customer => @accounts[customer].to_saved()),
     closed_cards: @newly_closed,
     last_action: @last_action,
     last_notice: @last_notice,
@@ -571,7 +572,7 @@ pub fn Book.take_snapshot<E>(edit self, write: fn(Entry) fails E) {
   }
 
   for _, account in @accounts {
-    entry.accounts.push(account)
+    entry.accounts.push(account.to_saved())
     if entry.accounts.size == accounts_per_entry {
       write(entry)
       entry.accounts.clear()
@@ -628,12 +629,12 @@ fn Book.from_saved(take saved: Saved, catalog: Catalog, now: Moment) -> Book {
     }
 
     invariant every card, holder in agenda.holders {
-      kept.get(holder) is some(account) and account.unanswered?.card == card
+      kept.get(holder) is some(account) and account.unanswered()?.card == card
     }
 
     edit account = kept[customer]
-    last_call = max(last_call, account.last_call)
-    if account.unanswered is some(charge) {
+    last_call = max(last_call, account.last_call())
+    if account.unanswered() is some(charge) {
       if agenda.holders.has(charge.card) or closed_cards.has(charge.card) {
         fail CardConflict { customer }
       }
@@ -675,7 +676,11 @@ type Saved {
   claim every customer, account in @accounts { account.customer == customer }
 
 fn Saved.replay(edit self, take entry: Entry) {
-  for account in take entry.accounts { @accounts[copy account.customer] = account }
+  for saved in take entry.accounts {
+    account = Account.from_saved(saved)
+    @accounts[copy account.customer] = account
+  }
+
   @closed_cards.extend(entry.closed_cards)
   @last_action = entry.last_action
   @last_notice = entry.last_notice

@@ -8,8 +8,8 @@ pub fn Account.set_cards(edit self, cards: [Card]) {
   claim @is_new_signup() == @is_signing_up() and not @is_stalled()
 
   @wallet = Wallet.of(cards)
-  @fresh_start = :new_cards
-  @silences_on_old_cards = @silences
+  if edit @open_charge is some(open) { open.fresh_start = :new_cards }
+  @calls.silences_on_old_cards = @calls.silences
   @return_to_checkout()
 }
 
@@ -70,7 +70,7 @@ fn Account.choose(edit self, plan: Plan) {
   if plan.name == @plan.name { return }
   @plan = if plan.name == @term.plan.name { @term.plan } else { plan }
   @wallet.forget_declines()
-  if @fresh_start is none { @fresh_start = :new_plan }
+  if edit @open_charge is some(open) and open.fresh_start is none { open.fresh_start = :new_plan }
   @return_to_checkout()
 }
 
@@ -84,7 +84,10 @@ fn Account.return_to_checkout(edit self) {
 pub fn Account.give_days(edit self, days: FreeDays, now: Moment, edit notices: List<Notice>) {
   claim if old @has_ended() {
     fails Refusal.not_subscribed
-  } else if old (@has_access() and now < @term.ends and not @is_overdue() and @unanswered is none) {
+  } else if old (@has_access()
+      and now < @term.ends
+      and not @is_overdue()
+      and @unanswered() is none) {
     succeeds
   } else {
     fails Refusal.payment_due
@@ -106,7 +109,7 @@ pub fn Account.give_days(edit self, days: FreeDays, now: Moment, edit notices: L
   }
 
   if @standing is :ended { fail Refusal.not_subscribed }
-  if not @is_covered(now) or @unanswered is not none { fail Refusal.payment_due }
+  if not @is_covered(now) or @unanswered() is not none { fail Refusal.payment_due }
   @term = @term.with_free_days(days)
   if @standing is :trial(_) { @standing = :trial(was_reminded: false) }
   notices.push(:days_given(DaysGiven { days, ends: @term.ends }))

@@ -41,7 +41,7 @@ fn Account.chase_bill(
   now: Moment,
   edit notices: List<Notice>,
 ) {
-  proved require @unanswered is none and not @has_ended()
+  proved require @unanswered() is none and not @has_ended()
 
   if @debt is none and (is_out_of_cards or (@has_access() and @declines >= max_declines)) {
     cents = @quote(catalog, now).to_charge

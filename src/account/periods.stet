@@ -53,7 +53,7 @@ fn Account.begin_period(
   now: Moment,
   edit notices: List<Notice>,
 ) {
-  proved require @unanswered is none and not @has_ended()
+  proved require @unanswered() is none and not @has_ended()
   proved require quote.credit_used + quote.credit_left <= @credit + @term.cents
   proved require quote.to_charge == 0 or quote.credit_left == 0
 

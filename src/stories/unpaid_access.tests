@@ -64,7 +64,7 @@ test "a bill is overdue at its tenth decline, and the remaining cards are still 
   })
 }
 
-// The last version with its accounts in their first layout wrote this, and the lines between its
+// A version from before accounts were reshaped wrote this, and the lines between its
 // snapshot and its last have been left out. Kim's trial ended on March 8, with twelve junk cards
 // and a good one. Six were declined, and the seventh's charge is rejected but not yet resolved.
 const six_declines: [u8] = embed "journals/six_declines.txt"
