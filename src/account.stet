@@ -29,11 +29,11 @@ pub type Account {
   wallet: Wallet,
   pub readonly is_canceled: Bool = false,
   debt: Debt? = none,
+  declines: Size = 0,  // toward the ten that make a bill overdue, or end access if it already is
   pub readonly credit: Cents = 0,
   pub readonly total_paid: Int = 0,
   pub readonly periods_paid: Int = 0,
-  attempts: Int = 0,   // at paying for the next period
-  declines: Size = 0,  // of those, while it had access that wasn't paid for
+  attempts: Int = 0,  // at paying for the next period
   open_charge: OpenCharge? = none,
   calls: CallHistory = CallHistory {},
   chosen_day: Day? = none,  // the billing day that the customer wants
@@ -99,10 +99,15 @@ pub type Account {
     }
   }
 
-  // Nothing that a customer does takes back a decline, short of paying.
+  // Nothing that a customer does takes back a decline, short of paying. The count only starts again
+  // as the bill becomes overdue.
   claim every method {
-    if @periods_paid == old @periods_paid {
-      @declines >= old @declines and (@has_ended() or @late_declines() >= old @late_declines())
+    if @periods_paid == old @periods_paid and not @has_ended() {
+      if @is_overdue() and not old @is_overdue() {
+        @declines == 0
+      } else {
+        @declines >= old @declines
+      }
     }
   }
 
@@ -198,16 +203,16 @@ pub fn Account.advance(
   // turn, short of ten late declines.
   claim if old @has_access() and not @has_access() {
     @unanswered() is none
-      and (@is_canceled or @wallet.ready_card(closed, now) is none or old @late_declines() >= 10)
+      and (@is_canceled
+        or @wallet.ready_card(closed, now) is none
+        or old (@is_overdue() and @declines >= 10))
   }
 
   // Access is only suspended for a bill that was overdue already.
   claim if old @has_access() and not @has_access() { @has_ended() or old @is_overdue() }
 
   // Between charges, unpaid access is overdue after ten declines, and over after ten late ones.
-  claim if @unanswered() is none and @has_access() and not @is_covered(now) {
-    if @is_overdue() { @late_declines() < 10 } else { @declines < 10 }
-  }
+  claim if @unanswered() is none and @has_access() and not @is_covered(now) { @declines < 10 }
 
   // Nor do they lose a term that's running, unless a clock was set back after its bill went unpaid.
   claim if old (@has_access() and now < @term.ends and @debt is none) { @has_access() }
@@ -230,7 +235,7 @@ pub fn Account.advance(
 
   // A bill only becomes a debt when no card is left to try, or after ten declines with access.
   claim if (@is_overdue() and not old @is_overdue()) or (@is_in_debt() and not old @is_in_debt()) {
-    @wallet.ready_card(closed, now) is none or (@has_access() and @declines >= 10)
+    @wallet.ready_card(closed, now) is none or (@has_access() and old @declines >= 10)
   }
 
   // The customer is only told once that it's overdue.

@@ -214,14 +214,13 @@ fn Account.record_outcome(edit self, outcome: Outcome, now: Moment, edit notices
   // An approval or a decline ends a stall, and a charge that's just voided doesn't.
   claim @is_stalled() == (old @is_stalled() and outcome is :voided and not old @was_rejected())
 
-  // Each decline counts while access is unpaid, whatever the customer has done, and nothing else
-  // does.
+  // Each decline counts while access is unpaid and no grace period is running, whatever the
+  // customer has done, and nothing else does.
   claim if outcome is not :approved {
-    is_counted =
-      (outcome is :declined(_) or old @was_rejected()) and @has_access() and not @is_covered(now)
-    is_late = old @debt is some(debt) and now >= debt.since + day * 7
-    @declines == old @declines + (if is_counted { 1 } else { 0 })
-      and @late_declines() == old @late_declines() + (if is_counted and is_late { 1 } else { 0 })
+    is_declined = outcome is :declined(_) or old @was_rejected()
+    is_unpaid = @has_access() and not @is_covered(now)
+    is_in_grace = old @debt is some(debt) and now < debt.since + day * 7
+    @declines == old @declines + (if is_declined and is_unpaid and not is_in_grace { 1 } else { 0 })
   }
 
   // A card that was declined or rejected makes way for the backups, unless the customer has acted.

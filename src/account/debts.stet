@@ -17,21 +17,17 @@ const max_declines = 10
 
 // A signup is back at the checkout from when it gives cards or changes plan until no card is left
 // to try. Its bill is still overdue, but its calls go ahead of debts.
-data Debt {
-  since: Moment,
-  was_warned: Bool = false,
-  is_at_checkout: Bool = false,
-  late_declines: Size = 0,  // since its grace period ran out
-}
+data Debt { since: Moment, was_warned: Bool = false, is_at_checkout: Bool = false }
 
-spec fn Account.late_declines(self) -> Int { @debt?.late_declines else 0 }
-
-// The decline has just been heard.
+// Counts a decline toward the bill's next step, if it's heard while access is unpaid. One in the
+// grace period doesn't count, since the customer was promised those days.
 fn Account.count_decline(edit self, now: Moment) {
   if not @has_access() or @is_covered(now) { return }
+  if @debt is some(debt) and now < debt.since + grace { return }
   @declines += 1
-  if edit @debt is some(debt) and now >= debt.since + grace { debt.late_declines += 1 }
 }
+
+fn Account.is_out_of_declines(self) -> Bool { @has_access() and @declines >= max_declines }
 
 // Takes whichever of the steps are due.
 fn Account.chase_bill(
@@ -43,16 +39,17 @@ fn Account.chase_bill(
 ) {
   proved require @unanswered() is none and not @has_ended()
 
-  if @debt is none and (is_out_of_cards or (@has_access() and @declines >= max_declines)) {
+  if @debt is none and (is_out_of_cards or @is_out_of_declines()) {
     cents = @quote(catalog, now).to_charge
     access_ends = if @has_access() { some(now + grace) } else { none }
     notices.push(:payment_overdue(Overdue { cents, access_ends }))
     @debt = Debt { since: now }
+    @declines = 0
   }
 
   debt = copy @debt else return
   is_grace_over = is_out_of_cards and debt.since + grace <= now < debt.since + write_off
-  if @has_access() and (is_grace_over or debt.late_declines >= max_declines) {
+  if (@has_access() and is_grace_over) or @is_out_of_declines() {
     @standing = :suspended
     notices.push(:access_suspended)
   }

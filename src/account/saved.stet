@@ -9,12 +9,12 @@ pub type SavedAccount {
   plan: Plan,
   wallet: Wallet,
   is_canceled: Bool = false,
-  debt: Debt? = none,
+  debt: SavedDebt? = none,
   credit: Cents = 0,
   total_paid: Int = 0,
   periods_paid: Int = 0,
   attempts: Int = 0,
-  declines: Size = 0,
+  declines: Size = 0,  // It's only read if there's no debt, which has the count otherwise.
   unanswered: Charge? = none,
   silences: Size = 0,
   silences_on_old_cards: Size = 0,
@@ -38,6 +38,13 @@ pub type SavedAccount {
 
 pub SavedAccount is Json
 
+data SavedDebt {
+  since: Moment,
+  was_warned: Bool = false,
+  is_at_checkout: Bool = false,
+  late_declines: Size = 0,
+}
+
 pub fn Account.to_saved(self) -> SavedAccount {
   // No field is left out, in either direction.
   claim Account.from_saved(result) == self
@@ -49,7 +56,12 @@ pub fn Account.to_saved(self) -> SavedAccount {
     plan: @plan,
     wallet: @wallet,
     is_canceled: @is_canceled,
-    debt: @debt,
+    debt: @debt.map(debt => SavedDebt {
+      since: debt.since,
+      was_warned: debt.was_warned,
+      is_at_checkout: debt.is_at_checkout,
+      late_declines: @declines,
+    }),
     credit: @credit,
     total_paid: @total_paid,
     periods_paid: @periods_paid,
@@ -84,12 +96,16 @@ pub fn Account.from_saved(take saved: SavedAccount) -> Account {
     plan: saved.plan,
     wallet: saved.wallet,
     is_canceled: saved.is_canceled,
-    debt: saved.debt,
+    debt: saved.debt.map(debt => Debt {
+      since: debt.since,
+      was_warned: debt.was_warned,
+      is_at_checkout: debt.is_at_checkout,
+    }),
+    declines: saved.debt?.late_declines else saved.declines,
     credit: saved.credit,
     total_paid: saved.total_paid,
     periods_paid: saved.periods_paid,
     attempts: saved.attempts,
-    declines: saved.declines,
     open_charge,
     calls: CallHistory {
       latest_number: saved.last_call,
