@@ -144,6 +144,20 @@ pub type Account {
 // What an account is waiting for: a turn at the payment service, or a time.
 pub type Need = turn(Priority, Card) | wake(Moment) | nothing
 
+// Whether an account that's up to date may have this need. A new signup asks for its turn at once,
+// and only an account that has ended asks for nothing. New signups and debts ask for their turns as
+// such, and nobody else does.
+pub spec fn Account.is_waiting_for(self, need: Need, closed: Set<Card>, now: Moment) -> Bool {
+  match need {
+    :turn(priority, card) => not @has_ended()
+      and @next_card(closed, now) == card
+      and (priority is :signup) == @is_new_signup()
+      and (priority is :debt) == @is_in_debt()
+    :wake(_) => not @has_ended() and (not @is_new_signup() or @unanswered() is not none)
+    :nothing => @has_ended()
+  }
+}
+
 pub fn Account.sign_up(
   customer: Customer,
   plan: Plan,
@@ -243,20 +257,12 @@ pub fn Account.advance(
     if notice is :payment_overdue(_) and old @is_overdue() { (old notices).has(notice) }
   }
 
-  // A new signup asks for its turn at once, and only an account that has ended asks for nothing.
-  claim if @is_new_signup() and @unanswered() is none { result is :turn(_, _) }
-  claim (result is :nothing) == @has_ended()
+  claim @is_waiting_for(result, closed, now)
 
   // Whatever the clock said earlier, an unanswered charge is asked about within five minutes.
   claim if @unanswered() is not none and result is :wake(time) { time <= now + 5m }
 
   claim every notice in old notices { notices.has(notice) }
-  claim if result is :turn(_, card) { @next_card(closed, now) == card }
-
-  // New signups and debts ask for their turns as such, and nobody else does.
-  claim if result is :turn(priority, _) {
-    (priority is :signup) == @is_new_signup() and (priority is :debt) == @is_in_debt()
-  }
 
   if @standing is :ended { return :nothing }
   if @open_charge is not none { return @await_outcome(now) }

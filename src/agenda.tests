@@ -1,4 +1,18 @@
+import ./lines { Lane }
 import ./samples { on_day }
+
+// `order` is the day that the bill came due, or for the stalled, the number of their last call.
+fn Agenda.join(
+  edit self,
+  customer: Customer,
+  priority: Priority,
+  order: Int,
+  card: Card,
+  is_stalled: Bool = false,
+) {
+  lane: Lane = if is_stalled { :stalled(last_call: order) } else { :main(due: on_day(order)) }
+  @line_up(customer, Ticket { card, priority, lane })
+}
 
 fn Agenda.take_turns(edit self) -> List<Customer> {
   var order = List<Customer>()
@@ -13,19 +27,19 @@ fn Agenda.take_turns(edit self) -> List<Customer> {
 
 test "signups go first and debts last, however old they are" {
   var agenda = Agenda.new()
-  agenda.line_up("debtor", :debt, 0, "a")
-  agenda.line_up("due today", :renewal, 2, "b")
-  agenda.line_up("due yesterday", :renewal, 1, "c")
-  agenda.line_up("upgrader", :plan_change, 20, "d")
-  agenda.line_up("newcomer", :signup, 99, "a")
+  agenda.join("debtor", :debt, 0, "a")
+  agenda.join("due today", :renewal, 2, "b")
+  agenda.join("due yesterday", :renewal, 1, "c")
+  agenda.join("upgrader", :plan_change, 20, "d")
+  agenda.join("newcomer", :signup, 99, "a")
   expect agenda.take_turns() == ["newcomer", "upgrader", "due yesterday", "due today", "debtor"]
 }
 
 test "a held card holds up only those who want it" {
   var agenda = Agenda.new()
   agenda.hold("family", "cy")
-  agenda.line_up("ann", :signup, 0, "family")
-  agenda.line_up("bo", :debt, 0, "own")
+  agenda.join("ann", :signup, 0, "family")
+  agenda.join("bo", :debt, 0, "own")
   expect agenda.take_turns() == ["bo"]
   agenda.release("family")
   expect agenda.take_turns() == ["ann"]
@@ -34,20 +48,20 @@ test "a held card holds up only those who want it" {
 test "a card's holder gets the turn of whoever is waiting for it" {
   var agenda = Agenda.new()
   agenda.hold("family", "holder")
-  agenda.line_up("debtor", :debt, 0, "own")
-  agenda.line_up("holder", :debt, 1, "family")
+  agenda.join("debtor", :debt, 0, "own")
+  agenda.join("holder", :debt, 1, "family")
   expect agenda.first_in_line() == "debtor"
-  agenda.line_up("newcomer", :signup, 2, "family")
+  agenda.join("newcomer", :signup, 2, "family")
   expect agenda.take_turns() == ["holder", "debtor"]
 }
 
 test "after the signups, the stalled get every other turn, whatever their priority" {
   var agenda = Agenda.new()
-  agenda.line_up("stalled debtor", :debt, 0, "a", is_stalled: true)
-  agenda.line_up("stalled signup", :signup, 1, "b", is_stalled: true)
-  agenda.line_up("debtor", :debt, 0, "c")
-  agenda.line_up("regular", :renewal, 1, "d")
-  agenda.line_up("newcomer", :signup, 2, "e")
+  agenda.join("stalled debtor", :debt, 0, "a", is_stalled: true)
+  agenda.join("stalled signup", :signup, 1, "b", is_stalled: true)
+  agenda.join("debtor", :debt, 0, "c")
+  agenda.join("regular", :renewal, 1, "d")
+  agenda.join("newcomer", :signup, 2, "e")
   expect agenda.take_turns()
     == ["newcomer", "regular", "stalled debtor", "debtor", "stalled signup"]
 }
@@ -102,7 +116,7 @@ test "it agrees with a search of everyone's latest step" (steps: List<Step>) {
     match step {
       :wake(who, day) => agenda.wake_at(who.name, on_day(day))
       :line_up(who, priority, day, token, is_stalled) =>
-        agenda.line_up(who.name, priority, day, token.name, is_stalled)
+        agenda.join(who.name, priority, day, token.name, is_stalled)
       :remove(who) => agenda.remove(who.name)
       :hold(token, who) => agenda.hold(token.name, who.name)
       :release(token) => agenda.release(token.name)

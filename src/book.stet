@@ -7,6 +7,7 @@ import ./actions { Action, Request }
 import ./agenda { Agenda }
 import ./cards { Card }
 import ./charges { Call, CallEnd, Charge, Customer, Priority }
+import ./lines { Lane, Ticket }
 import ./notices { AboutAction, Announcement, Notice, Refusal, Refused, Unreadable }
 import ./plans { Catalog }
 
@@ -325,10 +326,13 @@ fn schedule(
 fn give_place(account: Account, need: Need, edit agenda: Agenda) {
   match need {
     :turn(priority, card) => {
-      // The stalled take turns, and the others go in the order that they came due.
-      is_stalled = account.is_stalled()
-      order = if is_stalled { account.last_call() } else { account.term.ends.micros() }
-      agenda.line_up(account.customer, priority, order, card, is_stalled)
+      lane: Lane = if account.is_stalled() {
+        :stalled(last_call: account.last_call())
+      } else {
+        :main(due: account.term.ends)
+      }
+
+      agenda.line_up(account.customer, Ticket { card, priority, lane })
     }
     :wake(time) => agenda.wake_at(account.customer, time)
     :nothing => agenda.remove(account.customer)

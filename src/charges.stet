@@ -35,5 +35,6 @@ pub type Outcome = approved | declined(Decline) | voided
 // turned the charge away as a bad request, leaves it as unanswered as a silence does.
 pub type CallEnd = outcome(Outcome) | rejection | silence
 
-// The order in which calls get their turn, from first to last.
+// How urgent a customer's call is, from most to least. It sets the order of the main line, though
+// not of the stalled one, and says who may have the call that the pacer keeps for signups.
 pub type Priority = signup | plan_change | renewal | debt

@@ -1,39 +1,38 @@
-// The line for the payment service. Each turn is about a card, and the turns for a card that's
-// blocked wait without holding anyone else up.
+// A line for the payment service, whose turns go in their own order. Each is about a card, and the
+// turns for a card that's blocked wait without holding anyone else up.
 import sorted { SortedMap }
 import ./cards { Card }
 
-// Turns are taken in the order of these fields.
-pub data Turn { rank: Size, order: Int, customer: Text }
+pub data Offer<Turn> { turn: Turn, card: Card }
 
-pub Turn is Ordered
-
-const earliest = Turn { rank: 0, order: Int.min_value(), customer: "" }
-
-pub type Offer = (Turn, Card)
+Offer is Ordered
 
 // These are maps because a SortedSet has no claims.
-type ByCard = SortedMap<(Card, Turn), ()>
-type Ready = SortedMap<Offer, ()>
+type ByCard<Turn> = SortedMap<(Card, Turn), ()>
+type Ready<Turn> = SortedMap<Offer<Turn>, ()>
 
-pub type Line {
-  by_card: ByCard = SortedMap.new(),
+pub type Line<Turn: Key + Ordered + Copy + Owned> {
+  earliest: Turn,  // where to start looking for a card's turns
+  by_card: ByCard<Turn> = SortedMap.new(),
   pub readonly blocked: Set<Card> = Set(),
-  ready: Ready = SortedMap.new(),
+  ready: Ready<Turn> = SortedMap.new(),
 }
+  claim every turn: Turn { not turn < @earliest }
   claim @by_card.is_valid() and @ready.is_valid()
 
   // `ready` has the first turn for each card that isn't blocked, and nothing else.
   claim every card: Card, turn: Turn {
-    @ready.has((turn, card)) == (not @blocked.has(card) and first_for(@by_card, card) == turn)
+    @ready.has(Offer { turn, card })
+      == (not @blocked.has(card) and first_for(@by_card, card, @earliest) == turn)
   }
 
 pub spec fn Line.has(self, card: Card, turn: Turn) -> Bool { @by_card.has((card, turn)) }
 
-pub fn Line.new() -> Line {
+pub fn Line.new<Turn: Key + Ordered + Copy + Owned>(earliest: Turn) -> Line<Turn> {
+  proved require every turn: Turn { not turn < earliest }
   claim result.blocked.is_empty() and every card: Card, turn: Turn { not result.has(card, turn) }
 
-  Line {}
+  Line { earliest }
 }
 
 pub fn Line.add(edit self, card: Card, turn: Turn) {
@@ -42,9 +41,9 @@ pub fn Line.add(edit self, card: Card, turn: Turn) {
       == ((old self).has(other_card, other) or (other_card == card and other == turn))
   }
 
-  withdraw_first(edit @ready, @by_card, card)
+  withdraw_first(edit @ready, @by_card, card, @earliest)
   _ = @by_card.put((card, turn), ())
-  if not @blocked.has(card) { offer_first(edit @ready, @by_card, card) }
+  if not @blocked.has(card) { offer_first(edit @ready, @by_card, card, @earliest) }
 }
 
 pub fn Line.remove(edit self, card: Card, turn: Turn) {
@@ -53,37 +52,44 @@ pub fn Line.remove(edit self, card: Card, turn: Turn) {
       == ((old self).has(other_card, other) and not (other_card == card and other == turn))
   }
 
-  withdraw_first(edit @ready, @by_card, card)
+  withdraw_first(edit @ready, @by_card, card, @earliest)
   _ = @by_card.remove((card, turn))
-  if not @blocked.has(card) { offer_first(edit @ready, @by_card, card) }
+  if not @blocked.has(card) { offer_first(edit @ready, @by_card, card, @earliest) }
 }
 
 pub fn Line.block(edit self, card: Card) {
-  withdraw_first(edit @ready, @by_card, card)
+  withdraw_first(edit @ready, @by_card, card, @earliest)
   @blocked.add(card)
 }
 
 pub fn Line.unblock(edit self, card: Card) {
   @blocked.swap_remove(card)
-  offer_first(edit @ready, @by_card, card)
+  offer_first(edit @ready, @by_card, card, @earliest)
 }
 
 // Returns the first turn whose card isn't blocked.
-pub fn Line.first(self) -> read Offer? {
-  claim if result is some((turn, card)) { @has(card, turn) and not @blocked.has(card) }
+pub fn Line.first(self) -> read Offer<Turn>? {
+  claim if result is some(first) {
+    @has(first.card, first.turn) and not @blocked.has(first.card)
+  }
+
   claim every card: Card, turn: Turn {
     if @has(card, turn) and not @blocked.has(card) {
-      result is some((first, _)) and first.rank <= turn.rank
+      result is some(first) and not turn < first.turn
     }
   }
 
   (try @ready.first()).key
 }
 
-fn first_for(by_card: ByCard, card: Card) -> Turn? {
+fn first_for<Turn: Key + Ordered + Copy + Owned>(
+  by_card: ByCard<Turn>,
+  card: Card,
+  earliest: Turn,
+) -> Turn? {
   claim if by_card.is_valid() and result is some(first) { by_card.has((card, first)) }
   claim every turn: Turn {
-    if by_card.is_valid() and by_card.has((card, turn)) {
+    if by_card.is_valid() and by_card.has((card, turn)) and not turn < earliest {
       result is some(first) and not turn < first
     }
   }
@@ -92,10 +98,20 @@ fn first_for(by_card: ByCard, card: Card) -> Turn? {
   if found == card { copy turn } else { none }
 }
 
-fn withdraw_first(edit ready: Ready, by_card: ByCard, card: Card) {
-  if first_for(by_card, card) is some(turn) { _ = ready.remove((turn, card)) }
+fn withdraw_first<Turn: Key + Ordered + Copy + Owned>(
+  edit ready: Ready<Turn>,
+  by_card: ByCard<Turn>,
+  card: Card,
+  earliest: Turn,
+) {
+  if first_for(by_card, card, earliest) is some(turn) { _ = ready.remove(Offer { turn, card }) }
 }
 
-fn offer_first(edit ready: Ready, by_card: ByCard, card: Card) {
-  if first_for(by_card, card) is some(turn) { _ = ready.put((turn, card), ()) }
+fn offer_first<Turn: Key + Ordered + Copy + Owned>(
+  edit ready: Ready<Turn>,
+  by_card: ByCard<Turn>,
+  card: Card,
+  earliest: Turn,
+) {
+  if first_for(by_card, card, earliest) is some(turn) { _ = ready.put(Offer { turn, card }, ()) }
 }

@@ -133,6 +133,17 @@ pub fn Account.end_call(
   edit notices: List<Notice>,
 ) -> Need {
   require @unanswered() is not none
+  claim @unanswered() == if ending is :outcome(_) { none } else { old @unanswered() }
+  claim @is_waiting_for(result, closed, now)
+
+  // Money that's taken buys its period, and brings a receipt.
+  claim if ending == :outcome(:approved) and old @unanswered() is some(charge) {
+    @periods_paid >= charge.period and any notice in notices {
+      notice is :receipt(receipt)
+        and receipt.period == charge.period
+        and receipt.charged == charge.quote.to_charge
+    }
+  }
 
   match ending {
     :outcome(outcome) => @record_outcome(outcome, now, edit notices)
