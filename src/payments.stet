@@ -2,7 +2,7 @@
 import json { Json }
 import web
 import ./cards { Decline }
-import ./charges { Call, Outcome }
+import ./charges { Call, CallEnd, Outcome }
 
 pub const call_timeout = 10s
 
@@ -18,9 +18,22 @@ pub fn configured() -> Service {
 }
 
 // Whatever isn't a clear outcome or a rejection is a silence, even an error that seems to say that
-// nothing was done. `pause` is how long the service should be left alone, if it's overloaded or
-// unreachable.
-pub type Reply = ended(Outcome) | rejection(status: u16) | silence(problem: Text, pause: Duration)
+// nothing was done.
+pub data Reply {
+  ending: CallEnd,
+  problem: LogLine? = none,  // why there's no outcome
+  pause: Duration = 0s,  // how long to leave the service alone, if it's overloaded or unreachable
+}
+
+fn answered(outcome: Outcome) -> Reply { Reply { ending: :outcome(outcome) } }
+
+fn rejected(status: u16) -> Reply {
+  Reply { ending: :rejection, problem: some("rejected with status {status}") }
+}
+
+fn silent(problem: Str, pause: Duration) -> Reply {
+  Reply { ending: :silence, problem: some("{problem}"), pause }
+}
 
 data ChargeBody is Json { key: Text, customer: Text, period: Int, card: Text, cents: Int }
 data ResolutionBody is Json { key: Text }
@@ -29,7 +42,9 @@ type Status = approved | declined | voided
 
 pub fn Service.send(self, call: Call) -> Reply {
   // Only a resolution can void a charge, or a service that voided each one would get no rest.
-  claim if call is :charge(_) and result is :ended(outcome) { outcome is :approved | :declined(_) }
+  claim if call is :charge(_) and result.ending is :outcome(outcome) {
+    outcome is :approved | :declined(_)
+  }
 
   result = match call {
     :charge(charge) => {
@@ -51,18 +66,16 @@ pub fn Service.send(self, call: Call) -> Reply {
 
   match result {
     :response(response) => reply_from(response, call, Clock.now())
-    :not_sent(_) => :silence(result.describe(), usual_pause)
-    else => :silence(result.describe(), 0s)
+    :not_sent(_) => silent(result.describe(), usual_pause)
+    else => silent(result.describe(), 0s)
   }
 }
 
 fn reply_from(response: web.Response, call: Call, now: Moment) -> Reply {
   // No other status counts against a card, and nor does any status of a resolution.
-  claim (result is :rejection(_)) == (call is :charge(_) and response.status is 400 | 402 | 422)
+  claim (result.ending is :rejection) == (call is :charge(_) and response.status is 400 | 402 | 422)
 
-  if call is :charge(_) and response.status is 400 | 402 | 422 {
-    return :rejection(response.status)
-  }
+  if call is :charge(_) and response.status is 400 | 402 | 422 { return rejected(response.status) }
 
   if not response.ok() {
     is_overloaded = response.status is 429 | 503
@@ -72,15 +85,15 @@ fn reply_from(response: web.Response, call: Call, now: Moment) -> Reply {
       0s
     }
 
-    return :silence("status {response.status}", pause)
+    return silent("status {response.status}", pause)
   }
 
   body = json.try_decode<OutcomeBody>(response.lossy_text())
-    else return :silence("an unreadable answer", 0s)
+    else return silent("an unreadable answer", 0s)
   match body.status {
-    :approved => :ended(:approved)
-    :declined => :ended(:declined(Decline.from_name(body.reason else "") else :do_not_honor))
-    :voided if call is :resolve(_) => :ended(:voided)
-    :voided => :silence("voided as it arrived", 0s)
+    :approved => answered(:approved)
+    :declined => answered(:declined(Decline.from_name(body.reason else "") else :do_not_honor))
+    :voided if call is :resolve(_) => answered(:voided)
+    :voided => silent("voided as it arrived", 0s)
   }
 }

@@ -237,11 +237,7 @@ fn Worker.handle(edit self, news: News, now: Moment) {
   // service didn't give.
   claim if news is :reply(customer, _) { Book.end_call(customer: customer) called }
   claim before Book.end_call(_, _, ending, _) {
-    match news {
-      :reply(_, :ended(given)) => ending == :outcome(given)
-      :reply(_, :rejection(_)) => ending is :rejection
-      else => ending is :silence
-    }
+    news is :reply(_, reply) and ending == reply.ending
   }
 
   match news {
@@ -250,19 +246,13 @@ fn Worker.handle(edit self, news: News, now: Moment) {
     :input_ended => @has_input_ended = true
     :input_failed(e) => fail e
     :flags_changed => {}
-    :reply(customer, :ended(outcome)) => {
-      @pacer.end_call(customer, 0s, Clock.monotonic())
-      @book.end_call(customer, :outcome(outcome), now)
-    }
-    :reply(customer, :rejection(status)) => {
-      Log.line("a charge for {customer} is unanswered: rejected with status {status}")
-      @pacer.end_call(customer, 0s, Clock.monotonic())
-      @book.end_call(customer, :rejection, now)
-    }
-    :reply(customer, :silence(problem, pause)) => {
-      Log.line("a charge for {customer} is unanswered: {problem}")
-      @pacer.end_call(customer, pause, Clock.monotonic())
-      @book.end_call(customer, :silence, now)
+    :reply(customer, reply) => {
+      if reply.problem is some(problem) {
+        Log.line("a charge for {customer} is unanswered: {problem}")
+      }
+
+      @pacer.end_call(customer, reply.pause, Clock.monotonic())
+      @book.end_call(customer, reply.ending, now)
     }
   }
 }

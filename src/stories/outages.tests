@@ -90,7 +90,8 @@ test "a service that voids each charge as it arrives is called ever more slowly"
     wait(30s)
 
     // After the first charge, there's a question and a new charge at 2 s, 7 s and 22 s.
-    expect Peers.call_times.size == 7 and process.stderr().contains("unanswered")
+    expect Peers.call_times.size == 7
+      and process.stderr().contains(`a charge for ann is unanswered: "voided as it arrived"`)
   })
 }
 

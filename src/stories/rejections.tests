@@ -64,6 +64,7 @@ test "a rejected charge that turns out to be approved or declined stands" {
     expect run_command("{collector} --once", input: input).exit_code == 0
     Peers.set_status("good", 400)
     renewal = run_command("{collector} --once --now 2027-04-01T00:00:00Z")
+    expect renewal.stderr == "a charge for cy is unanswered: rejected with status 400\n"
     expect summary(renewal.stdout) == ["receipt 900"]
     expect Peers.calls[1..] == ["charge cy:2:1 good", "resolve cy:2:1"]
 
