@@ -8,31 +8,35 @@ pub data Offer<Turn> { turn: Turn, card: Card }
 Offer is Ordered
 
 // These are maps because a SortedSet has no claims.
-type ByCard<Turn> = SortedMap<(Card, Turn), ()>
 type Ready<Turn> = SortedMap<Offer<Turn>, ()>
 
+// Every turn in a line. No turn can come before `earliest`, so a search for a card's starts there.
+type ByCard<Turn: Key + Ordered + Copy + Owned> {
+  turns: SortedMap<(Card, Turn), ()>,
+  earliest: Turn,
+}
+  claim @turns.is_valid() and every turn: Turn { not turn < @earliest }
+
 pub type Line<Turn: Key + Ordered + Copy + Owned> {
-  earliest: Turn,  // where to start looking for a card's turns
-  by_card: ByCard<Turn> = SortedMap.new(),
+  by_card: ByCard<Turn>,
   pub readonly blocked: Set<Card> = Set(),
   ready: Ready<Turn> = SortedMap.new(),
 }
-  claim every turn: Turn { not turn < @earliest }
-  claim @by_card.is_valid() and @ready.is_valid()
+  claim @ready.is_valid()
 
   // `ready` has the first turn for each card that isn't blocked, and nothing else.
   claim every card: Card, turn: Turn {
     @ready.has(Offer { turn, card })
-      == (not @blocked.has(card) and first_for(@by_card, card, @earliest) == turn)
+      == (not @blocked.has(card) and @by_card.first_for(card) == turn)
   }
 
-pub spec fn Line.has(self, card: Card, turn: Turn) -> Bool { @by_card.has((card, turn)) }
+pub spec fn Line.has(self, card: Card, turn: Turn) -> Bool { @by_card.turns.has((card, turn)) }
 
 pub fn Line.new<Turn: Key + Ordered + Copy + Owned>(earliest: Turn) -> Line<Turn> {
   proved require every turn: Turn { not turn < earliest }
   claim result.blocked.is_empty() and every card: Card, turn: Turn { not result.has(card, turn) }
 
-  Line { earliest }
+  Line { by_card: ByCard { turns: SortedMap.new(), earliest } }
 }
 
 pub fn Line.add(edit self, card: Card, turn: Turn) {
@@ -41,9 +45,9 @@ pub fn Line.add(edit self, card: Card, turn: Turn) {
       == ((old self).has(other_card, other) or (other_card == card and other == turn))
   }
 
-  withdraw_first(edit @ready, @by_card, card, @earliest)
-  _ = @by_card.put((card, turn), ())
-  if not @blocked.has(card) { offer_first(edit @ready, @by_card, card, @earliest) }
+  @by_card.withdraw_first(card, edit @ready)
+  _ = @by_card.turns.put((card, turn), ())
+  if not @blocked.has(card) { @by_card.offer_first(card, edit @ready) }
 }
 
 pub fn Line.remove(edit self, card: Card, turn: Turn) {
@@ -52,19 +56,19 @@ pub fn Line.remove(edit self, card: Card, turn: Turn) {
       == ((old self).has(other_card, other) and not (other_card == card and other == turn))
   }
 
-  withdraw_first(edit @ready, @by_card, card, @earliest)
-  _ = @by_card.remove((card, turn))
-  if not @blocked.has(card) { offer_first(edit @ready, @by_card, card, @earliest) }
+  @by_card.withdraw_first(card, edit @ready)
+  _ = @by_card.turns.remove((card, turn))
+  if not @blocked.has(card) { @by_card.offer_first(card, edit @ready) }
 }
 
 pub fn Line.block(edit self, card: Card) {
-  withdraw_first(edit @ready, @by_card, card, @earliest)
+  @by_card.withdraw_first(card, edit @ready)
   @blocked.add(card)
 }
 
 pub fn Line.unblock(edit self, card: Card) {
   @blocked.swap_remove(card)
-  offer_first(edit @ready, @by_card, card, @earliest)
+  @by_card.offer_first(card, edit @ready)
 }
 
 // Returns the first turn whose card isn't blocked.
@@ -82,36 +86,20 @@ pub fn Line.first(self) -> read Offer<Turn>? {
   (try @ready.first()).key
 }
 
-fn first_for<Turn: Key + Ordered + Copy + Owned>(
-  by_card: ByCard<Turn>,
-  card: Card,
-  earliest: Turn,
-) -> Turn? {
-  claim if by_card.is_valid() and result is some(first) { by_card.has((card, first)) }
+fn ByCard.first_for(self, card: Card) -> Turn? {
+  claim if result is some(first) { @turns.has((card, first)) }
   claim every turn: Turn {
-    if by_card.is_valid() and by_card.has((card, turn)) and not turn < earliest {
-      result is some(first) and not turn < first
-    }
+    if @turns.has((card, turn)) { result is some(first) and not turn < first }
   }
 
-  (found, turn) = (try by_card.iter().at_least((card, earliest)).first()).key
+  (found, turn) = (try @turns.iter().at_least((card, @earliest)).first()).key
   if found == card { copy turn } else { none }
 }
 
-fn withdraw_first<Turn: Key + Ordered + Copy + Owned>(
-  edit ready: Ready<Turn>,
-  by_card: ByCard<Turn>,
-  card: Card,
-  earliest: Turn,
-) {
-  if first_for(by_card, card, earliest) is some(turn) { _ = ready.remove(Offer { turn, card }) }
+fn ByCard.withdraw_first(self, card: Card, edit ready: Ready<Turn>) {
+  if @first_for(card) is some(turn) { _ = ready.remove(Offer { turn, card }) }
 }
 
-fn offer_first<Turn: Key + Ordered + Copy + Owned>(
-  edit ready: Ready<Turn>,
-  by_card: ByCard<Turn>,
-  card: Card,
-  earliest: Turn,
-) {
-  if first_for(by_card, card, earliest) is some(turn) { _ = ready.put(Offer { turn, card }, ()) }
+fn ByCard.offer_first(self, card: Card, edit ready: Ready<Turn>) {
+  if @first_for(card) is some(turn) { _ = ready.put(Offer { turn, card }, ()) }
 }
