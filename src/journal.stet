@@ -33,6 +33,8 @@ pub type Journal { path: Path, file: io.Appender, salt: u32, snapshot_size: Size
 // Restores the book, or starts a new one if there's no file. What was read may never have been
 // synced, so it's saved again before anything acts on it.
 pub fn open(path: Path, catalog: Catalog, now: Moment) -> (Journal, Book) {
+  // `rewrite` does this too, but a journal that's damaged never gets that far, and still has
+  // tokens.
   keep_private(path)
   var restored =
     Book.restore(catalog, now, replay => if io.exists(path) { read_entries(path, replay) })
