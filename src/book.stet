@@ -326,7 +326,21 @@ fn schedule(
   give_place(account, need, edit agenda)
 }
 
+// Puts an account in line or on a timer, by what it has just said that it needs.
 fn give_place(account: Account, need: Need, edit agenda: Agenda) {
+  claim identical(agenda.holders, old agenda.holders)
+    and agenda.only_moved(account.customer, old agenda)
+  claim agenda.card_of(account.customer) == if need is :turn(_, card) { some(card) } else { none }
+  claim every closed: Set<Card>, now: Moment {
+    if account.is_waiting_for(need, closed, now) { has_its_place(account, agenda) }
+  }
+
+  claim every other: Account {
+    if other.customer != account.customer and has_its_place(other, old agenda) {
+      has_its_place(other, agenda)
+    }
+  }
+
   match need {
     :turn(priority, card) => {
       lane: Lane = if account.is_stalled() {

@@ -1,6 +1,8 @@
 // Hands a book over to be saved, as entries, and restores one from them.
 part of book
 
+// ## Saving
+
 // Part of a book, to be laid over the entries before it. Its accounts replace theirs, its cards add
 // to theirs, and the rest is the whole book's.
 pub data Entry {
@@ -30,28 +32,15 @@ pub fn Book.take_changes(edit self) -> Entry {
     and result.last_notice == @last_notice
     and result.outbox == @outbox
 
-  entry = Entry {
-    accounts: @touched.map(customer => @accounts[customer].to_saved()),
-    closed_cards: @newly_closed,
-    last_action: @last_action,
-    last_notice: @last_notice,
-    outbox: @outbox,
-  }
-
+  accounts = @touched.map(customer => @accounts[customer].to_saved())
+  entry = @entry_of(accounts, @newly_closed, @outbox)
   @forget_changes()
   entry
 }
 
 // Passes on the whole book, in entries of a modest size.
 pub fn Book.take_snapshot<E>(edit self, write: fn(Entry) fails E) {
-  var entry = Entry {
-    accounts: [],
-    closed_cards: [],
-    last_action: @last_action,
-    last_notice: @last_notice,
-    outbox: [],
-  }
-
+  var entry = @entry_of([], [], [])
   for _, account in @accounts {
     entry.accounts.push(account.to_saved())
     if entry.accounts.size == accounts_per_entry {
@@ -60,8 +49,17 @@ pub fn Book.take_snapshot<E>(edit self, write: fn(Entry) fails E) {
     }
   }
 
-  write(Entry { ..entry, closed_cards: @closed_cards.keys(), outbox: @outbox })
+  write(@entry_of(entry.accounts, @closed_cards.keys(), @outbox))
   @forget_changes()
+}
+
+fn Book.entry_of(
+  self,
+  take accounts: List<SavedAccount>,
+  take closed_cards: List<Card>,
+  take outbox: List<Announcement>,
+) -> Entry {
+  Entry { accounts, closed_cards, last_action: @last_action, last_notice: @last_notice, outbox }
 }
 
 fn Book.forget_changes(edit self) {
@@ -69,6 +67,8 @@ fn Book.forget_changes(edit self) {
   @newly_closed = []
   @has_outbox_changed = false
 }
+
+// ## Restoring
 
 // The collector never saves such a charge, so the entries have been altered or mixed up.
 pub data CardConflict { customer: Customer }
@@ -86,84 +86,76 @@ pub fn Book.restore<E>(
   now: Moment,
   read_entries: fn(fn(take Entry)) fails E,
 ) -> Book {
-  var saved = Saved {}
-  read_entries(entry => saved.replay(entry))
-  Book.from_saved(saved, catalog, now)
+  var restoring = Restoring { book: Book.new(catalog) }
+  read_entries(entry => restoring.replay(entry))
+  restoring.finish(now)
 }
 
-fn Book.from_saved(take saved: Saved, catalog: Catalog, now: Moment) -> Book {
-  Saved { accounts, closed_cards, last_action, last_notice, outbox } = take saved
-  var kept = accounts, agenda = Agenda.new(), news = List<(Customer, List<Notice>)>()
-  var last_call = 0
-  customers = kept.keys()
+// What the entries so far add up to. A book's accounts all have their places in its agenda, so they
+// wait outside it until the last entry has been read.
+type Restoring { book: Book, accounts: Map<Customer, Account> = Map() }
+  claim @book.accounts.is_empty()
+  claim every customer, account in @accounts { account.customer == customer }
+
+fn Restoring.replay(edit self, take entry: Entry) {
+  for saved in take entry.accounts {
+    account = Account.from_saved(saved)
+    @book.last_call = max(@book.last_call, account.last_call())
+    @accounts[copy account.customer] = account
+  }
+
+  @book.closed_cards.extend(entry.closed_cards)
+  @book.last_action = entry.last_action
+  @book.last_notice = entry.last_notice
+  @book.has_leftovers = not entry.outbox.is_empty()
+  @book.outbox = entry.outbox
+}
+
+// Brings each account up to date, gives it its place, and moves them all into the book.
+fn Restoring.finish(take self, now: Moment) -> Book {
+  var Restoring { book, accounts } = take self
+  var agenda = Agenda.new()
+  customers = accounts.keys()
   for at, customer in customers {
-    invariant every key, account in kept { account.customer == key }
+    invariant every key, account in accounts { account.customer == key }
     invariant every key: Customer {
-      if agenda.has_place(key) { kept.has(key) }
+      if agenda.has_place(key) { accounts.has(key) }
     }
 
-    invariant every key, _ in kept { customers.has(key) }
+    invariant every key, _ in accounts { customers.has(key) }
     invariant every done in customers[..at] {
-      kept.get(done) is some(account)
-        and holds_its_card(account, agenda, closed_cards)
+      accounts.get(done) is some(account)
+        and holds_its_card(account, agenda, book.closed_cards)
         and has_its_place(account, agenda)
     }
 
     invariant every card, holder in agenda.holders {
-      kept.get(holder) is some(account) and account.unanswered()?.card == card
+      accounts.get(holder) is some(account) and account.unanswered()?.card == card
     }
 
-    edit account = kept[customer]
-    last_call = max(last_call, account.last_call())
-    if account.unanswered() is some(charge) {
-      if agenda.holders.has(charge.card) or closed_cards.has(charge.card) {
-        fail CardConflict { customer }
-      }
-
-      agenda.hold(charge.card, customer)
-    }
-
+    edit account = accounts[customer]
+    hold_card_again(account, edit agenda, book.closed_cards)
     var notices = List<Notice>()
-    schedule(edit account, edit agenda, catalog, closed_cards, now, edit notices)
-    if not notices.is_empty() { news.push((customer, notices)) }
+    schedule(edit account, edit agenda, book.catalog, book.closed_cards, now, edit notices)
+    book.announce_all(customer, notices, now)
   }
 
-  touched = Set.of(customers)
-  var book = Book {
-    catalog,
-    accounts: kept,
-    closed_cards,
-    last_action,
-    last_notice,
-    has_leftovers: not outbox.is_empty(),
-    outbox,
-    agenda,
-    last_call,
-    touched,
-  }
-
-  for (customer, notices) in take news { book.announce_all(customer, notices, now) }
-  book
+  Book { ..book, accounts, agenda, touched: Set.of(customers) }
 }
 
-// What the entries so far add up to.
-type Saved {
-  accounts: Map<Customer, Account> = Map(),
-  closed_cards: Set<Card> = Set(),
-  last_action: Int = 0,
-  last_notice: Int = 0,
-  outbox: List<Announcement> = [],
-}
-  claim every customer, account in @accounts { account.customer == customer }
-
-fn Saved.replay(edit self, take entry: Entry) {
-  for saved in take entry.accounts {
-    account = Account.from_saved(saved)
-    @accounts[copy account.customer] = account
+fn hold_card_again(account: Account, edit agenda: Agenda, closed: Set<Card>) {
+  claim agenda.only_moved(account.customer, old agenda)
+  claim if succeeds { holds_its_card(account, agenda, closed) }
+  claim every card, holder in old agenda.holders { agenda.holders.get(card) == holder }
+  claim every card, holder in agenda.holders {
+    (old agenda).holders.get(card) == holder
+      or (holder == account.customer and account.unanswered()?.card == card)
   }
 
-  @closed_cards.extend(entry.closed_cards)
-  @last_action = entry.last_action
-  @last_notice = entry.last_notice
-  @outbox = entry.outbox
+  charge = account.unanswered() else return
+  if agenda.holders.has(charge.card) or closed.has(charge.card) {
+    fail CardConflict { customer: account.customer }
+  }
+
+  agenda.hold(charge.card, account.customer)
 }

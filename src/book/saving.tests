@@ -1,3 +1,4 @@
+import /src/actions { SetCards }
 import /src/samples { catalog, on_day }
 
 test "a restored book resolves the charge that was under way, and still holds its card" {
@@ -12,7 +13,7 @@ test "a restored book resolves the charge that was under way, and still holds it
 test "a signup's second try is still a signup after a restart, and so is its backup" {
   var book = Book.new(catalog)
   book.sign_up("ann", [], on_day(0))
-  ask(edit book, "ann", :set_cards(actions.SetCards { cards: ["main", "backup"] }), on_day(1))
+  ask(edit book, "ann", :set_cards(SetCards { cards: ["main", "backup"] }), on_day(1))
   for card in ["main", "backup"] {
     book = restored([book.take_changes()], on_day(1))
     expect book.waiting() == :signup
