@@ -1,6 +1,8 @@
 """A pretend payment service, for the scripts and for trying the collector out.
 
-    python3 test/payment_service.py PORT
+    python3 test/payment_service.py [PORT]
+
+It prints its address once it's listening, on a free port if none is given.
 
 It declines a card whose name begins with a reason, such as "closed" or "insufficient_funds-2". It
 rejects one that begins with "junk", with status 400. It approves any other, but hangs up without
@@ -76,4 +78,6 @@ class Handler(BaseHTTPRequestHandler):
 
 
 if __name__ == "__main__":
-    PaymentService(int(sys.argv[1])).serve_forever()
+    service = PaymentService(int(sys.argv[1]) if len(sys.argv) > 1 else 0)
+    print(service.url, flush=True)
+    service.serve_forever()
