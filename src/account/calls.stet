@@ -136,6 +136,16 @@ pub fn Account.end_call(
   claim @unanswered() == if ending is :outcome(_) { none } else { old @unanswered() }
   claim @is_waiting_for(result, closed, now)
 
+  // Only an approval counts as money paid, and only an outcome changes the term or the access.
+  claim ending == :outcome(:approved) or @total_paid == old @total_paid
+  claim if ending is not :outcome(_) {
+    @term == old @term and @periods_paid == old @periods_paid and @has_access() == old @has_access()
+  }
+
+  // Only an unanswered call stalls a customer, and nothing else passes for a rejection.
+  claim if ending is :outcome(_) { old @is_stalled() or not @is_stalled() }
+  claim @was_rejected() == (ending is :rejection or (ending is :silence and old @was_rejected()))
+
   // Money that's taken buys its period, and brings a receipt.
   claim if ending == :outcome(:approved) and old @unanswered() is some(charge) {
     @periods_paid >= charge.period and any notice in notices {
