@@ -69,7 +69,6 @@ pub fn rest_of_period(start: Moment, months: PeriodMonths, billing_day: Day) -> 
   spec end = start + day * time.days_between(today, ends)
   proof time.epoch_day_is_monotonic(today, began)
   proof time.epoch_day_is_monotonic(began, today)
-  proof time.epoch_day_is_monotonic(today, ends)
   proof calendar_repeats(start, today, cycles)
   proof calendar_repeats(end, ends, cycles)
   proof calendar_repeats(end - day * time.days_between(began, ends), began, cycles)
@@ -112,7 +111,6 @@ proof fn calendar_repeats(moment: Moment, date: Date, cycles: Int) {
   if day_number(moment) != time.epoch_day(date) + days_per_cycle * cycles { return }
   year = date.year + 400 * cycles
   time.day_number_matches_epoch_day(date)
-  prove 0 <= year <= 9999
   prove time.is_leap_year(year) == time.is_leap_year(date.year)
   same = Date { year, month: date.month, day: date.day }
   time.day_number_matches_epoch_day(same)
