@@ -275,7 +275,7 @@ pub fn Account.advance(
 
   if @is_due(now) {
     quote = @quote(catalog, now)
-    card = @wallet.ready_card(closed, now)
+    card = if quote.to_charge > 0 { @wallet.ready_card(closed, now) } else { none }
     if quote.to_charge == 0 {
       @begin_period(quote, @replaces_from(now), none, now, edit notices)
     } else if card is none and @is_covered(now) {
@@ -283,7 +283,7 @@ pub fn Account.advance(
       notices.push(:plan_change_failed(AboutPlan { plan: @plan.name }))
       @plan = @term.plan
     } else {
-      @chase_bill(is_out_of_cards: card is none, catalog, now, edit notices)
+      @chase_bill(quote.to_charge, is_out_of_cards: card is none, catalog, now, edit notices)
       if card is some(ready) { return :turn(@priority(now), ready) }
       deadline = @next_deadline() else return :nothing
       return :wake(min(deadline, @wallet.next_retry(closed) else deadline))

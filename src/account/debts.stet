@@ -32,6 +32,7 @@ fn Account.is_out_of_declines(self) -> Bool { @has_access() and @declines >= max
 // Takes whichever of the steps are due.
 fn Account.chase_bill(
   edit self,
+  cents: Cents,
   is_out_of_cards: Bool,
   catalog: Catalog,
   now: Moment,
@@ -40,7 +41,6 @@ fn Account.chase_bill(
   proved require @unanswered() is none and not @has_ended()
 
   if @debt is none and (is_out_of_cards or @is_out_of_declines()) {
-    cents = @quote(catalog, now).to_charge
     access_ends = if @has_access() { some(now + grace) } else { none }
     notices.push(:payment_overdue(Overdue { cents, access_ends }))
     @debt = Debt { since: now }
