@@ -191,6 +191,7 @@ fn Account.record_outcome(edit self, outcome: Outcome, now: Moment, edit notices
     @periods_paid == charge.period
       and @total_paid == old @total_paid + charge.quote.to_charge
       and @has_access()
+      and not @is_overdue()
       and @term.plan == charge.quote.plan
       and @term == charge.quote.term(charge.replaces_from, old @keeps_plan(charge.quote.plan), now)
       and notices.last() is some(:receipt(receipt))
